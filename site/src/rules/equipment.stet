@@ -1,0 +1,30 @@
+// The laboratory's equipment, and the places where a piece of it can be.
+import ./vector { Vector }
+
+pub type Kilograms = Int where 1 <= it <= 100
+
+// `sail` is how readily the air carries a thing along. One with a hook catches on the rope.
+pub table Kind | kilograms: Kilograms | sail: F64 | has_hook: Bool {
+  anvil        | 60                   | 0.25      | false
+  safe         | 45                   | 0.3       | false
+  microscope   | 30                   | 0.4       | false
+  globe        | 25                   | 0.7       | false
+  thesis       | 20                   | 0.9       | false
+  flask        | 10                   | 1.0       | false
+  magnet       | 55                   | 0.3       | true
+  kettle       | 20                   | 0.8       | true
+  goose        | 15                   | 1.3       | true
+}
+
+// The professor sets out from the near side, which is on the left.
+pub type Side = near | far
+
+// A point on the rope, in thousandths of the way from the near basket to the far one.
+pub type Spot = Int where 0 <= it <= 1000
+
+// `age` counts the ticks since the throw.
+pub data Flight { position: Vector, velocity: Vector, age: Int = 0 }
+
+pub type Place = held | flying(Flight) | basket(Side) | rope(Spot) | lost
+
+pub data Piece { kind: Kind, place: Place = :held }
