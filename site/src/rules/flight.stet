@@ -1,0 +1,106 @@
+// How a thrown thing flies, and what it can meet on the way.
+import ./equipment { Flight, Kind, Side, Spot }
+import ./rig { Balloon, Rope, basket_depth, basket_half_width, envelope_radius }
+import ./sheet { gravity, tick_seconds }
+import ./vector { Vector }
+
+// In the air, every piece counts as a ball of this radius.
+const piece_radius = 12.0
+const head_radius = 15.0
+const bounciness = 0.6
+
+// A piece that's this close below a rim has gone in, and one that's lower has hit the wicker.
+const mouth_depth = 24.0
+const hook_reach = 14.0
+
+// An eraser bounces what hits it, and an ink blot swallows it.
+pub type Hazard = eraser | blot
+pub data Obstacle { hazard: Hazard, center: Vector, radius: F64 }
+
+pub data Surroundings {
+  near: Balloon,
+  far: Balloon,
+  rope: Rope,
+  head: Vector,
+  obstacles: List<Obstacle>,
+}
+
+pub type Contact = bounce | basket(Side) | rope(Spot) | head | blot | edge
+
+// The velocity of the lob that would come down through `target` if there were no air.
+pub fn lob(from: Vector, target: Vector) -> Vector {
+  top = min(from.y, target.y) - 30.0 - 0.2 * (target.x - from.x).abs()
+  seconds_up = (2.0 * (from.y - top) / gravity).sqrt()
+  seconds_down = (2.0 * (target.y - top) / gravity).sqrt()
+  Vector((target.x - from.x) / (seconds_up + seconds_down), -gravity * seconds_up)
+}
+
+// Moves a piece on by one tick. Moving air pushes it, and still air doesn't slow it.
+pub fn glide(edit flight: Flight, kind: Kind, air: Vector) {
+  flight.velocity += (Vector(0.0, gravity) + air * kind.sail) * tick_seconds
+  flight.position += flight.velocity * tick_seconds
+  flight.age += 1
+}
+
+// Finds what a piece has run into. If that's something springy, the piece bounces off it.
+pub fn collide(edit flight: Flight, kind: Kind, around: Surroundings) -> Contact? {
+  if meet_balloon(edit flight, around.near, :near) is some(contact) { return contact }
+  if meet_balloon(edit flight, around.far, :far) is some(contact) { return contact }
+  for obstacle in around.obstacles {
+    if meet_obstacle(edit flight, obstacle) is some(contact) { return contact }
+  }
+
+  if lands_on_head(flight, around.head) { return Contact.head }
+  if kind.has_hook and caught_at(flight, around.rope) is some(spot) { return Contact.rope(spot) }
+  if flight.position.y > sheet.height + 40.0 { return Contact.edge }
+  none
+}
+
+fn meet_balloon(edit flight: Flight, balloon: Balloon, side: Side) -> Contact? {
+  if bounce_off(edit flight, balloon.envelope, envelope_radius) { return Contact.bounce }
+
+  offset = flight.position - balloon.rim
+  is_touching =
+    offset.x.abs() < basket_half_width + piece_radius / 2.0 and 0.0 <= offset.y < basket_depth
+  if not is_touching { return none }
+  if offset.y < mouth_depth { return Contact.basket(side) }
+  if offset.x * flight.velocity.x >= 0.0 { return none }
+  flight.velocity.x *= -bounciness / 2.0
+  Contact.bounce
+}
+
+fn meet_obstacle(edit flight: Flight, obstacle: Obstacle) -> Contact? {
+  match obstacle.hazard {
+    :eraser => if bounce_off(edit flight, obstacle.center, obstacle.radius) {
+      return Contact.bounce
+    }
+    :blot => if flight.position.distance_to(obstacle.center) < obstacle.radius {
+      return Contact.blot
+    }
+  }
+
+  none
+}
+
+// Returns false if the piece isn't heading into the circle.
+fn bounce_off(edit flight: Flight, center: Vector, radius: F64) -> Bool {
+  outward = flight.position - center
+  approach = flight.velocity.dot(outward)
+  if approach >= 0.0 or outward.length() >= radius + piece_radius { return false }
+  flight.velocity -= outward * ((1.0 + bounciness) * approach / outward.dot(outward))
+  true
+}
+
+// A piece starts out beside his head, so it only counts once it has had time to come back.
+fn lands_on_head(flight: Flight, head: Vector) -> Bool {
+  flight.age > sheet.ticks_per_second / 2
+    and flight.position.y < head.y
+    and flight.position.distance_to(head) < head_radius + piece_radius
+}
+
+fn caught_at(flight: Flight, rope: Rope) -> Spot? {
+  along = (flight.position.x - rope.from.x) / rope.span()
+  if not (0.0 < along < 1.0 and flight.velocity.y > 0.0) { return none }
+  below = flight.position.y - rope.point(along).y
+  if 0.0 <= below < hook_reach { rig.spot_at(along) } else { none }
+}
