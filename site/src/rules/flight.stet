@@ -21,7 +21,7 @@ pub data Surroundings {
   near: Balloon,
   far: Balloon,
   rope: Rope,
-  head: Vector,
+  head: Vector?,
   obstacles: List<Obstacle>,
 }
 
@@ -50,7 +50,7 @@ pub fn collide(edit flight: Flight, kind: Kind, around: Surroundings) -> Contact
     if meet_obstacle(edit flight, obstacle) is some(contact) { return contact }
   }
 
-  if lands_on_head(flight, around.head) { return Contact.head }
+  if around.head is some(head) and lands_on_head(edit flight, head) { return Contact.head }
   if kind.has_hook and caught_at(flight, around.rope) is some(spot) { return Contact.rope(spot) }
   if flight.position.y > sheet.height + 40.0 { return Contact.edge }
   none
@@ -92,10 +92,10 @@ fn bounce_off(edit flight: Flight, center: Vector, radius: F64) -> Bool {
 }
 
 // A piece starts out beside his head, so it only counts once it has had time to come back.
-fn lands_on_head(flight: Flight, head: Vector) -> Bool {
+fn lands_on_head(edit flight: Flight, head: Vector) -> Bool {
   flight.age > sheet.ticks_per_second / 2
     and flight.position.y < head.y
-    and flight.position.distance_to(head) < head_radius + piece_radius
+    and bounce_off(edit flight, head, head_radius)
 }
 
 fn caught_at(flight: Flight, rope: Rope) -> Spot? {

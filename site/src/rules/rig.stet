@@ -36,10 +36,11 @@ pub type Rig {
   far_swing: Spring,
   near_drift: F64,
   far_drift: F64,
+  pub readonly burst: Side? = none,
 }
 
 // The level, less the datum, and the tilt at which this load would settle.
-fn settled(pieces: [Piece], rider: Spot) -> (F64, F64) {
+fn settled(pieces: [Piece], rider: Spot?) -> (F64, F64) {
   near = F64(weight.depth(pieces, rider, :near)) / 1e6
   far = F64(weight.depth(pieces, rider, :far)) / 1e6
   ((near + far) / 2.0, (far - near) / 2.0)
@@ -68,7 +69,7 @@ pub fn Rig.new(level: F64, pieces: [Piece], rider: Spot, weather: Weather) -> Ri
   }
 }
 
-pub fn Rig.step(edit self, pieces: [Piece], rider: Spot, weather: Weather, tick: Int) {
+pub fn Rig.step(edit self, pieces: [Piece], rider: Spot?, weather: Weather, tick: Int) {
   (sunk, tilt) = settled(pieces, rider)
   @level.pull(@datum + sunk, 0.6, 1.4)
   @tilt.pull(tilt, 7.0, 3.2)
@@ -76,6 +77,22 @@ pub fn Rig.step(edit self, pieces: [Piece], rider: Spot, weather: Weather, tick:
   @far_swing.pull(lean(:far, weather, tick), 6.0, 1.2)
   @near_drift = drift(:near, tick)
   @far_drift = drift(:far, tick)
+}
+
+// Bursts a balloon that has reached the spikes.
+pub fn Rig.prick(edit self) {
+  @burst = Side.all.first_where(side => @balloon(side).headroom() < 0.0)
+}
+
+// Once a trial has been judged, a burst balloon sinks, and a whole one just nudges the binding.
+pub fn Rig.wind_down(edit self) {
+  if @burst is some(side) {
+    @level.rate += 260.0 * tick_seconds
+    @tilt.rate += (if side == :near { -1300.0 } else { 1300.0 }) * tick_seconds
+  }
+
+  overlap = -min(@balloon(:near).headroom(), @balloon(:far).headroom())
+  if overlap > 0.0 { @level = Spring { value: @level.value + overlap } }
 }
 
 // Something has landed in a basket, which dips and swings away from the blow.
@@ -104,9 +121,13 @@ pub data Dent { along: F64, kilograms: Int }
 
 pub data Rope { from: Vector, to: Vector, dents: List<Dent> }
 
-// The rope as it hangs with the professor at `along`.
-pub fn Rig.rope(self, pieces: [Piece], along: F64) -> Rope {
-  var dents: List<Dent> = [Dent { along, kilograms: weight.rolling_kilograms(pieces) }]
+// The rope as it hangs with the professor at `rider`.
+pub fn Rig.rope(self, pieces: [Piece], rider: F64?) -> Rope {
+  var dents = List<Dent>()
+  if rider is some(along) {
+    dents.push(Dent { along, kilograms: weight.rolling_kilograms(pieces) })
+  }
+
   for piece in pieces {
     if piece.place is :rope(spot) {
       dents.push(Dent { along: F64(spot) / 1000.0, kilograms: piece.kind.kilograms })

@@ -11,15 +11,17 @@ const sinking = 2000
 const tipping = 750
 
 // The grams that one balloon bears of a weight on the rope, by the law of the lever.
-fn share(kilograms: Kilograms, spot: Spot, side: Side) -> Int {
+fn share(kilograms: Kilograms, resting_at: Spot?, side: Side) -> Int {
+  spot = resting_at else return 0
   match side {
     :near => kilograms * (1000 - spot)
     :far => kilograms * spot
   }
 }
 
-// The grams that one balloon bears of a piece, while the professor is at `rider`.
-fn burden(piece: Piece, rider: Spot, side: Side) -> Int {
+// The grams that one balloon bears of a piece. `rider` is where the professor is, and it's none
+// once he has fallen off.
+fn burden(piece: Piece, rider: Spot?, side: Side) -> Int {
   match piece.place {
     :held => share(piece.kind.kilograms, rider, side)
     :rope(spot) => share(piece.kind.kilograms, spot, side)
@@ -29,12 +31,12 @@ fn burden(piece: Piece, rider: Spot, side: Side) -> Int {
 }
 
 // All the grams that one balloon bears.
-pub fn load(pieces: [Piece], rider: Spot, side: Side) -> Int {
+pub fn load(pieces: [Piece], rider: Spot?, side: Side) -> Int {
   share(professor_kilograms, rider, side) + pieces.sum(piece => burden(piece, rider, side))
 }
 
 // How far down the load would bring a balloon once it had settled, in millionths of a unit.
-pub fn depth(pieces: [Piece], rider: Spot, side: Side) -> Int {
+pub fn depth(pieces: [Piece], rider: Spot?, side: Side) -> Int {
   near = load(pieces, rider, :near)
   far = load(pieces, rider, :far)
   excess = if side == :near { near - far } else { far - near }

@@ -1,0 +1,209 @@
+// One attempt at a crossing, from the peg to its outcome.
+import ./equipment { Flight, Kind, Piece, Place, Side }
+import ./flight { Contact, Obstacle, Surroundings }
+import ./rig { Rig, Rope, spot_at }
+import ./sheet
+import ./unicycle { Unicycle, gentle_speed, peg }
+import ./vector { Vector }
+import ./weather { Weather }
+import ./weight
+
+// How long he waits at the peg with empty hands before he admits defeat.
+const patience_ticks = 3 * sheet.ticks_per_second
+
+// How near a hanging piece has to be for him to scoop it up, in thousandths of the rope.
+const reach = 12
+
+// `level` is the height at which the baskets start.
+pub data Setup {
+  pieces: List<Piece>,
+  level: F64 = 490.0,
+  weather: Weather = Weather {},
+  obstacles: List<Obstacle> = [],
+}
+
+// Speeds are in centimeters a second.
+pub type Outcome =
+  | arrived(speed: Int)
+  | crashed(speed: Int)
+  | rolled_back
+  | bonked(Kind)
+  | burst
+  | stranded
+
+// Something to see or hear.
+pub type Happening = threw | met(Contact) | scooped | ended(Outcome)
+pub data Event { happening: Happening, position: Vector }
+
+pub type Trial {
+  pub readonly weather: Weather,
+  pub readonly obstacles: List<Obstacle>,
+  pub readonly pieces: List<Piece>,
+  pub readonly rig: Rig,
+  pub readonly unicycle: Unicycle = Unicycle {},
+  pub readonly tick: Int = 0,
+  pub readonly outcome: Outcome? = none,
+  idle_ticks: Int = 0,
+  events: List<Event> = [],
+}
+  claim if @outcome is some(outcome) { is_fair(outcome, @unicycle) }
+
+// He arrives or crashes only at the far basket, and which it is depends on his real speed.
+spec fn is_fair(outcome: Outcome, wheel: Unicycle) -> Bool {
+  match outcome {
+    :arrived(speed) =>
+      wheel.along >= 1.0 and speed == wheel.centimeters_per_second() and speed <= 120
+    :crashed(speed) =>
+      wheel.along >= 1.0 and speed == wheel.centimeters_per_second() and speed > 120
+    else => true
+  }
+}
+
+pub fn Trial.new(setup: Setup) -> Trial {
+  Trial {
+    weather: setup.weather,
+    obstacles: setup.obstacles,
+    pieces: setup.pieces,
+    rig: Rig(setup.level, setup.pieces, spot_at(peg), setup.weather),
+  }
+}
+
+pub fn Trial.has_fallen(self) -> Bool { @outcome is some(outcome) and outcome is not :arrived(_) }
+
+fn Trial.rider(self) -> F64? {
+  if @has_fallen() { none } else { @unicycle.along }
+}
+
+pub fn Trial.rope(self) -> Rope { @rig.rope(@pieces, @rider()) }
+
+// Where the tire touches the rope.
+pub fn Trial.foot(self) -> Vector { @rope().point(@unicycle.along) }
+pub fn Trial.hands(self) -> Vector { @foot() + Vector(14.0, -76.0) }
+
+pub fn Trial.can_throw(self, index: Int) -> Bool {
+  @outcome is none and 0 <= index < @pieces.size and @pieces[index].place is :held
+}
+
+// Lobs a piece at `target`. This does nothing unless he's riding, and has that piece in his arms.
+pub fn Trial.throw(edit self, index: Int, target: Vector) {
+  claim if not old @can_throw(index) { identical(self, old self) }
+
+  if not @can_throw(index) { return }
+  position = @hands()
+  velocity = flight.lob(position, target)
+  @pieces[index].place = :flying(Flight { position, velocity })
+  @unicycle.speed += unicycle.kick(
+    velocity.x,
+    @pieces[index].kind.kilograms,
+    weight.rolling_kilograms(@pieces),
+  )
+  @events.push(Event { happening: :threw, position })
+}
+
+// Moves everything on by one tick.
+pub fn Trial.step(edit self) {
+  // An outcome is final.
+  claim if old @outcome is some(outcome) { @outcome == outcome }
+
+  @tick += 1
+  @rig.step(@pieces, @rider().map(spot_at), @weather, @tick)
+  for index in 0..@pieces.size { @fly(index) }
+  if @outcome is not none {
+    @rig.wind_down()
+    return
+  }
+
+  @rig.prick()
+  @unicycle.roll(@rope())
+  for index in 0..@pieces.size { @scoop(index) }
+  if @verdict() is some(outcome) {
+    @finish(outcome)
+  } else if @unicycle.along <= peg {
+    @rest_on_peg()
+  }
+}
+
+// Hands over all that has happened since the last call.
+pub fn Trial.take_events(edit self) -> List<Event> { replace(edit @events, []) }
+
+fn Trial.surroundings(self) -> Surroundings {
+  Surroundings {
+    near: @rig.balloon(:near),
+    far: @rig.balloon(:far),
+    rope: @rope(),
+    head: if @outcome is none { @foot() + Vector(-6.0, -100.0) } else { none },
+    obstacles: @obstacles,
+  }
+}
+
+fn Trial.fly(edit self, index: Int) {
+  kind = @pieces[index].kind
+  :flying(before) = @pieces[index].place else return
+  var moved = copy before
+  flight.glide(edit moved, kind, @weather.air(@tick, before.position))
+  contact = flight.collide(edit moved, kind, @surroundings())
+  @pieces[index].place = place_after(moved, contact)
+
+  met = contact else return
+  @events.push(Event { happening: :met(met), position: moved.position })
+  if met is :basket(side) { @rig.jolt(side, moved.velocity * F64(kind.kilograms)) }
+  if met is :head { @finish(:bonked(kind)) }
+}
+
+fn place_after(moved: Flight, contact: Contact?) -> Place {
+  match contact {
+    some(:basket(side)) => :basket(side)
+    some(:rope(spot)) => :rope(spot)
+    some(:blot | :edge) => :lost
+    some(:bounce | :head) | none => :flying(moved)
+  }
+}
+
+// He picks up whatever hangs in his way, and shares his momentum with it.
+fn Trial.scoop(edit self, index: Int) {
+  proved require @outcome is none
+
+  :rope(spot) = @pieces[index].place else return
+  if (spot - spot_at(@unicycle.along)).abs() > reach { return }
+  before = weight.rolling_kilograms(@pieces)
+  @pieces[index].place = :held
+  @unicycle.speed *= F64(before) / F64(weight.rolling_kilograms(@pieces))
+  @events.push(Event { happening: :scooped, position: @foot() })
+}
+
+fn Trial.verdict(self) -> Outcome? {
+  speed = @unicycle.centimeters_per_second()
+  if @rig.burst is not none { return Outcome.burst }
+  if @unicycle.along >= 1.0 {
+    return if speed <= gentle_speed { Outcome.arrived(speed) } else { Outcome.crashed(speed) }
+  }
+
+  if @unicycle.along <= peg and speed > gentle_speed { return Outcome.rolled_back }
+  if @idle_ticks >= patience_ticks { return Outcome.stranded }
+  none
+}
+
+fn Trial.rest_on_peg(edit self) {
+  proved require @outcome is none
+
+  @unicycle.speed = 0.0
+  if not @pieces.any(piece => piece.place is :held | :flying(_)) { @idle_ticks += 1 }
+}
+
+fn Trial.finish(edit self, outcome: Outcome) {
+  proved require is_fair(outcome, @unicycle)
+
+  if @outcome is not none { return }
+  position = @hands()
+  @events.push(Event { happening: :ended(outcome), position: @foot() })
+  @outcome = outcome
+  if not @has_fallen() { return }
+
+  // The stack scatters as he falls.
+  for index in 0..@pieces.size {
+    velocity = Vector(@unicycle.speed + 110.0 * F64(index % 3 - 1), -200.0 - 40.0 * F64(index))
+    if @pieces[index].place is :held {
+      @pieces[index].place = :flying(Flight { position, velocity })
+    }
+  }
+}

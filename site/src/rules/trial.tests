@@ -1,0 +1,109 @@
+fn holding(kinds: [Kind], weather: Weather = Weather {}) -> Trial {
+  Trial(Setup { pieces: kinds.map(kind => Piece { kind }), weather })
+}
+
+fn run(edit trial: Trial, seconds: Int) {
+  for _ in 0..seconds * 180 { trial.step() }
+}
+
+fn throw_to(edit trial: Trial, index: Int, side: Side) {
+  trial.throw(index, trial.rig.balloon(side).rim)
+}
+
+const overboard = Vector(560.0, 700.0)
+
+test "left alone, he stays against the peg" {
+  var trial = holding([:anvil, :globe])
+  run(edit trial, 30)
+  expect trial.unicycle == Unicycle { along: 0.25, speed: 0.0 } and trial.outcome is none
+}
+
+test "an anvil in the far basket sets him off, and with nothing lobbed back he crashes" {
+  var trial = holding([:anvil, :microscope, :globe])
+  throw_to(edit trial, 0, :far)
+  run(edit trial, 4)
+  expect trial.pieces[0].place == :basket(:far) and trial.unicycle.speed > 0.0
+  run(edit trial, 20)
+  expect trial.outcome is some(:crashed(_))
+}
+
+test "each throw kicks him the other way, and a heavier thing kicks harder" {
+  kicks = [(0, Side.near), (1, Side.near), (1, Side.far), (0, Side.far)].map(((index, side)) => {
+    var trial = holding([:anvil, :flask])
+    throw_to(edit trial, index, side)
+    trial.unicycle.speed
+  })
+
+  expect kicks[0] > kicks[1] > 0.0 > kicks[2] > kicks[3]
+}
+
+test "a kick can't tip him over a peg that he's already leaning on" {
+  var trial = holding([:anvil])
+  trial.throw(0, Vector(1280.0, 300.0))
+  run(edit trial, 1)
+  expect trial.outcome is none
+}
+
+test "enough misses lift a balloon into the binding" {
+  var trial = holding([:anvil, :microscope, :globe])
+  trial.throw(2, overboard)
+  run(edit trial, 15)
+  expect trial.outcome is none
+  trial.throw(0, overboard)
+  run(edit trial, 15)
+  expect trial.outcome == Outcome.burst and trial.rig.burst == Side.far
+}
+
+test "with nothing left to throw, he's stranded" {
+  var trial = holding([:flask])
+  trial.throw(0, overboard)
+  run(edit trial, 3)
+  expect trial.outcome is none
+  run(edit trial, 3)
+  expect trial.outcome == Outcome.stranded
+}
+
+test "a thing that's thrown straight up returns" {
+  var trial = holding([:kettle, :globe])
+  trial.throw(0, trial.hands() + Vector(0.0, -150.0))
+  run(edit trial, 3)
+  expect trial.outcome == Outcome.bonked(:kettle)
+}
+
+test "a magnet on the rope tilts the way, and he slows as he scoops it up" {
+  var trial = holding([:magnet])
+  trial.throw(0, trial.rope().point(0.85))
+  run(edit trial, 3)
+  expect trial.pieces[0].place is :rope(_)
+  var speed = 0.0
+  while trial.pieces[0].place is not :held {
+    speed = trial.unicycle.speed
+    trial.step()
+  }
+
+  expect speed > 30.0 and (trial.unicycle.speed - speed * 40.0 / 95.0).abs() < 1.0
+}
+
+type Index = Int where -1 <= it <= 4
+type Across = Int where 0 <= it <= 32
+type Down = Int where 0 <= it <= 18
+data Throw { wait_ticks: u8, index: Index, across: Across, down: Down }
+
+test "whatever he throws, he stays on the rope's span and everything comes down" (
+  throws: List<Throw>,
+  breeze: i8,
+) {
+  weather = Weather { breeze: 2.0 * F64(breeze), gusts: 150.0, burner_x: 640.0 }
+  var trial = holding([:anvil, :goose, :kettle, :flask], weather: weather)
+  for throw in throws[..min(throws.size, 8)] {
+    for _ in 0..Int(throw.wait_ticks) { trial.step() }
+    trial.throw(throw.index, Vector(F64(throw.across), F64(throw.down)) * 40.0)
+    expect 0.25 <= trial.unicycle.along <= 1.0
+  }
+
+  last_throw = trial.tick
+  while trial.pieces.any(piece => piece.place is :flying(_)) {
+    trial.step()
+    expect trial.tick - last_throw < 20 * 180
+  }
+}

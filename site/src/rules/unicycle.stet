@@ -1,0 +1,36 @@
+// The unicycle has no pedals or brakes. Only slopes, kicks and a stiff bearing change its speed.
+import ./rig { Rope }
+import ./sheet { tick_seconds }
+
+// He starts against a clothes peg, which keeps him from rolling back into the near basket.
+pub const peg = 0.25
+
+// The fastest arrival that's gentle, in centimeters a second. The peg can't stop more than this
+// either.
+pub const gentle_speed = 120
+
+const slope_pull = 380.0
+const bearing_drag = 0.5
+
+// His wobbling soaks up all but this share of a throw's momentum.
+const recoil = 0.11
+
+// `speed` is in units a second, and is positive toward the far basket.
+pub data Unicycle { along: F64 = peg, speed: F64 = 0.0 }
+
+pub fn Unicycle.roll(edit self, rope: Rope) {
+  // A peg that he's already leaning on takes any backward kick.
+  if @along <= peg { @speed = max(@speed, 0.0) }
+  @speed += (slope_pull * rope.slope(@along) - bearing_drag * @speed) * tick_seconds
+  @along = (@along + @speed * tick_seconds / rope.span()).clamp(peg, 1.0)
+}
+
+// The page shows this very number, so a verdict never disagrees with it.
+pub fn Unicycle.centimeters_per_second(self) -> Int {
+  (@speed.abs() * 100.0 / sheet.units_per_meter).round().to_int_clamped(low: 0)
+}
+
+// The change in his speed when he throws something at `throw_speed` along the rope.
+pub fn kick(throw_speed: F64, thrown_kilograms: Int, rolling_kilograms: Int) -> F64 {
+  -recoil * throw_speed * F64(thrown_kilograms) / F64(rolling_kilograms)
+}
