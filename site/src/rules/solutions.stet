@@ -1,0 +1,66 @@
+// A worked solution for each crossing. The tests replay them, and so does the page for a player
+// who's stuck.
+import ./crossings { Crossing }
+import ./sheet
+import ./trial { Trial }
+import ./vector { Vector }
+
+pub data Throw { tick: Int, index: Int, target: Vector }
+
+pub fn solution(crossing: Crossing) -> List<Throw> {
+  match crossing {
+    :first_principles => [at(1.5, 0, 1075, 430), at(7.8, 1, 175, 460), at(9.2, 2, 175, 440)]
+    :stiff_breeze => [
+      at(1.5, 0, 1105, 430), at(7.8, 1, 220, 460), at(8.9, 2, 273, 440), at(10.0, 3, 325, 440),
+    ]
+    :kettles => [
+      at(1.5, 0, 1090, 440), at(2.4, 2, 770, 470), at(7.6, 1, 205, 460), at(10.5, 2, 265, 450),
+    ]
+    :gusts => [
+      at(1.5, 0, 1015, 430), at(2.6, 3, 1105, 430), at(11.5, 1, 235, 460), at(12.7, 2, 55, 440),
+      at(14.0, 4, 138, 440),
+    ]
+    :errata => [
+      at(1.5, 0, 963, 270), at(8.8, 1, 160, 460), at(10.0, 2, 183, 430), at(11.0, 3, 198, 430),
+    ]
+    :hot_air => [
+      at(1.5, 0, 1030, 430), at(2.7, 4, 925, 430), at(8.4, 3, 115, 470), at(9.9, 1, 175, 450),
+      at(11.2, 2, 190, 440),
+    ]
+    :one_magnet => [at(1.5, 0, 835, 479), at(15.3, 0, 688, 505)]
+    :peer_review => [
+      at(1.5, 0, 1060, 450), at(8.7, 1, 123, 450), at(9.7, 2, 168, 440), at(10.7, 3, 183, 430),
+      at(11.7, 4, 93, 430),
+    ]
+    :publish => [
+      at(1.5, 0, 1038, 380), at(2.3, 3, 1060, 390), at(6.8, 1, 175, 390), at(8.4, 2, 183, 380),
+      at(9.6, 4, 333, 380),
+    ]
+  }
+}
+
+fn at(seconds: F64, index: Int, x: Int, y: Int) -> Throw {
+  tick = (seconds * F64(sheet.ticks_per_second)).round().to_int_clamped()
+  Throw { tick, index, target: Vector(F64(x), F64(y)) }
+}
+
+// Moves a trial on by one tick, having made any throw that's due.
+pub fn follow(edit trial: Trial, throws: [Throw]) {
+  for throw in throws {
+    if throw.tick == trial.tick { trial.throw(throw.index, throw.target) }
+  }
+
+  trial.step()
+}
+
+fn replay(crossing: Crossing, throws: [Throw]) -> Trial {
+  var trial = Trial(crossing.setup())
+  while trial.outcome is none and trial.tick < 90 * 180 { follow(edit trial, throws) }
+  trial
+}
+
+// The compiler plays each solution through, so a build can't have a crossing that's impossible.
+const outcomes = Crossing.all.map(crossing => replay(crossing, solution(crossing)).outcome)
+
+// Every crossing can be finished gently with the objects supplied.
+claim every outcome in outcomes { outcome is some(:arrived(_)) }

@@ -1,0 +1,42 @@
+import ./weather { cycle_ticks }
+
+fn shifted(crossing: Crossing, ticks: Int, x: F64) -> List<Throw> {
+  solution(crossing).map(throw => Throw {
+    ..throw,
+    tick: throw.tick + ticks,
+    target: throw.target + Vector(x, 0.0),
+  })
+}
+
+test "every crossing can be finished well under the gentle speed, with nothing lost" {
+  crossing = each(Crossing.all)
+  trial = replay(crossing, solution(crossing))
+  expect trial.outcome is some(:arrived(0..=90))
+  expect not trial.pieces.any(piece => piece.place is :lost | :flying(_))
+}
+
+test "a person who's a fifth of a second and ten units out still arrives gently" {
+  crossing = each(Crossing.all)
+  expect replay(crossing, shifted(crossing, each(-36, 36), each(-10.0, 10.0))).outcome
+    is some(:arrived(_))
+}
+
+test "waiting spoils nothing, since the same weather comes round again" {
+  crossing = each(Crossing.all)
+  expect replay(crossing, shifted(crossing, each(1, 3) * cycle_ticks, 0.0)).outcome
+    is some(:arrived(_))
+}
+
+test "every crossing starts uphill, and stays so until he throws something" {
+  var trial = Trial(each(Crossing.all).setup())
+  for _ in 0..2 * cycle_ticks {
+    trial.step()
+    expect trial.rope().slope(trial.unicycle.along) < 0.0 and trial.outcome is none
+  }
+}
+
+test "every crossing ends in a crash if he gets rolling and lobs nothing backward" {
+  crossing = each(Crossing.all)
+  opening = solution(crossing).filter(throw => throw.tick < 3 * 180)
+  expect replay(crossing, opening).outcome is some(:crashed(_))
+}
