@@ -2,6 +2,8 @@
 import browser
 import ./drawing/ink { Pen }
 import ./drawing/paper
+import ./drawing/scene
+import ./game
 import ./rules/sheet
 
 const most_pixels = 2560.0
@@ -22,7 +24,17 @@ fn fit(canvas: HTMLCanvasElement, pen: Pen) -> Bool {
 fn show_paper(canvas: HTMLCanvasElement) {
   pen = canvas.get_context("2d") else return
   loop {
-    if fit(canvas, pen) { paper.draw(pen, :first_principles) }
+    if fit(canvas, pen) { paper.draw(pen, game.crossing) }
+    _ = await Window.next_frame()
+  }
+}
+
+fn show_scene(canvas: HTMLCanvasElement) {
+  pen = canvas.get_context("2d") else return
+  loop {
+    _ = fit(canvas, pen)
+    pen.clear_rect(0, 0, sheet.width, sheet.height + 1.0)
+    scene.draw(pen, game.trial, none)
     _ = await Window.next_frame()
   }
 }
@@ -30,5 +42,6 @@ fn show_paper(canvas: HTMLCanvasElement) {
 pub view Stage() {
   <div class="stage">
     <canvas id="paper" width="0" aria-hidden="true" on.mount={await show_paper(element)}></canvas>
+    <canvas id="scene" width="0" on.mount={await show_scene(element)}></canvas>
   </div>
 }

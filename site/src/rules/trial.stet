@@ -76,9 +76,18 @@ fn Trial.rider(self) -> F64? {
 
 pub fn Trial.rope(self) -> Rope { @rig.rope(@pieces, @rider()) }
 
+pub fn Trial.seconds(self) -> F64 { F64(@tick) * sheet.tick_seconds }
+
+// What a balloon bears, to the nearest kilogram. A half goes to the far side, so that the two
+// figures add up to the whole.
+pub fn Trial.kilograms_on(self, side: Side) -> Int {
+  (weight.load(@pieces, @rider().map(spot_at), side) + (if side == :far { 500 } else { 499 }))
+    / 1000
+}
+
 // Where the tire touches the rope.
 pub fn Trial.foot(self) -> Vector { @rope().point(@unicycle.along) }
-pub fn Trial.hands(self) -> Vector { @foot() + Vector(14.0, -76.0) }
+pub fn Trial.hands(self) -> Vector { @foot() + Vector(22.0, -76.0) }
 
 pub fn Trial.can_throw(self, index: Int) -> Bool {
   @outcome is none and 0 <= index < @pieces.size and @pieces[index].place is :held

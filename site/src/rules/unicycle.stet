@@ -34,3 +34,9 @@ pub fn Unicycle.centimeters_per_second(self) -> Int {
 pub fn kick(throw_speed: F64, thrown_kilograms: Int, rolling_kilograms: Int) -> F64 {
   -recoil * throw_speed * F64(thrown_kilograms) / F64(rolling_kilograms)
 }
+
+pub fn speed_text(centimeters_per_second: Int) -> Text {
+  "{(F64(centimeters_per_second) / 100.0).to_fixed(2)} m/s"
+}
+
+expect speed_text(105) == "1.05 m/s"

@@ -1,0 +1,76 @@
+// All that moves in a trial, drawn from back to front.
+import browser
+import ../rules/equipment { Kind, Side }
+import ../rules/trial { Trial }
+import ../rules/unicycle { gentle_speed, peg, speed_text }
+import ../rules/vector { Vector }
+import ./apparatus
+import ./balloons
+import ./ink { Pen }
+import ./lettering
+import ./professor { Riding }
+
+// `chosen` is the piece that he'll throw next.
+pub fn draw(pen: Pen, trial: Trial, chosen: Int?) {
+  balloons.draw_rope(pen, trial)
+  for side in Side.all { balloons.draw_back(pen, trial, side) }
+  for side in Side.all { balloons.draw_basket(pen, trial, side) }
+  if trial.outcome is none {
+    draw_rider(pen, trial, chosen)
+    draw_speed(pen, trial)
+  }
+
+  draw_flying(pen, trial)
+}
+
+fn is_too_fast(trial: Trial) -> Bool { trial.unicycle.centimeters_per_second() > gentle_speed }
+
+// The chosen piece is in his hands, and the rest are piled on it.
+fn stack(trial: Trial, chosen: Int?) -> List<Kind> {
+  var kinds = List<Kind>()
+  for index, piece in trial.pieces {
+    if piece.place is :held {
+      kinds.insert(if chosen == index { 0 } else { kinds.size }, piece.kind)
+    }
+  }
+
+  kinds
+}
+
+fn draw_rider(pen: Pen, trial: Trial, chosen: Int?) {
+  riding = Riding {
+    stack: stack(trial, chosen),
+    mood: if is_too_fast(trial) { :alarmed } else { :calm },
+    speed: trial.unicycle.speed,
+    distance: (trial.unicycle.along - peg) * trial.rope().span(),
+    seconds: trial.seconds(),
+  }
+
+  lean = 0.025 * (riding.seconds * 3.1).sin() - (riding.speed / 1100.0).clamp(-0.15, 0.15)
+  ink.placed(pen, trial.foot(), turn: lean, () => professor.draw_riding(pen, riding))
+}
+
+// His velocity is marked as it would be in a textbook, and in red once it's too fast to arrive at.
+fn draw_speed(pen: Pen, trial: Trial) {
+  speed = trial.unicycle.centimeters_per_second()
+  if speed < 5 { return }
+  color = if is_too_fast(trial) { ink.red } else { ink.green }
+  middle = trial.foot() + Vector(0.0, 36.0)
+  half = Vector(trial.unicycle.speed / 2.0, 0.0)
+  ink.choose(pen, color, width: 3.0)
+  ink.arrow(pen, middle - half, middle + half)
+  lettering.center(pen, speed_text(speed), middle + Vector(0.0, 40.0), 22.0, color)
+}
+
+fn draw_flying(pen: Pen, trial: Trial) {
+  for piece in trial.pieces {
+    :flying(flight) = piece.place else continue
+    turn = F64(flight.age) / F64(20 + piece.kind.kilograms)
+    ink.placed(
+      pen,
+      flight.position,
+      turn: turn,
+      () => ink.paint(pen, apparatus.picture(piece.kind)),
+    )
+  }
+}
