@@ -45,3 +45,17 @@ main {
   height: 100%;
   border-radius: inherit;
 }
+
+#scene { cursor: crosshair; touch-action: none; outline: none; transition: box-shadow 0.25s; }
+#scene:focus-visible { box-shadow: 0 0 0 2px #ffe58a99; }
+#scene.aiming { box-shadow: inset 0 0 70px #3f6fb54d; }
+
+main > header, main > footer {
+  display: flex;
+  align-items: center;
+  justify-content: space-between;
+  gap: 8px 16px;
+}
+
+main > footer { margin-top: 8px; }
+h1 { min-width: 0; color: var(--paper); font-size: 28px; }

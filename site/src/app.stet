@@ -1,9 +1,21 @@
 // A game in which a unicyclist with no brakes crosses a rope by throwing things.
+import ./clock
+import ./game
+import ./pictures { Handwriting }
 import ./stage { Stage }
+import ./tray { Tray }
+
+task keep_time { await clock.run() }
 
 view Page() {
   <main class="light">
-    <h1>"The Professor Only Rolls Downhill"</h1>
+    <header>
+      <h1><Handwriting text="The Professor Only Rolls Downhill"/></h1>
+    </header>
     <Stage/>
+    <footer>
+      <Tray/>
+      <button on.click={game.restart()}>"Start over"</button>
+    </footer>
   </main>
 }

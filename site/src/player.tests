@@ -14,3 +14,17 @@ pub fn color_at(tab: BrowserTab, canvas: Str, x: F64, y: F64) -> TestColor {
   scale = pixels_per_unit(tab)
   tab.color_at(css(canvas), x * scale, y * scale)
 }
+
+pub fn aim(tab: BrowserTab, x: F64, y: F64) {
+  scale = pixels_per_unit(tab)
+  tab.point_at(css("#scene"), x * scale, y * scale)
+}
+
+pub fn throw(tab: BrowserTab, x: F64, y: F64) {
+  aim(tab, x, y)
+  tab.pointer_down()
+  tab.pointer_up()
+}
+
+pub fn tray(tab: BrowserTab) -> List<Text> { tab.texts(css(".tray button")) }
+pub fn reading(tab: BrowserTab, selector: Str) -> Text { tab.texts(css(selector)).join(" | ") }

@@ -1,10 +1,13 @@
 // The notebook's page.
 import browser
+import ./aiming
+import ./drawing/arc
 import ./drawing/ink { Pen }
 import ./drawing/paper
 import ./drawing/scene
 import ./game
 import ./rules/sheet
+import ./rules/unicycle { speed_text }
 
 const most_pixels = 2560.0
 
@@ -34,14 +37,53 @@ fn show_scene(canvas: HTMLCanvasElement) {
   loop {
     _ = fit(canvas, pen)
     pen.clear_rect(0, 0, sheet.width, sheet.height + 1.0)
-    scene.draw(pen, game.trial, none)
+    scene.draw(pen, game.trial, game.chosen)
+    if aiming.arc is some(foreseen) and aiming.target is some(target) {
+      arc.draw(pen, foreseen, target)
+    }
+
     _ = await Window.next_frame()
   }
 }
 
+pub fn focus() { Window.focus("scene") }
+
 pub view Stage() {
   <div class="stage">
     <canvas id="paper" width="0" aria-hidden="true" on.mount={await show_paper(element)}></canvas>
-    <canvas id="scene" width="0" on.mount={await show_scene(element)}></canvas>
+    <canvas
+      id="scene"
+      width="0"
+      role="application"
+      aria-label="The crossing. Aim with the arrow keys, and throw with Space."
+      aria-describedby="readings"
+      tabindex="0"
+      autofocus
+      class.aiming={aiming.is_aiming}
+      on.mount={await show_scene(element)}
+      on.pointerdown={aiming.press(event)}
+      on.pointermove={aiming.move(event)}
+      on.pointerup={aiming.release(event)}
+      on.pointerleave={aiming.lose(event)}
+      on.pointercancel={aiming.lose(event)}
+      on.contextmenu.prevent={}
+      on.keydown={if event.key == "Escape" { aiming.cancel() } else { aiming.key_down(event) }}
+      on.keyup={aiming.key_up(event)}
+      on.blur={aiming.cancel()}
+    ></canvas>
+    <Readings/>
+  </div>
+}
+
+// The figures on the canvas, for someone who can't see it.
+view Readings() {
+  <div id="readings" class="sr-only">
+    <p id="loads">
+      "Near balloon {game.trial.kilograms_on(:near)} kg, far balloon {game.trial.kilograms_on(:far)} kg"
+    </p>
+    <p id="speed">"Speed {speed_text(game.trial.unicycle.centimeters_per_second())}"</p>
+    <p id="aim" aria-live="polite">
+      if aiming.arc is some(foreseen) { "Aim: {arc.promise(foreseen)}" }
+    </p>
   </div>
 }

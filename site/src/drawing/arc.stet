@@ -1,0 +1,57 @@
+// The dotted aiming arc.
+import browser
+import ../rules/equipment { Place }
+import ../rules/forecast { Forecast }
+import ../rules/vector { Vector }
+import ./ink { Pen, circle }
+import ./lettering
+
+const ticks_per_dot = 8
+
+fn hits_him(arc: Forecast) -> Bool { arc.after.outcome is some(:bonked(_)) }
+
+pub fn promise(arc: Forecast) -> Text {
+  if hits_him(arc) { "mind his head!" } else { destination(arc.landing) }
+}
+
+table destination(landing: Place) -> Str {
+  :basket(:near) => "near basket"
+  :basket(:far)  => "far basket"
+  :rope(_)       => "hooks the rope"
+  :held          => "he scoops it up"
+  else           => "a miss"
+}
+
+pub fn draw(pen: Pen, arc: Forecast, target: Vector) {
+  color = if arc.landing is :lost or hits_him(arc) { ink.red } else { ink.green }
+  var dots = ""
+  for tick in ticks_per_dot..arc.path.size by ticks_per_dot {
+    dots.add(circle(arc.path[tick].x, arc.path[tick].y, 3.4))
+  }
+
+  ink.fill(pen, color, dots)
+  ink.choose(pen, color)
+
+  // The basket is outlined where it will be when the piece gets there.
+  if arc.landing is :basket(side) {
+    ink.placed(pen, arc.after.rig.balloon(side).rim, () => {
+      ink.dashed(pen, () => ink.stroke(pen, "M-59 -4L-52 59H52L59 -4"))
+    })
+  }
+
+  ink.placed(
+    pen,
+    target,
+    () => ink.stroke(pen, circle(0.0, 0.0, 9.0) + "M-16 0H-5M5 0H16M0 -16V-5M0 5V16"),
+  )
+
+  // The label is at the top of the arc, where no finger covers it.
+  top = arc.path.min_by(point => point.y) else return
+  lettering.center(
+    pen,
+    promise(arc),
+    Vector(top.x.clamp(90.0, 1190.0), max(top.y - 14.0, 190.0)),
+    19.0,
+    color,
+  )
+}

@@ -1,0 +1,10 @@
+svg {
+  display: block;
+  stroke: currentColor;
+  stroke-width: 2;
+  stroke-linecap: round;
+  stroke-linejoin: round;
+}
+
+.apparatus { width: 46px; height: 36px; }
+.handwriting { height: 1.35em; max-width: 100%; fill: none; }

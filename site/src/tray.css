@@ -1,0 +1,21 @@
+.tray { display: flex; flex-wrap: wrap; gap: 6px; }
+
+button {
+  display: flex;
+  align-items: center;
+  gap: 4px;
+  width: 136px;
+  padding: 7px 6px;
+  border-radius: 4px 14px 14px 4px;
+  background: var(--paper);
+  color: var(--ink);
+  box-shadow: 0 2px 5px #0006;
+  line-height: 1.2;
+  text-align: start;
+  white-space: nowrap;
+  transition: translate 0.12s, background 0.12s;
+}
+
+button[aria-pressed="true"] { background: var(--yellow); translate: 0 -4px; rotate: -1.5deg; }
+button:disabled { opacity: 0.5; box-shadow: none; }
+b, small { display: block; color: inherit; font-size: 14px; }
