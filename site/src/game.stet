@@ -1,7 +1,12 @@
 // The state of play.
+import ./drawing/ending { Ending }
 import ./rules/crossings { Crossing }
-import ./rules/trial { Trial }
+import ./rules/remarks { Grade }
+import ./rules/sheet
+import ./rules/trial { Outcome, Trial }
 import ./rules/vector { Vector }
+
+pub data Report { note: Text, advice: Text, grade: Grade? }
 
 pub var crossing = Crossing.first_principles
 pub var trial = Trial(Crossing.first_principles.setup())
@@ -9,7 +14,18 @@ pub var trial = Trial(Crossing.first_principles.setup())
 // The piece that he'll throw next.
 pub var chosen: Int? = 0
 
+// These are set when the trial ends.
+pub var finale: Ending? = none
+var report: Report? = none
+
+// The report waits until the player has seen what happened.
+pub live shown_report = if (@finale?.seconds else 0.0) > 1.1 { @report } else { none }
+
+var trial_count = 0
+
 pub fn restart() {
+  @finale = none
+  @report = none
   @trial = Trial(@crossing.setup())
   @chosen = 0
 }
@@ -28,6 +44,20 @@ pub fn throw(target: Vector) {
 pub fn step() {
   @trial.step()
   refill_hands()
+  if edit @finale is some(ended) { ended.seconds += sheet.tick_seconds }
+  for event in @trial.take_events() {
+    if event.happening is :ended(outcome) { conclude(outcome, event.position) }
+  }
+}
+
+fn conclude(outcome: Outcome, foot: Vector) {
+  @trial_count += 1
+  @finale = Ending(outcome, foot)
+  @report = Report {
+    note: remarks.note(@trial_count, @trial),
+    advice: remarks.advice(@trial),
+    grade: remarks.grade(@trial),
+  }
 }
 
 // A choice stands for as long as it can, so scooping something up doesn't spoil the player's aim.

@@ -28,3 +28,18 @@ pub fn throw(tab: BrowserTab, x: F64, y: F64) {
 
 pub fn tray(tab: BrowserTab) -> List<Text> { tab.texts(css(".tray button")) }
 pub fn reading(tab: BrowserTab, selector: Str) -> Text { tab.texts(css(selector)).join(" | ") }
+
+// Plays the first crossing as its briefing says, straight after it has opened.
+pub fn cross_gently(tab: BrowserTab) {
+  throw(tab, 1090.0, 430.0)
+  wait(6s)
+  throw(tab, 190.0, 460.0)
+  wait(1400ms)
+  throw(tab, 190.0, 450.0)
+  wait(12s)
+}
+
+pub fn knock_him_off(tab: BrowserTab) {
+  throw(tab, 465.0, 300.0)
+  wait(2800ms)
+}

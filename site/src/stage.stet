@@ -8,6 +8,7 @@ import ./drawing/scene
 import ./game
 import ./rules/sheet
 import ./rules/unicycle { speed_text }
+import ./verdict { Verdict }
 
 const most_pixels = 2560.0
 
@@ -37,7 +38,7 @@ fn show_scene(canvas: HTMLCanvasElement) {
   loop {
     _ = fit(canvas, pen)
     pen.clear_rect(0, 0, sheet.width, sheet.height + 1.0)
-    scene.draw(pen, game.trial, game.chosen)
+    scene.draw(pen, game.trial, game.chosen, game.finale)
     if aiming.arc is some(foreseen) and aiming.target is some(target) {
       arc.draw(pen, foreseen, target)
     }
@@ -72,6 +73,7 @@ pub view Stage() {
       on.blur={aiming.cancel()}
     ></canvas>
     <Readings/>
+    if game.shown_report is some(report) { <Verdict report={report}/> }
   </div>
 }
 

@@ -3,6 +3,7 @@
 button {
   display: flex;
   align-items: center;
+  justify-content: start;
   gap: 4px;
   width: 136px;
   padding: 7px 6px;

@@ -6,15 +6,18 @@ import ../rules/unicycle { gentle_speed, peg, speed_text }
 import ../rules/vector { Vector }
 import ./apparatus
 import ./balloons
+import ./ending { Ending }
 import ./ink { Pen }
 import ./lettering
 import ./professor { Riding }
 
 // `chosen` is the piece that he'll throw next.
-pub fn draw(pen: Pen, trial: Trial, chosen: Int?) {
+pub fn draw(pen: Pen, trial: Trial, chosen: Int?, finale: Ending?) {
   balloons.draw_rope(pen, trial)
   for side in Side.all { balloons.draw_back(pen, trial, side) }
+  if finale is some(ended) and not trial.has_fallen() { ending.draw_arrival(pen, trial, ended) }
   for side in Side.all { balloons.draw_basket(pen, trial, side) }
+  if finale is some(ended) and trial.has_fallen() { ending.draw_fall(pen, ended) }
   if trial.outcome is none {
     draw_rider(pen, trial, chosen)
     draw_speed(pen, trial)

@@ -53,7 +53,7 @@ pub fn follow(edit trial: Trial, throws: [Throw]) {
   trial.step()
 }
 
-fn replay(crossing: Crossing, throws: [Throw]) -> Trial {
+pub fn replay(crossing: Crossing, throws: [Throw]) -> Trial {
   var trial = Trial(crossing.setup())
   while trial.outcome is none and trial.tick < 90 * 180 { follow(edit trial, throws) }
   trial

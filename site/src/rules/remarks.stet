@@ -1,0 +1,65 @@
+// What the professor writes about a trial, and the mark that it earns.
+import ./trial { Trial }
+import ./unicycle { speed_text }
+
+// An arrival at this many centimeters a second or fewer earns a better mark.
+pub const graceful_speed = 90
+
+pub table Grade | mark: Str {
+  pass          | "B"
+  merit         | "A"
+  distinction   | "A+"
+}
+
+// Something that's still in the air as he arrives counts as lost.
+fn lost_count(trial: Trial) -> Int {
+  trial.pieces.count(piece => piece.place is :lost | :flying(_))
+}
+
+pub fn grade(trial: Trial) -> Grade? {
+  some(:arrived(speed)) = trial.outcome else return none
+  match (speed <= graceful_speed, lost_count(trial) == 0) {
+    (true, true) => Grade.distinction
+    (false, false) => Grade.pass
+    else => Grade.merit
+  }
+}
+
+const crash_remarks: List<Text> = ["Basket unamused.", "Invent brakes.", "Overshot the conclusion."]
+
+// A trial that has no outcome was given up.
+pub fn note(number: Int, trial: Trial) -> Text {
+  remark: Text = match trial.outcome {
+    some(:arrived(speed)) => "arrived at {speed_text(speed)}."
+    some(:crashed(speed)) =>
+      "{speed_text(speed)}. {crash_remarks[number.floor_mod(crash_remarks.size)]}"
+    some(:rolled_back) => "went the wrong way."
+    some(:bonked(kind)) => "{kind.name} returned."
+    some(:burst) => "binding confirmed sharp."
+    some(:stranded) => why_stranded(trial)
+    none => "abandoned for tea."
+  }
+
+  "Trial {number}: {remark}"
+}
+
+fn why_stranded(trial: Trial) -> Text {
+  lost = trial.pieces.filter(piece => piece.place is :lost)
+  heaviest = lost.max_by(piece => piece.kind.kilograms) else return "hill remained uphill."
+  "{heaviest.kind.name} mislaid."
+}
+
+pub fn advice(trial: Trial) -> Text {
+  outcome = trial.outcome else return ""
+  match outcome {
+    :arrived(speed) if speed > graceful_speed =>
+      "For an A+, arrive at {speed_text(graceful_speed)} or less with all the equipment aboard."
+    :arrived(_) if lost_count(trial) > 0 => "For an A+, do it again with all the equipment aboard."
+    :arrived(_) => "Not a ripple in the tea, and nothing lost."
+    :crashed(_) => "He can only stop from {speed_text(unicycle.gentle_speed)}. Get more weight behind him, and sooner."
+    :rolled_back => "Too much weight went behind him too soon. Let him roll further first."
+    :bonked(_) => "What goes up comes down. See where the dots end before you let go."
+    :burst => "Every miss lightens the balloons. Keep the equipment aboard."
+    :stranded => "There's nothing left to throw, and it's still uphill. Keep more weight ahead of him until the middle."
+  }
+}

@@ -1,0 +1,35 @@
+import ./crossings { Crossing }
+import ./solutions { Throw, replay, solution }
+import ./vector { Vector }
+
+fn at(tenths: Int, index: Int, x: F64, y: F64) -> Throw {
+  Throw { tick: 18 * tenths, index, target: Vector(x, y) }
+}
+
+const anvil_across = at(15, 0, 1075.0, 430.0)
+
+test "each way of failing has its own note" {
+  expect note(6, replay(:kettles, [at(0, 1, 520.0, 200.0)])) == "Trial 6: kettle returned."
+  expect note(2, Trial(Crossing.kettles.setup())) == "Trial 2: abandoned for tea."
+  expect note(3, replay(:one_magnet, [at(0, 0, 200.0, 510.0)])) == "Trial 3: hill remained uphill."
+  expect note(4, replay(:one_magnet, [at(0, 0, 0.0, 100.0)])) == "Trial 4: magnet mislaid."
+  expect note(5, replay(:publish, [at(0, 0, 700.0, 600.0), at(0, 1, 700.0, 600.0)]))
+    == "Trial 5: binding confirmed sharp."
+  expect note(7, replay(:one_magnet, [at(15, 0, 835.0, 479.0), at(150, 0, 200.0, 430.0)]))
+    == "Trial 7: went the wrong way."
+  expect note(1, replay(:first_principles, [anvil_across])).ends_with(" m/s. Invent brakes.")
+}
+
+test "only an arrival is graded, and a brisk one gets less" {
+  expect grade(replay(:first_principles, [anvil_across])) is none
+  late =
+    replay(:first_principles, [anvil_across, at(95, 1, 185.0, 460.0), at(107, 2, 185.0, 450.0)])
+  expect late.outcome is some(:arrived(91..=120)) and grade(late) == Grade.merit
+  careless = replay(:stiff_breeze, solution(:stiff_breeze)[..3] + [at(100, 3, 500.0, 700.0)])
+  expect careless.outcome is some(:arrived(91..=120)) and grade(careless) == Grade.pass
+}
+
+test "an A+ can be had on every crossing" {
+  crossing = each(Crossing.all)
+  expect grade(replay(crossing, solution(crossing))) == Grade.distinction
+}

@@ -1,0 +1,34 @@
+import test_tabs { css, wait }
+import ./player { cross_gently, knock_him_off, open_game, reading, throw, tray }
+
+with test_tabs
+
+test "doing what the first briefing says earns an A+" {
+  tab = open_game()
+  cross_gently(tab)
+  expect tray(tab) == ["anvil far basket", "microscope near basket", "globe near basket"]
+  expect reading(tab, "#loads") == "Near balloon 55 kg, far balloon 100 kg"
+  speed = reading(tab, "#speed").replace("Speed ", "")
+  expect reading(tab, ".verdict h2") == "Trial 1: arrived at {speed}."
+  expect reading(tab, ".grade") == "A+"
+}
+
+test "lobbing nothing back ends in a crash, which takes his weight off the balloons" {
+  tab = open_game()
+  throw(tab, 1090.0, 430.0)
+  wait(14s)
+  expect reading(tab, ".verdict h2").ends_with("Invent brakes.") and tab.count(css(".grade")) == 0
+  expect reading(tab, "#loads").starts_with("Near balloon 0 kg")
+}
+
+test "nothing can be thrown after a fall, and Enter starts the next trial" {
+  tab = open_game()
+  knock_him_off(tab)
+  expect reading(tab, ".verdict h2") == "Trial 1: anvil returned."
+  expect tab.count(css(".tray button:enabled")) == 0
+  tab.press("enter")
+  expect tab.count(css(".verdict")) == 0 and tab.is_focused(css("#scene"))
+  tab.click("globe 25 kg")
+  knock_him_off(tab)
+  expect reading(tab, ".verdict h2") == "Trial 2: globe returned."
+}
