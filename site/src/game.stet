@@ -23,7 +23,8 @@ pub live shown_report = if (@finale?.seconds else 0.0) > 1.1 { @report } else { 
 
 var trial_count = 0
 
-pub fn restart() {
+pub fn start(next: Crossing) {
+  @crossing = next
   @finale = none
   @report = none
   @trial = Trial(@crossing.setup())

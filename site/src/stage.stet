@@ -1,11 +1,13 @@
 // The notebook's page.
 import browser
 import ./aiming
+import ./drawing/air
 import ./drawing/arc
 import ./drawing/ink { Pen }
 import ./drawing/paper
 import ./drawing/scene
 import ./game
+import ./rules/crossings { Crossing }
 import ./rules/sheet
 import ./rules/unicycle { speed_text }
 import ./verdict { Verdict }
@@ -27,8 +29,10 @@ fn fit(canvas: HTMLCanvasElement, pen: Pen) -> Bool {
 
 fn show_paper(canvas: HTMLCanvasElement) {
   pen = canvas.get_context("2d") else return
+  var drawn = game.crossing
   loop {
-    if fit(canvas, pen) { paper.draw(pen, game.crossing) }
+    if fit(canvas, pen) or drawn != game.crossing { paper.draw(pen, game.crossing) }
+    drawn = game.crossing
     _ = await Window.next_frame()
   }
 }
@@ -48,6 +52,13 @@ fn show_scene(canvas: HTMLCanvasElement) {
 }
 
 pub fn focus() { Window.focus("scene") }
+
+// Begins a trial, with the keys ready to aim.
+pub fn start(crossing: Crossing) {
+  aiming.cancel()
+  game.start(crossing)
+  focus()
+}
 
 pub view Stage() {
   <div class="stage">
@@ -79,11 +90,16 @@ pub view Stage() {
 
 // The figures on the canvas, for someone who can't see it.
 view Readings() {
+  live wind = game.trial.weather.wind(game.trial.tick)
+
   <div id="readings" class="sr-only">
     <p id="loads">
       "Near balloon {game.trial.kilograms_on(:near)} kg, far balloon {game.trial.kilograms_on(:far)} kg"
     </p>
     <p id="speed">"Speed {speed_text(game.trial.unicycle.centimeters_per_second())}"</p>
+    <p id="wind">
+      if @wind < 0.0 { "Head{air.wind_text(@wind)}" } else { "Tail{air.wind_text(@wind)}" }
+    </p>
     <p id="aim" aria-live="polite">
       if aiming.arc is some(foreseen) { "Aim: {arc.promise(foreseen)}" }
     </p>

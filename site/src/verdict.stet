@@ -4,6 +4,8 @@ import ./pictures { Handwriting }
 import ./stage
 
 pub view Verdict(report: Report) {
+  live onward = if report.grade is none { none } else { game.crossing.next() }
+
   <section class="verdict" aria-label="Result">
     if report.grade is some(grade) { <p class="grade"><Handwriting text={grade.mark}/></p> }
     <div role="alert">
@@ -11,13 +13,13 @@ pub view Verdict(report: Report) {
       <p>{report.advice}</p>
     </div>
     <div class="row">
+      if @onward is some(next) {
+        <button class="primary" autofocus on.click={stage.start(next)}>"Next crossing"</button>
+      }
       <button
-        class="primary"
-        autofocus
-        on.click={
-          game.restart()
-          stage.focus()
-        }
+        class.primary={@onward is none}
+        autofocus={@onward is none}
+        on.click={stage.start(game.crossing)}
       >
         "Try again"
       </button>

@@ -4,6 +4,7 @@ import ./player { cross_gently, knock_him_off, open_game, reading, throw, tray }
 with test_tabs
 
 test "doing what the first briefing says earns an A+" {
+  set_time_limit(120s)
   tab = open_game()
   cross_gently(tab)
   expect tray(tab) == ["anvil far basket", "microscope near basket", "globe near basket"]
@@ -11,9 +12,12 @@ test "doing what the first briefing says earns an A+" {
   speed = reading(tab, "#speed").replace("Speed ", "")
   expect reading(tab, ".verdict h2") == "Trial 1: arrived at {speed}."
   expect reading(tab, ".grade") == "A+"
+  tab.press("enter")
+  expect tray(tab) == ["anvil 60 kg", "globe 25 kg", "thesis 20 kg", "flask 10 kg"]
 }
 
 test "lobbing nothing back ends in a crash, which takes his weight off the balloons" {
+  set_time_limit(120s)
   tab = open_game()
   throw(tab, 1090.0, 430.0)
   wait(14s)

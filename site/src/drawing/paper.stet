@@ -5,6 +5,7 @@ import ../rules/sheet
 import ../rules/vector { Vector }
 import ./ink { Pen, circle, filled, line }
 import ./lettering
+import ./obstacles
 
 const square = 20
 
@@ -22,6 +23,7 @@ pub fn draw(pen: Pen, crossing: Crossing) {
     ink.blue,
   )
   lettering.center(pen, briefing(crossing), Vector(640.0, 154.0), 17.0, ink.blue)
+  for obstacle in crossing.setup().obstacles { obstacles.draw(pen, obstacle) }
 }
 
 fn draw_grid(pen: Pen) {

@@ -4,6 +4,7 @@ import ../rules/equipment { Kind, Side }
 import ../rules/trial { Trial }
 import ../rules/unicycle { gentle_speed, peg, speed_text }
 import ../rules/vector { Vector }
+import ./air
 import ./apparatus
 import ./balloons
 import ./ending { Ending }
@@ -13,6 +14,7 @@ import ./professor { Riding }
 
 // `chosen` is the piece that he'll throw next.
 pub fn draw(pen: Pen, trial: Trial, chosen: Int?, finale: Ending?) {
+  air.draw(pen, trial)
   balloons.draw_rope(pen, trial)
   for side in Side.all { balloons.draw_back(pen, trial, side) }
   if finale is some(ended) and not trial.has_fallen() { ending.draw_arrival(pen, trial, ended) }

@@ -50,7 +50,7 @@ pub fn Crossing.setup(self) -> Setup {
     :errata => Setup {
       pieces: held([:anvil, :microscope, :kettle, :flask]),
       weather: Weather { breeze: 50.0, gusts: 40.0 },
-      obstacles: [obstacle(:eraser, 770.0, 290.0, 40.0), obstacle(:blot, 410.0, 215.0, 40.0)],
+      obstacles: [obstacle(:eraser, 770.0, 290.0, 40.0), obstacle(:blot, 410.0, 228.0, 40.0)],
     }
     :hot_air => Setup {
       pieces: held([:safe, :globe, :thesis, :flask, :flask]),
@@ -65,7 +65,7 @@ pub fn Crossing.setup(self) -> Setup {
       pieces: held([:safe, :microscope, :kettle, :thesis]) + [goose(620)],
       level: 440.0,
       weather: Weather { breeze: -60.0, gusts: 170.0, burner_x: 860.0 },
-      obstacles: [obstacle(:blot, 700.0, 150.0, 36.0)],
+      obstacles: [obstacle(:blot, 370.0, 175.0, 32.0)],
     }
   }
 }

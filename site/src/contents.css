@@ -1,0 +1,17 @@
+nav { display: flex; gap: 5px; }
+
+button {
+  position: relative;
+  display: grid;
+  place-items: center;
+  width: 38px;
+  height: 38px;
+  padding: 3px 0 0;
+  border-radius: 9px 9px 3px 3px;
+  background: #ffffff21;
+  color: var(--paper);
+  font-size: 19px;
+}
+
+button:hover { background: #ffffff40; }
+button[aria-pressed="true"] { background: var(--yellow); color: var(--ink); }

@@ -1,0 +1,21 @@
+// The notebook's contents, with a tab for each crossing.
+import ./game
+import ./pictures { Handwriting }
+import ./rules/crossings { Crossing }
+import ./stage
+
+pub view Contents() {
+  <nav aria-label="Crossings">
+    for crossing in Crossing.all {
+      <button
+        class="plain"
+        title={crossing.title}
+        aria-label="{crossing.number()}. {crossing.title}"
+        aria-pressed={game.crossing == crossing}
+        on.click={stage.start(crossing)}
+      >
+        <Handwriting text="{crossing.number()}"/>
+      </button>
+    }
+  </nav>
+}
