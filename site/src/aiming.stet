@@ -56,7 +56,7 @@ pub fn lose(event: PointerEvent) {
 }
 
 fn let_fly() {
-  if @target is some(point) { game.throw(point) }
+  if @target is some(point) { game.throw_at(point) }
 }
 
 table direction(key: Str) -> Vector? {

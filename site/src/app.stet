@@ -6,7 +6,10 @@ import ./pictures { Handwriting }
 import ./stage { Stage }
 import ./tray { Tray }
 
-task keep_time { await clock.run() }
+task play {
+  game.resume()
+  await clock.run()
+}
 
 view Page() {
   <main class="light">

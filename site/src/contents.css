@@ -15,3 +15,20 @@ button {
 
 button:hover { background: #ffffff40; }
 button[aria-pressed="true"] { background: var(--yellow); color: var(--ink); }
+
+small {
+  position: absolute;
+  right: -3px;
+  bottom: -8px;
+  min-width: 19px;
+  padding: 0 3px;
+  border: 1.5px solid;
+  border-radius: 10px;
+  background: var(--paper);
+  color: var(--red);
+  font-size: 11px;
+  font-weight: bold;
+  line-height: 15px;
+  text-align: center;
+  rotate: 8deg;
+}

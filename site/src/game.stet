@@ -1,12 +1,18 @@
 // The state of play.
+import storage
 import ./drawing/ending { Ending }
 import ./rules/crossings { Crossing }
+import ./rules/notebook { Notebook, Tracing }
 import ./rules/remarks { Grade }
 import ./rules/sheet
 import ./rules/trial { Outcome, Trial }
 import ./rules/vector { Vector }
 
 pub data Report { note: Text, advice: Text, grade: Grade? }
+
+live saved = storage.slot("notebook", Notebook {})
+pub live book = @saved.value
+pub live leaf = @book.leaf(@crossing)
 
 pub var crossing = Crossing.first_principles
 pub var trial = Trial(Crossing.first_principles.setup())
@@ -21,9 +27,15 @@ var report: Report? = none
 // The report waits until the player has seen what happened.
 pub live shown_report = if (@finale?.seconds else 0.0) > 1.1 { @report } else { none }
 
-var trial_count = 0
+var tracing = Tracing {}
+
+pub fn resume() { start(@book.bookmark) }
 
 pub fn start(next: Crossing) {
+  // A trial that's left unfinished counts as a failure, if anything was thrown in it.
+  if @trial.outcome is none and not @tracing.lobs.is_empty() { _ = write_up() }
+  if next != @book.bookmark { @saved.change(it => it.bookmark = next) }
+  @tracing = Tracing {}
   @crossing = next
   @finale = none
   @report = none
@@ -35,7 +47,7 @@ pub fn choose(index: Int) {
   if @trial.can_throw(index) { @chosen = index }
 }
 
-pub fn throw(target: Vector) {
+pub fn throw_at(target: Vector) {
   index = @chosen else return
   @trial.throw(index, target)
   refill_hands()
@@ -44,6 +56,7 @@ pub fn throw(target: Vector) {
 // Moves the game on by one tick.
 pub fn step() {
   @trial.step()
+  @tracing.follow(@trial)
   refill_hands()
   if edit @finale is some(ended) { ended.seconds += sheet.tick_seconds }
   for event in @trial.take_events() {
@@ -52,13 +65,19 @@ pub fn step() {
 }
 
 fn conclude(outcome: Outcome, foot: Vector) {
-  @trial_count += 1
+  number = write_up()
   @finale = Ending(outcome, foot)
   @report = Report {
-    note: remarks.note(@trial_count, @trial),
+    note: remarks.note(number, @trial),
     advice: remarks.advice(@trial),
     grade: remarks.grade(@trial),
   }
+}
+
+// Returns the trial's number.
+fn write_up() -> Int {
+  (attempted, ended, traced) = (@crossing, @trial, @tracing)
+  @saved.change(it => it.record(attempted, ended, traced))
 }
 
 // A choice stands for as long as it can, so scooping something up doesn't spoil the player's aim.

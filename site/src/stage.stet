@@ -14,6 +14,9 @@ import ./verdict { Verdict }
 
 const most_pixels = 2560.0
 
+// The paper has a canvas of its own, which is only redrawn when this changes.
+live edition = (game.crossing, game.leaf.trials)
+
 // Gives a canvas a pixel for each of the screen's. Returns true if that has wiped it.
 fn fit(canvas: HTMLCanvasElement, pen: Pen) -> Bool {
   pixels = (F64(canvas.client_width) * window.device_pixel_ratio).round().clamp(1.0, most_pixels)
@@ -29,10 +32,10 @@ fn fit(canvas: HTMLCanvasElement, pen: Pen) -> Bool {
 
 fn show_paper(canvas: HTMLCanvasElement) {
   pen = canvas.get_context("2d") else return
-  var drawn = game.crossing
+  var drawn = @edition
   loop {
-    if fit(canvas, pen) or drawn != game.crossing { paper.draw(pen, game.crossing) }
-    drawn = game.crossing
+    if fit(canvas, pen) or drawn != @edition { paper.draw(pen, game.crossing, game.leaf.ghosts) }
+    drawn = @edition
     _ = await Window.next_frame()
   }
 }
@@ -84,6 +87,9 @@ pub view Stage() {
       on.blur={aiming.cancel()}
     ></canvas>
     <Readings/>
+    <ul id="notes" class="sr-only" aria-label="Failed trials">
+      for ghost in game.leaf.ghosts key ghost.number { <li>{ghost.note}</li> }
+    </ul>
     if game.shown_report is some(report) { <Verdict report={report}/> }
   </div>
 }

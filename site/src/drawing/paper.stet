@@ -1,19 +1,22 @@
 // The parts of the notebook's page that never move.
 import browser
 import ../rules/crossings { Crossing, briefing }
+import ../rules/notebook { Ghost }
 import ../rules/sheet
 import ../rules/vector { Vector }
+import ./ghosts
 import ./ink { Pen, circle, filled, line }
 import ./lettering
 import ./obstacles
 
 const square = 20
 
-pub fn draw(pen: Pen, crossing: Crossing) {
+pub fn draw(pen: Pen, crossing: Crossing, failures: [Ghost]) {
   pen.fill_style = ink.paper
   pen.fill_rect(0, 0, sheet.width, sheet.height)
   draw_grid(pen)
   draw_coffee_ring(pen, crossing)
+  ghosts.draw(pen, failures)
   draw_binding(pen)
   lettering.center(
     pen,

@@ -1,4 +1,5 @@
 // The experiments in the notebook, in order.
+import json { Json }
 import ./equipment { Kind, Piece }
 import ./flight { Hazard, Obstacle }
 import ./trial { Setup }
@@ -16,6 +17,8 @@ pub table Crossing | title: Str {
   peer_review      | "Peer Review"
   publish          | "Publish or Perish"
 }
+
+pub Crossing is Json
 
 pub fn Crossing.number(self) -> Int { Int(self) + 1 }
 pub fn Crossing.next(self) -> Crossing? { Crossing.all.get(@number()) }

@@ -1,4 +1,5 @@
 // The laboratory's equipment, and the places where a piece of it can be.
+import json { Json }
 import ./vector { Vector }
 
 pub type Kilograms = Int where 1 <= it <= 100
@@ -15,6 +16,8 @@ pub table Kind | kilograms: Kilograms | sail: F64 | has_hook: Bool {
   kettle       | 20                   | 0.8       | true
   goose        | 15                   | 1.3       | true
 }
+
+pub Kind is Json
 
 // The professor sets out from the near side, which is on the left.
 pub type Side = near | far

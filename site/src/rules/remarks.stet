@@ -1,4 +1,5 @@
 // What the professor writes about a trial, and the mark that it earns.
+import json { Json }
 import ./trial { Trial }
 import ./unicycle { speed_text }
 
@@ -10,6 +11,8 @@ pub table Grade | mark: Str {
   merit         | "A"
   distinction   | "A+"
 }
+
+pub Grade is Json
 
 // Something that's still in the air as he arrives counts as lost.
 fn lost_count(trial: Trial) -> Int {

@@ -1,0 +1,64 @@
+import test_tabs { BrowserTab, css, wait }
+import ./player { color_at, cross_gently, knock_him_off, open_game, reading, throw, tray }
+
+with test_tabs
+
+fn notes(tab: BrowserTab) -> List<Text> { tab.texts(css("#notes li")) }
+
+// Whether there's pencil on the first line of notes, below the peg.
+fn has_pencil_note(tab: BrowserTab) -> Bool {
+  List.filled_by(20, step => 340.0 + F64(step)).any(x => color_at(tab, "#paper", x, 617.0).r < 170)
+}
+
+test "a failure stays on its own page in pencil, even after a reload" {
+  set_time_limit(120s)
+  tab = open_game()
+  expect not has_pencil_note(tab)
+  knock_him_off(tab)
+  expect has_pencil_note(tab)
+  tab.click("7. Conservation of Magnet")
+  tab.reload()
+  wait(200ms)
+  expect tray(tab) == ["magnet 55 kg"] and notes(tab).is_empty() and not has_pencil_note(tab)
+  tab.click("1. First Principles")
+  wait(200ms)
+  expect notes(tab) == ["Trial 1: anvil returned."] and has_pencil_note(tab)
+}
+
+test "starting over counts as a trial only if something was thrown" {
+  tab = open_game()
+  tab.click("Start over")
+  throw(tab, 800.0, 600.0)
+  wait(300ms)
+  tab.click("Start over")
+  tab.click("Start over")
+  expect notes(tab) == ["Trial 1: abandoned for tea."]
+}
+
+test "a grade is kept through a later failure" {
+  set_time_limit(120s)
+  tab = open_game()
+  cross_gently(tab)
+  tab.click("Try again")
+  knock_him_off(tab)
+  tab.reload()
+  expect tab.is_visible("1. First Principles, graded A+") and reading(tab, "nav small") == "A+"
+  expect notes(tab) == ["Trial 2: anvil returned."]
+}
+
+test "two tabs that fail at the same time both get into the notebook" {
+  set_time_limit(120s)
+  (first, second) = (open_game(), open_game())
+  throw(first, 465.0, 300.0)
+  knock_him_off(second)
+  expect notes(first) == ["Trial 1: anvil returned.", "Trial 2: anvil returned."]
+}
+
+test "the game goes on if the saved notebook is unreadable, or storage is full" {
+  tab = open_game()
+  tab.store(:local, "notebook", "[oops")
+  tab.reload()
+  tab.set_storage_full(true)
+  knock_him_off(tab)
+  expect reading(tab, ".verdict h2") == "Trial 1: anvil returned."
+}
