@@ -59,3 +59,8 @@ main > header, main > footer {
 
 main > footer { margin-top: 8px; }
 h1 { min-width: 0; color: var(--paper); font-size: 28px; }
+
+.tools { display: flex; flex: none; gap: 6px; }
+.tools button { border: none; background: #ffffff21; color: var(--paper); box-shadow: none; }
+.tools button:hover { background: #ffffff40; }
+main > :is(header, footer) :focus-visible { outline: 2px solid var(--yellow); outline-offset: 2px; }

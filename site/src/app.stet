@@ -1,8 +1,10 @@
 // A game in which a unicyclist with no brakes crosses a rope by throwing things.
+import icons { Icon }
 import ./clock
 import ./contents { Contents }
 import ./game
 import ./pictures { Handwriting }
+import ./sound
 import ./stage { Stage }
 import ./tray { Tray }
 
@@ -20,7 +22,22 @@ view Page() {
     <Stage/>
     <footer>
       <Tray/>
-      <button on.click={stage.start(game.crossing)}>"Start over"</button>
+      <Tools/>
     </footer>
   </main>
+}
+
+view Tools() {
+  <div class="tools">
+    <button on.click={stage.start(game.crossing)}>"Start over"</button>
+    <button
+      class="icon"
+      aria-label="Sound"
+      title="Sound"
+      aria-pressed={sound.is_on}
+      on.click={sound.toggle()}
+    >
+      <Icon name={if sound.is_on { icons.volume_2 } else { icons.volume_x }}/>
+    </button>
+  </div>
 }

@@ -1,12 +1,14 @@
 // The state of play.
 import storage
 import ./drawing/ending { Ending }
+import ./drawing/exclamations { Exclamation }
 import ./rules/crossings { Crossing }
 import ./rules/notebook { Notebook, Tracing }
 import ./rules/remarks { Grade }
 import ./rules/sheet
 import ./rules/trial { Outcome, Trial }
 import ./rules/vector { Vector }
+import ./sound
 
 pub data Report { note: Text, advice: Text, grade: Grade? }
 
@@ -27,6 +29,8 @@ var report: Report? = none
 // The report waits until the player has seen what happened.
 pub live shown_report = if (@finale?.seconds else 0.0) > 1.1 { @report } else { none }
 
+pub var noises: List<Exclamation> = []
+
 var tracing = Tracing {}
 
 pub fn resume() { start(@book.bookmark) }
@@ -36,6 +40,7 @@ pub fn start(next: Crossing) {
   if @trial.outcome is none and not @tracing.lobs.is_empty() { _ = write_up() }
   if next != @book.bookmark { @saved.change(it => it.bookmark = next) }
   @tracing = Tracing {}
+  @noises = []
   @crossing = next
   @finale = none
   @report = none
@@ -59,7 +64,11 @@ pub fn step() {
   @tracing.follow(@trial)
   refill_hands()
   if edit @finale is some(ended) { ended.seconds += sheet.tick_seconds }
+  oldest = @trial.tick - exclamations.lifetime_ticks
+  @noises.retain(noise => noise.tick > oldest)
   for event in @trial.take_events() {
+    sound.play(event.happening)
+    @noises.push(Exclamation { event, tick: @trial.tick })
     if event.happening is :ended(outcome) { conclude(outcome, event.position) }
   }
 }

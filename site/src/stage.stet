@@ -3,6 +3,7 @@ import browser
 import ./aiming
 import ./drawing/air
 import ./drawing/arc
+import ./drawing/exclamations
 import ./drawing/ink { Pen }
 import ./drawing/paper
 import ./drawing/scene
@@ -46,6 +47,7 @@ fn show_scene(canvas: HTMLCanvasElement) {
     _ = fit(canvas, pen)
     pen.clear_rect(0, 0, sheet.width, sheet.height + 1.0)
     scene.draw(pen, game.trial, game.chosen, game.finale)
+    for noise in game.noises { exclamations.draw(pen, noise, game.trial.tick) }
     if aiming.arc is some(foreseen) and aiming.target is some(target) {
       arc.draw(pen, foreseen, target)
     }
