@@ -2,6 +2,7 @@
 import storage
 import ./drawing/ending { Ending }
 import ./drawing/exclamations { Exclamation }
+import ./rules/coaching
 import ./rules/crossings { Crossing }
 import ./rules/notebook { Notebook, Tracing }
 import ./rules/remarks { Grade }
@@ -28,6 +29,12 @@ var report: Report? = none
 
 // The report waits until the player has seen what happened.
 pub live shown_report = if (@finale?.seconds else 0.0) > 1.1 { @report } else { none }
+
+pub live tip = if @crossing == :first_principles and @leaf.best is none {
+  coaching.tip(@trial)
+} else {
+  none
+}
 
 pub var noises: List<Exclamation> = []
 

@@ -2,6 +2,7 @@
 import browser
 import ./aiming
 import ./drawing/air
+import ./drawing/annotations
 import ./drawing/arc
 import ./drawing/exclamations
 import ./drawing/ink { Pen }
@@ -47,6 +48,7 @@ fn show_scene(canvas: HTMLCanvasElement) {
     _ = fit(canvas, pen)
     pen.clear_rect(0, 0, sheet.width, sheet.height + 1.0)
     scene.draw(pen, game.trial, game.chosen, game.finale)
+    if game.tip is some(tip) { annotations.draw_tip(pen, game.trial, tip) }
     for noise in game.noises { exclamations.draw(pen, noise, game.trial.tick) }
     if aiming.arc is some(foreseen) and aiming.target is some(target) {
       arc.draw(pen, foreseen, target)

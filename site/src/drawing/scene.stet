@@ -5,6 +5,7 @@ import ../rules/trial { Trial }
 import ../rules/unicycle { gentle_speed, peg, speed_text }
 import ../rules/vector { Vector }
 import ./air
+import ./annotations
 import ./apparatus
 import ./balloons
 import ./ending { Ending }
@@ -15,6 +16,7 @@ import ./professor { Riding }
 // `chosen` is the piece that he'll throw next.
 pub fn draw(pen: Pen, trial: Trial, chosen: Int?, finale: Ending?) {
   air.draw(pen, trial)
+  annotations.draw(pen, trial)
   balloons.draw_rope(pen, trial)
   for side in Side.all { balloons.draw_back(pen, trial, side) }
   if finale is some(ended) and not trial.has_fallen() { ending.draw_arrival(pen, trial, ended) }
