@@ -64,3 +64,16 @@ h1 { min-width: 0; color: var(--paper); font-size: 28px; }
 .tools button { border: none; background: #ffffff21; color: var(--paper); box-shadow: none; }
 .tools button:hover { background: #ffffff40; }
 main > :is(header, footer) :focus-visible { outline: 2px solid var(--yellow); outline-offset: 2px; }
+
+.caption {
+  position: absolute;
+  bottom: 3%;
+  left: 50%;
+  padding: 6px 16px 2px;
+  background: var(--yellow);
+  color: var(--ink);
+  font-size: clamp(13px, 1.7vw, 22px);
+  translate: -50% 0;
+  rotate: -1deg;
+  pointer-events: none;
+}

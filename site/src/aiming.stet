@@ -11,16 +11,17 @@ const steering_speed = 520.0
 // What the player is holding down, to wind up a throw.
 type Grip = pointer(id: Int) | space
 
-pub var target: Vector? = none
+var target: Vector? = none
 var grip: Grip? = none
 
 // How many seconds each arrow key has been down.
 var arrows = Map<Text, F64>()
 
+pub live crosshair = if game.is_example { game.cue?.target } else { @target }
 pub live arc = foresee()
 pub live is_aiming = game.chosen is not none and (@grip is not none or @arrows.size > 0)
 
-fn foresee() -> Forecast? { forecast(game.trial, try game.chosen, try @target) }
+fn foresee() -> Forecast? { forecast(game.trial, try game.chosen, try @crosshair) }
 
 fn aim_at(point: Vector) {
   @target = Vector(point.x.clamp(0.0, sheet.width), point.y.clamp(0.0, sheet.height))

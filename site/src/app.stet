@@ -29,7 +29,10 @@ view Page() {
 
 view Tools() {
   <div class="tools">
-    <button on.click={stage.start(game.crossing)}>"Start over"</button>
+    <button on.click={stage.start(game.crossing)}>
+      if game.is_example { "My turn" } else { "Start over" }
+    </button>
+    <button on.click={stage.start(game.crossing, as_example: true)}>"Show me"</button>
     <button
       class="icon"
       aria-label="Sound"

@@ -7,11 +7,12 @@ import ./rules/crossings { Crossing }
 import ./rules/notebook { Notebook, Tracing }
 import ./rules/remarks { Grade }
 import ./rules/sheet
+import ./rules/solutions { Throw }
 import ./rules/trial { Outcome, Trial }
 import ./rules/vector { Vector }
 import ./sound
 
-pub data Report { note: Text, advice: Text, grade: Grade? }
+pub data Report { note: Text, advice: Text, grade: Grade? = none }
 
 live saved = storage.slot("notebook", Notebook {})
 pub live book = @saved.value
@@ -22,6 +23,13 @@ pub var trial = Trial(Crossing.first_principles.setup())
 
 // The piece that he'll throw next.
 pub var chosen: Int? = 0
+
+// In a worked example the professor makes his own throws, and nothing goes in the notebook.
+pub var is_example = false
+live script: List<Throw> = if @is_example { solutions.solution(@crossing) } else { [] }
+
+// The worked example's next throw, once it's less than a second away.
+pub live cue = @script.first_where(throw => 0 <= throw.tick - @trial.tick < sheet.ticks_per_second)
 
 // These are set when the trial ends.
 pub var finale: Ending? = none
@@ -42,13 +50,14 @@ var tracing = Tracing {}
 
 pub fn resume() { start(@book.bookmark) }
 
-pub fn start(next: Crossing) {
+pub fn start(next: Crossing, as_example: Bool = false) {
   // A trial that's left unfinished counts as a failure, if anything was thrown in it.
-  if @trial.outcome is none and not @tracing.lobs.is_empty() { _ = write_up() }
+  if @trial.outcome is none and not @tracing.lobs.is_empty() and not @is_example { _ = write_up() }
   if next != @book.bookmark { @saved.change(it => it.bookmark = next) }
   @tracing = Tracing {}
   @noises = []
   @crossing = next
+  @is_example = as_example
   @finale = none
   @report = none
   @trial = Trial(@crossing.setup())
@@ -56,10 +65,11 @@ pub fn start(next: Crossing) {
 }
 
 pub fn choose(index: Int) {
-  if @trial.can_throw(index) { @chosen = index }
+  if @trial.can_throw(index) and not @is_example { @chosen = index }
 }
 
 pub fn throw_at(target: Vector) {
+  if @is_example { return }
   index = @chosen else return
   @trial.throw(index, target)
   refill_hands()
@@ -67,7 +77,8 @@ pub fn throw_at(target: Vector) {
 
 // Moves the game on by one tick.
 pub fn step() {
-  @trial.step()
+  solutions.follow(edit @trial, @script)
+  if @cue is some(throw) { @chosen = throw.index }
   @tracing.follow(@trial)
   refill_hands()
   if edit @finale is some(ended) { ended.seconds += sheet.tick_seconds }
@@ -81,12 +92,19 @@ pub fn step() {
 }
 
 fn conclude(outcome: Outcome, foot: Vector) {
-  number = write_up()
   @finale = Ending(outcome, foot)
-  @report = Report {
-    note: remarks.note(number, @trial),
-    advice: remarks.advice(@trial),
-    grade: remarks.grade(@trial),
+  if @is_example {
+    @report = Report {
+      note: "Example: {remarks.remark(0, @trial)}",
+      advice: "The rest is left as an exercise for the reader.",
+    }
+  } else {
+    number = write_up()
+    @report = Report {
+      note: remarks.note(number, @trial),
+      advice: remarks.advice(@trial),
+      grade: remarks.grade(@trial),
+    }
   }
 }
 

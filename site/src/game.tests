@@ -1,4 +1,4 @@
-import test_tabs { BrowserTab, css, wait }
+import test_tabs { BrowserTab, becomes_true, css, wait }
 import ./player { color_at, cross_gently, knock_him_off, open_game, reading, throw, tray }
 
 with test_tabs
@@ -61,4 +61,29 @@ test "the game goes on if the saved notebook is unreadable, or storage is full" 
   tab.set_storage_full(true)
   knock_him_off(tab)
   expect reading(tab, ".verdict h2") == "Trial 1: anvil returned."
+}
+
+test "in the browser, each worked example arrives just as it did when it was proved" {
+  set_time_limit(5m)
+  shown = each(Crossing.all)
+  tab = open_game()
+  tab.resize(400, 700)
+  tab.click("{shown.number()}. {shown.title}")
+  tab.click("Show me")
+  proved = solutions.replay(shown, solutions.solution(shown))
+  wait(1s * (proved.tick / 180 + 3))
+  expect reading(tab, ".verdict h2") == "Example: {remarks.remark(0, proved)}"
+  expect tab.count(css("nav small")) == 0
+}
+
+test "a worked example ignores the player's throws, and stopping it leaves no ghost" {
+  tab = open_game()
+  tab.click("Show me")
+  throw(tab, 800.0, 600.0)
+  expect tray(tab)[0] == "anvil 60 kg"
+  expect becomes_true(4s, () => tray(tab)[0] == "anvil far basket")
+  tab.click("My turn")
+  expect notes(tab).is_empty()
+  throw(tab, 800.0, 600.0)
+  expect tray(tab)[0] == "anvil in the air"
 }

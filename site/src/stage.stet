@@ -9,6 +9,7 @@ import ./drawing/ink { Pen }
 import ./drawing/paper
 import ./drawing/scene
 import ./game
+import ./pictures { Handwriting }
 import ./rules/crossings { Crossing }
 import ./rules/sheet
 import ./rules/unicycle { speed_text }
@@ -50,7 +51,7 @@ fn show_scene(canvas: HTMLCanvasElement) {
     scene.draw(pen, game.trial, game.chosen, game.finale)
     if game.tip is some(tip) { annotations.draw_tip(pen, game.trial, tip) }
     for noise in game.noises { exclamations.draw(pen, noise, game.trial.tick) }
-    if aiming.arc is some(foreseen) and aiming.target is some(target) {
+    if aiming.arc is some(foreseen) and aiming.crosshair is some(target) {
       arc.draw(pen, foreseen, target)
     }
 
@@ -61,9 +62,9 @@ fn show_scene(canvas: HTMLCanvasElement) {
 pub fn focus() { Window.focus("scene") }
 
 // Begins a trial, with the keys ready to aim.
-pub fn start(crossing: Crossing) {
+pub fn start(crossing: Crossing, as_example: Bool = false) {
   aiming.cancel()
-  game.start(crossing)
+  game.start(crossing, as_example: as_example)
   focus()
 }
 
@@ -90,6 +91,9 @@ pub view Stage() {
       on.keyup={aiming.key_up(event)}
       on.blur={aiming.cancel()}
     ></canvas>
+    if game.is_example and game.finale is none {
+      <p class="caption"><Handwriting text="A worked example"/></p>
+    }
     <Readings/>
     <ul id="notes" class="sr-only" aria-label="Failed trials">
       for ghost in game.leaf.ghosts key ghost.number { <li>{ghost.note}</li> }

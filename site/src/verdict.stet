@@ -4,13 +4,20 @@ import ./pictures { Handwriting }
 import ./stage
 
 pub view Verdict(report: Report) {
-  live onward = if report.grade is none { none } else { game.crossing.next() }
+  live onward = if report.grade is none {
+    none
+  } else {
+    game.crossing.next() else game.book.first_unfinished()
+  }
 
   <section class="verdict" aria-label="Result">
     if report.grade is some(grade) { <p class="grade"><Handwriting text={grade.mark}/></p> }
     <div role="alert">
       <h2><Handwriting text={report.note}/></h2>
       <p>{report.advice}</p>
+      if report.grade is not none and game.book.first_unfinished() is none {
+        <p><b>"All nine crossings are done. The professor has tenure!"</b></p>
+      }
     </div>
     <div class="row">
       if @onward is some(next) {
@@ -21,7 +28,7 @@ pub view Verdict(report: Report) {
         autofocus={@onward is none}
         on.click={stage.start(game.crossing)}
       >
-        "Try again"
+        if game.is_example { "Try it" } else { "Try again" }
       </button>
     </div>
   </section>

@@ -1,5 +1,9 @@
+import json
 import test_tabs { css, wait }
 import ./player { cross_gently, knock_him_off, open_game, reading, throw, tray }
+import ./rules/crossings { Crossing }
+import ./rules/notebook { Leaf, Notebook }
+import ./rules/remarks { Grade }
 
 with test_tabs
 
@@ -11,7 +15,7 @@ test "doing what the first briefing says earns an A+" {
   expect reading(tab, "#loads") == "Near balloon 55 kg, far balloon 100 kg"
   speed = reading(tab, "#speed").replace("Speed ", "")
   expect reading(tab, ".verdict h2") == "Trial 1: arrived at {speed}."
-  expect reading(tab, ".grade") == "A+"
+  expect reading(tab, ".grade") == "A+" and not tab.has_text(css(".verdict"), "tenure")
   tab.press("enter")
   expect tray(tab) == ["anvil 60 kg", "globe 25 kg", "thesis 20 kg", "flask 10 kg"]
 }
@@ -35,4 +39,13 @@ test "nothing can be thrown after a fall, and Enter starts the next trial" {
   tab.click("globe 25 kg")
   knock_him_off(tab)
   expect reading(tab, ".verdict h2") == "Trial 2: globe returned."
+}
+
+test "finishing the last crossing that's left earns tenure" {
+  set_time_limit(120s)
+  tab = open_game()
+  leaves = Map.of(Crossing.all[1..], crossing => (Text(crossing.name), Leaf { best: Grade.pass }))
+  tab.store(:local, "notebook", json.encode(Notebook { leaves }))
+  cross_gently(tab)
+  expect tab.has_text(css(".verdict"), "The professor has tenure!")
 }

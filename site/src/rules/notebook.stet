@@ -89,6 +89,10 @@ pub Notebook is Json
 
 pub fn Notebook.leaf(self, crossing: Crossing) -> Leaf { @leaves.get(crossing.name) else Leaf {} }
 
+pub fn Notebook.first_unfinished(self) -> Crossing? {
+  Crossing.all.first_where(crossing => @leaf(crossing).best is none)
+}
+
 // Returns the trial's number.
 pub fn Notebook.record(edit self, crossing: Crossing, trial: Trial, tracing: Tracing) -> Int {
   edit leaf = @leaves.get_or_insert(crossing.name, Leaf {})

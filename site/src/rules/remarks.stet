@@ -31,8 +31,10 @@ pub fn grade(trial: Trial) -> Grade? {
 const crash_remarks: List<Text> = ["Basket unamused.", "Invent brakes.", "Overshot the conclusion."]
 
 // A trial that has no outcome was given up.
-pub fn note(number: Int, trial: Trial) -> Text {
-  remark: Text = match trial.outcome {
+pub fn note(number: Int, trial: Trial) -> Text { "Trial {number}: {remark(number, trial)}" }
+
+pub fn remark(number: Int, trial: Trial) -> Text {
+  match trial.outcome {
     some(:arrived(speed)) => "arrived at {speed_text(speed)}."
     some(:crashed(speed)) =>
       "{speed_text(speed)}. {crash_remarks[number.floor_mod(crash_remarks.size)]}"
@@ -42,8 +44,6 @@ pub fn note(number: Int, trial: Trial) -> Text {
     some(:stranded) => why_stranded(trial)
     none => "abandoned for tea."
   }
-
-  "Trial {number}: {remark}"
 }
 
 fn why_stranded(trial: Trial) -> Text {
