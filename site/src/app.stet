@@ -1,20 +1,30 @@
 // A game in which a unicyclist with no brakes crosses a rope by throwing things.
 import icons { Icon }
 import ./clock
+import ./commands
 import ./contents { Contents }
 import ./game
+import ./help { Help }
 import ./pictures { Handwriting }
 import ./sound
 import ./stage { Stage }
 import ./tray { Tray }
 
-task play {
-  game.resume()
+task open_notebook { game.resume() }
+
+task keep_time {
+  run while not commands.is_help_open
+
   await clock.run()
 }
 
 view Page() {
-  <main class="light">
+  <main
+    class="light"
+    on.keydown={commands.press(event)}
+    on.keyup={sound.wake()}
+    on.pointerup={sound.wake()}
+  >
     <header>
       <h1><Handwriting text="The Professor Only Rolls Downhill"/></h1>
       <Contents/>
@@ -24,23 +34,25 @@ view Page() {
       <Tray/>
       <Tools/>
     </footer>
+    if commands.is_help_open { <Help on.close={commands.close_help()}/> }
   </main>
 }
 
 view Tools() {
   <div class="tools">
-    <button on.click={stage.start(game.crossing)}>
+    <button on.click={commands.run(:start_over)}>
       if game.is_example { "My turn" } else { "Start over" }
     </button>
-    <button on.click={stage.start(game.crossing, as_example: true)}>"Show me"</button>
+    <button on.click={commands.run(:show_example)}>"Show me"</button>
     <button
       class="icon"
       aria-label="Sound"
       title="Sound"
       aria-pressed={sound.is_on}
-      on.click={sound.toggle()}
+      on.click={commands.run(:toggle_sound)}
     >
       <Icon name={if sound.is_on { icons.volume_2 } else { icons.volume_x }}/>
     </button>
+    <button on.click={commands.run(:open_help)}>"Help"</button>
   </div>
 }

@@ -24,3 +24,10 @@ test "the sound stays off once it's turned off" {
   tab.reload()
   expect tab.attribute("Sound", "aria-pressed") == "false"
 }
+
+test "random clicks and keys never make the page panic" {
+  set_time_limit(5m)
+  tab = open_game()
+  tab.set_frame_rate(2)
+  tab.run_random_steps(60)
+}

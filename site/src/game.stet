@@ -68,6 +68,12 @@ pub fn choose(index: Int) {
   if @trial.can_throw(index) and not @is_example { @chosen = index }
 }
 
+pub fn choose_next() {
+  (current, count) = (@chosen else 0, @trial.pieces.size)
+  following = List.filled_by(count, offset => (current + offset + 1) % count)
+  if following.first_where(index => @trial.can_throw(index)) is some(next) { choose(next) }
+}
+
 pub fn throw_at(target: Vector) {
   if @is_example { return }
   index = @chosen else return

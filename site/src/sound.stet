@@ -9,8 +9,12 @@ data Tone { from: F64, to: F64, seconds: F64, delay: F64 = 0.0, is_harsh: Bool =
 live muted = storage.slot("muted", false)
 pub live is_on = not @muted.value
 
-// A browser allows sound only after a click or a key press, so this is made for the first throw.
 var audio: AudioContext? = none
+
+// A browser allows sound only once there's been a click or a key press, so those call this.
+pub fn wake() {
+  if @audio is none and window.supports("AudioContext") { @audio = AudioContext() }
+}
 
 pub fn toggle() { @muted.set(@is_on) }
 
@@ -50,7 +54,6 @@ fn tones(happening: Happening) -> List<Tone> {
 
 pub fn play(happening: Happening) {
   if not @is_on { return }
-  if @audio is none and window.supports("AudioContext") { @audio = AudioContext() }
   context = @audio else return
   for tone in tones(happening) { play_tone(context, tone) }
 }

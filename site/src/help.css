@@ -1,0 +1,3 @@
+h2 { font-size: 28px; }
+ul { display: grid; gap: 10px; padding: 0; }
+li { display: grid; grid-template-columns: 46px 1fr; align-items: center; gap: 12px; }

@@ -1,0 +1,37 @@
+// How to play.
+import widgets/dialog
+import widgets/shortcuts
+import ./commands
+import ./pictures { Apparatus, Handwriting }
+import ./rules/equipment { Kind }
+import ./rules/remarks { graceful_speed }
+import ./rules/unicycle { gentle_speed, speed_text }
+
+pub view Help(on.close) {
+  <dialog.Dialog aria-label="How to play" on.close={on.close()}>
+    <h2><Handwriting text="Method"/></h2>
+    <ul>
+      <Point kind={:anvil}>
+        "He has no pedals and no brakes. Weight ahead of him tips the rope forward, and weight behind tips it back."
+      </Point>
+      <Point kind={:microscope}>
+        "Point, press and let go to throw, or use the arrow keys and Space. Time slows while you hold on. To change your mind, press Escape or let go off the paper."
+      </Point>
+      <Point kind={:globe}>
+        "The dots allow for the wind. Each throw kicks him the other way, and each miss lifts the balloons toward the spikes."
+      </Point>
+      <Point kind={:kettle}>
+        "Kettles, magnets and geese catch on the rope, and weigh on it until he scoops them up."
+      </Point>
+      <Point kind={:thesis}>
+        "Reach the far basket at {speed_text(gentle_speed)} or less. For an A+, make that {speed_text(graceful_speed)} and lose nothing."
+      </Point>
+    </ul>
+    <shortcuts.Sheet commands={commands.all} class="wide-only"/>
+    <button class="primary" on.click={on.close()}>"Back to the experiment"</button>
+  </dialog.Dialog>
+}
+
+view Point(kind: Kind, children: view()) {
+  <li><Apparatus kind={kind}/><p>children()</p></li>
+}
