@@ -77,3 +77,34 @@ main > :is(header, footer) :focus-visible { outline: 2px solid var(--yellow); ou
   rotate: -1deg;
   pointer-events: none;
 }
+
+dialog { background: var(--paper); color: var(--ink); }
+
+/* The briefing is written on the paper too, so this copy only shows where that's too small to read. */
+.briefing { position: absolute; width: 1px; height: 1px; overflow: hidden; clip-path: inset(50%); }
+.briefing small { display: none; color: inherit; opacity: 0.75; }
+
+@media (max-width: 760px) and (orientation: portrait) {
+  main { align-content: start; gap: 14px; padding-block: 12px; }
+  main > header, main > footer { flex-direction: column; }
+  .briefing { position: static; width: auto; height: auto; clip-path: none; text-align: center; }
+
+  @media (pointer: coarse) {
+    .briefing small { display: block; }
+  }
+}
+
+/* A phone on its side has no height to spare, so the bars go beside the sheet. */
+@media (max-height: 520px) and (orientation: landscape) {
+  main {
+    grid-template-columns: 34px minmax(0, calc((100dvh - 16px) * 16 / 9)) 124px;
+    align-items: center;
+    justify-content: center;
+    width: calc(100vw - 12px);
+  }
+
+  h1 { position: absolute; clip-path: inset(50%); }
+  main > footer { flex-direction: column; margin: 0; }
+  .tools { flex-wrap: wrap; gap: 4px; }
+  .tools button { flex: auto; min-height: 30px; height: 30px; font-size: 13px; }
+}

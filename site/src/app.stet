@@ -6,6 +6,7 @@ import ./contents { Contents }
 import ./game
 import ./help { Help }
 import ./pictures { Handwriting }
+import ./rules/crossings { briefing }
 import ./sound
 import ./stage { Stage }
 import ./tray { Tray }
@@ -30,6 +31,10 @@ view Page() {
       <Contents/>
     </header>
     <Stage/>
+    <p class="briefing">
+      <b>"{game.crossing.title}. "</b>{briefing(game.crossing)}
+      <small>" Turn your phone sideways for a bigger page."</small>
+    </p>
     <footer>
       <Tray/>
       <Tools/>

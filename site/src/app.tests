@@ -1,4 +1,4 @@
-import test_tabs { TestColor }
+import test_tabs { TestColor, css }
 import ./player { color_at, open_game }
 
 with test_tabs
@@ -30,4 +30,15 @@ test "random clicks and keys never make the page panic" {
   tab = open_game()
   tab.set_frame_rate(2)
   tab.run_random_steps(60)
+}
+
+test "the fullest crossing fits a phone either way up, a tablet and a small laptop" {
+  (width, height) = each((360, 740), (844, 390), (820, 1180), (1366, 650))
+  tab = open_game()
+  tab.resize(width, height)
+  tab.click("4. Uncontrolled Variables")
+  expect not tab.overflows_horizontally(css("html"))
+  for box in tab.bounding_boxes(css("button, #scene")) {
+    expect box.y >= 0.0 and box.y + box.height <= F64(height)
+  }
 }

@@ -32,3 +32,13 @@ small {
   text-align: center;
   rotate: 8deg;
 }
+
+@media (max-width: 760px) {
+  button { width: min(38px, 8.8vw); min-width: 0; }
+}
+
+@media (max-height: 520px) and (orientation: landscape) {
+  nav { flex-direction: column; gap: 4px; }
+  button { width: 34px; height: 9.4dvh; min-width: 0; min-height: 0; font-size: 16px; }
+  small { top: -3px; right: -8px; bottom: auto; }
+}

@@ -6,5 +6,5 @@ svg {
   stroke-linejoin: round;
 }
 
-.apparatus { width: 46px; height: 36px; }
+.apparatus { flex: none; width: var(--apparatus-width, 46px); }
 .handwriting { height: 1.35em; max-width: 100%; fill: none; }

@@ -20,3 +20,10 @@ button {
 button[aria-pressed="true"] { background: var(--yellow); translate: 0 -4px; rotate: -1.5deg; }
 button:disabled { opacity: 0.5; box-shadow: none; }
 b, small { display: block; color: inherit; font-size: 14px; }
+
+/* Five tags and the toolbar have to share one line under a small sheet. */
+@media (max-width: 1080px), (max-height: 760px) {
+  .tray { justify-content: center; gap: 4px; --apparatus-width: 32px; }
+  button { width: 112px; min-height: 0; padding: 5px 4px; }
+  b, small { font-size: 12.5px; }
+}
