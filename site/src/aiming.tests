@@ -1,5 +1,7 @@
 import test_tabs { css, wait }
 import ./player { aim, color_at, open_game, pixels_per_unit, reading, throw, tray }
+import ./rules/crossings { Crossing }
+import ./rules/trial { Trial }
 
 with test_tabs
 
@@ -96,4 +98,22 @@ test "clicking with nothing left to throw does no harm" {
   expect tray(tab) == ["anvil in the air", "microscope in the air", "globe in the air"]
   tab.click("Start over")
   expect tray(tab) == untouched
+}
+
+test "the dots on the canvas are where a flask really flies in a headwind" {
+  tab = open_game()
+  tab.click("2. A Stiff Breeze")
+  tab.click("flask 10 kg")
+  aim(tab, 1080.0, 430.0)
+  wait(1s)
+
+  var real = Trial(Crossing.stiff_breeze.setup())
+  for _ in 0..180 { real.step() }
+  real.throw(3, Vector(1080.0, 430.0))
+  for _ in 0..6 {
+    for _ in 0..40 { real.step() }
+    :flying(flight) = real.pieces[3].place else panic("the flask has landed")
+    dot = color_at(tab, "#scene", flight.position.x, flight.position.y)
+    expect (dot.r, dot.g, dot.b) == (194, 54, 43)
+  }
 }

@@ -1,6 +1,5 @@
 // A game in which a unicyclist with no brakes crosses a rope by throwing things.
 import icons { Icon }
-import ./clock
 import ./commands
 import ./contents { Contents }
 import ./game
@@ -12,12 +11,6 @@ import ./stage { Stage }
 import ./tray { Tray }
 
 task open_notebook { game.resume() }
-
-task keep_time {
-  run while not commands.is_help_open
-
-  await clock.run()
-}
 
 view Page() {
   <main

@@ -1,6 +1,7 @@
 // The notebook's page.
 import browser
 import ./aiming
+import ./clock
 import ./drawing/air
 import ./drawing/annotations
 import ./drawing/arc
@@ -43,19 +44,27 @@ fn show_paper(canvas: HTMLCanvasElement) {
   }
 }
 
+// The game moves on just before it's drawn, and at no other time. So a throw is always made in the
+// very state whose arc is on the screen.
 fn show_scene(canvas: HTMLCanvasElement) {
   pen = canvas.get_context("2d") else return
+  var last_frame = await Window.next_frame()
   loop {
     _ = fit(canvas, pen)
-    pen.clear_rect(0, 0, sheet.width, sheet.height + 1.0)
-    scene.draw(pen, game.trial, game.chosen, game.finale)
-    if game.tip is some(tip) { annotations.draw_tip(pen, game.trial, tip) }
-    for noise in game.noises { exclamations.draw(pen, noise, game.trial.tick) }
-    if aiming.arc is some(foreseen) and aiming.crosshair is some(target) {
-      arc.draw(pen, foreseen, target)
-    }
+    draw_scene(pen)
+    now = await Window.next_frame()
+    clock.advance(now - last_frame)
+    last_frame = now
+  }
+}
 
-    _ = await Window.next_frame()
+fn draw_scene(pen: Pen) {
+  pen.clear_rect(0, 0, sheet.width, sheet.height + 4.0)
+  scene.draw(pen, game.trial, game.chosen, game.finale)
+  if game.tip is some(tip) { annotations.draw_tip(pen, game.trial, tip) }
+  for noise in game.noises { exclamations.draw(pen, noise, game.trial.tick) }
+  if aiming.arc is some(foreseen) and aiming.crosshair is some(target) {
+    arc.draw(pen, foreseen, target)
   }
 }
 
