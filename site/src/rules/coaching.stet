@@ -3,7 +3,7 @@ import ./equipment { Side }
 import ./trial { Trial }
 
 pub table Tip | side: Side | words: Str {
-  sink_far    | :far       | "Lob it in here!"
+  sink_far    | :far       | "Click to lob it in here!"
   sink_near   | :near      | "Now lob the rest back here!"
 }
 

@@ -25,7 +25,7 @@ pub fn Crossing.next(self) -> Crossing? { Crossing.all.get(@number()) }
 
 pub table briefing(crossing: Crossing) -> Str {
   :first_principles => "Land the anvil in the far basket. Near the middle, lob the rest back into the near one."
-  :stiff_breeze     => "Light things blow about. Trust the dots, and move your aim until they reach the basket."
+  :stiff_breeze     => "Light things blow about. Hold to slow time, and move your aim until the dots turn green."
   :kettles          => "A handle catches on the rope and weighs it down. Scooping a kettle up again slows him."
   :gusts            => "The wind keeps changing its mind, and there's no anvil. Choose your moment and your sums."
   :errata           => "The eraser bounces things and the blot swallows them. Aim high to lob over the top."

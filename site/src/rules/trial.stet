@@ -97,6 +97,10 @@ pub fn Trial.can_throw(self, index: Int) -> Bool {
 pub fn Trial.throw(edit self, index: Int, target: Vector) {
   claim if not old @can_throw(index) { identical(self, old self) }
 
+  // No other piece moves.
+  claim @pieces.size == old @pieces.size
+  claim every other, piece in old @pieces { other == index or identical(@pieces[other], piece) }
+
   if not @can_throw(index) { return }
   position = @hands()
   velocity = flight.lob(position, target)

@@ -32,6 +32,12 @@ pub fn Unicycle.centimeters_per_second(self) -> Int {
 
 // The change in his speed when he throws something at `throw_speed` along the rope.
 pub fn kick(throw_speed: F64, thrown_kilograms: Int, rolling_kilograms: Int) -> F64 {
+  // Each throw kicks him the other way.
+  claim if 1 <= thrown_kilograms <= 100 and 1 <= rolling_kilograms <= 1000 {
+    (if 1.0 <= throw_speed <= 1e6 { result < 0.0 })
+      and (if -1e6 <= throw_speed <= -1.0 { result > 0.0 })
+  }
+
   -recoil * throw_speed * F64(thrown_kilograms) / F64(rolling_kilograms)
 }
 
