@@ -45,13 +45,9 @@ pub fn draw(pen: Pen, arc: Forecast, target: Vector) {
     () => ink.stroke(pen, circle(0.0, 0.0, 9.0) + "M-16 0H-5M5 0H16M0 -16V-5M0 5V16"),
   )
 
-  // The label is at the top of the arc, where no finger covers it.
+  // The label is at the top of the arc, where no finger covers it. A high arc has it underneath,
+  // clear of the page's heading.
   top = arc.path.min_by(point => point.y) else return
-  lettering.center(
-    pen,
-    promise(arc),
-    Vector(top.x.clamp(90.0, 1190.0), max(top.y - 14.0, 190.0)),
-    19.0,
-    color,
-  )
+  y = if top.y > 200.0 { top.y - 14.0 } else { max(top.y + 40.0, 190.0) }
+  lettering.center(pen, promise(arc), Vector(top.x.clamp(90.0, 1190.0), y), 19.0, color)
 }

@@ -53,7 +53,7 @@ pub fn draw(pen: Pen, exclamation: Exclamation, tick: Int) {
 fn draw_confetti(pen: Pen, origin: Vector, seconds: F64) {
   ink.faintly(pen, 4.0 - 2.0 * seconds, () => {
     for index in 0..45 {
-      velocity = Vector(F64(index * 97 % 420 - 250), F64(-160 - index * 61 % 260))
+      velocity = Vector(F64(index * 97 % 420 - 250), F64(-160 - index * index * 61 % 257))
       position = origin + (velocity + Vector(0.0, 190.0 * seconds)) * seconds
       ink.placed(pen, position, turn: F64(index) + 7.0 * seconds, () => {
         ink.fill(pen, confetti_colors[index % confetti_colors.size], "M-6 -3H6V3H-6Z")

@@ -16,7 +16,7 @@ const note_size = 17.0
 pub fn draw(pen: Pen, ghosts: [Ghost]) {
   for index, ghost in ghosts {
     age = ghosts.size - 1 - index
-    ink.faintly(pen, max(0.6 - 0.1 * F64(age), 0.1), () => draw_ghost(pen, ghost))
+    ink.faintly(pen, max(0.6 - 0.1 * F64(age), 0.15), () => draw_ghost(pen, ghost))
   }
 
   for age, ghost in ghosts.reversed() {

@@ -74,8 +74,9 @@ pub fn placed(pen: Pen, origin: Vector, draw: fn(), turn: F64 = 0.0, scale: F64 
 }
 
 pub fn faintly(pen: Pen, opacity: F64, draw: fn()) {
+  if opacity <= 0.0 { return }
   pen.save()
-  pen.global_alpha = pen.global_alpha * opacity.clamp(0.0, 1.0)
+  pen.global_alpha = pen.global_alpha * min(opacity, 1.0)
   draw()
   pen.restore()
 }
