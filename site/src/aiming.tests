@@ -55,9 +55,11 @@ test "a throw is called off by Escape, by letting go off the sheet, or by leavin
   aim(tab, 600.0, -15.0)
   tab.pointer_up()
 
+  aim(tab, 1090.0, 430.0)
   tab.right_click(css("#scene"))
 
   tab.key_down("space")
+  expect tab.count(css(".aiming")) == 1
   tab.press("tab")
   tab.focus(css("#scene"))
   tab.key_up("space")

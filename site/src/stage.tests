@@ -1,0 +1,57 @@
+// These read the figures and signs that a player relies on from the canvas's own pixels.
+import test_tabs { BrowserTab, wait }
+import ./drawing/alphabet
+import ./player { color_at, open_game }
+import ./rules/equipment { Side }
+import ./rules/solutions
+import ./rules/trial { Trial }
+import ./rules/vector { Vector }
+
+with test_tabs
+
+fn rgb_at(tab: BrowserTab, point: Vector) -> (Int, Int, Int) {
+  color = color_at(tab, "#scene", point.x, point.y)
+  (color.r, color.g, color.b)
+}
+
+fn first_example_after(ticks: Int) -> Trial {
+  var trial = Trial(Crossing.first_principles.setup())
+  for _ in 0..ticks {
+    solutions.follow(edit trial, solutions.solution(:first_principles))
+  }
+
+  trial
+}
+
+test "the windsock points the way that the wind blows" {
+  tab = open_game()
+  tab.click("2. A Stiff Breeze")
+  wait(200ms)
+  expect color_at(tab, "#scene", 37.0, 633.0).a == 255
+  expect color_at(tab, "#scene", 87.0, 633.0).a == 0
+}
+
+test "the arrow under him is green within the limit, and red beyond it" {
+  set_time_limit(120s)
+  tab = open_game()
+  tab.click("Show me")
+  for (seconds, is_over, color) in [(5, false, (31, 122, 77)), (10, true, (194, 54, 43))] {
+    wait(5s)
+    trial = first_example_after(seconds * 180)
+    expect (trial.unicycle.centimeters_per_second() > 120) == is_over
+    expect rgb_at(tab, trial.foot() + Vector(0.0, 36.0)) == color
+  }
+}
+
+test "each basket's label is as wide as its own load is when written out" {
+  set_time_limit(120s)
+  tab = open_game()
+  tab.click("Start over")
+  wait(100ms)
+  for (side, label) in [(Side.near, "116 kg"), (Side.far, "39 kg")] {
+    middle = first_example_after(18).rig.balloon(side).rim + Vector(-1.0, 29.0)
+    across = List.filled_by(29, x => F64(x))
+    last_ink = across.last_where(x => rgb_at(tab, middle + Vector(x, 0.0)).0 < 170) else 0.0
+    expect (last_ink - alphabet.spell(label).width * 17.0 / 20.0 / 2.0).abs() < 2.0
+  }
+}
