@@ -1,5 +1,6 @@
 // A game in which a unicyclist with no brakes crosses a rope by throwing things.
 import icons { Icon }
+import widgets/tooltips
 import ./commands
 import ./contents { Contents }
 import ./game
@@ -33,6 +34,7 @@ view Page() {
       <Tools/>
     </footer>
     if commands.is_help_open { <Help on.close={commands.close_help()}/> }
+    <tooltips.Tooltips/>
   </main>
 }
 
@@ -45,7 +47,8 @@ view Tools() {
     <button
       class="icon"
       aria-label="Sound"
-      title="Sound"
+      data-tip="Sound"
+      data-tip-keys="M"
       aria-pressed={sound.is_on}
       on.click={commands.run(:toggle_sound)}
     >

@@ -10,7 +10,7 @@ pub view Contents() {
       best = game.book.leaf(crossing).best
       <button
         class="plain"
-        title={crossing.title}
+        data-tip={crossing.title}
         aria-label="{crossing.number()}. {crossing.title}{best.map(grade => ", graded {grade.mark}") else ""}"
         aria-pressed={game.crossing == crossing}
         on.click={stage.start(crossing)}
