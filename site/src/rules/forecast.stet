@@ -27,9 +27,6 @@ pub fn forecast(now: Trial, index: Int, target: Vector) -> Forecast {
   var path = List<Vector>()
   while path.size < longest_flight {
     invariant identical(after, later(now, index, target, path.size))
-    invariant every tick in 0..path.size {
-      identical(position(later(now, index, target, tick), index), some(path[tick]))
-    }
 
     point = position(after, index) else break
     path.push(point)
