@@ -129,10 +129,11 @@ pub fn Trial.step(edit self) {
   @rig.prick()
   @unicycle.roll(@rope())
   for index in 0..@pieces.size { @scoop(index) }
+  @idle_ticks = if @is_idle() { @idle_ticks + 1 } else { 0 }
   if @verdict() is some(outcome) {
     @finish(outcome)
   } else if @unicycle.along <= peg {
-    @rest_on_peg()
+    @unicycle.speed = 0.0
   }
 }
 
@@ -196,11 +197,8 @@ fn Trial.verdict(self) -> Outcome? {
   none
 }
 
-fn Trial.rest_on_peg(edit self) {
-  proved require @outcome is none
-
-  @unicycle.speed = 0.0
-  if not @pieces.any(piece => piece.place is :held | :flying(_)) { @idle_ticks += 1 }
+fn Trial.is_idle(self) -> Bool {
+  @unicycle.along <= peg and not @pieces.any(piece => piece.place is :held | :flying(_))
 }
 
 fn Trial.finish(edit self, outcome: Outcome) {

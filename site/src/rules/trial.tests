@@ -1,3 +1,5 @@
+import ./crossings { Crossing }
+
 fn holding(kinds: [Kind], weather: Weather = Weather {}) -> Trial {
   Trial(Setup { pieces: kinds.map(kind => Piece { kind }), weather })
 }
@@ -61,6 +63,24 @@ test "with nothing left to throw, he's stranded" {
   expect trial.outcome is none
   run(edit trial, 3)
   expect trial.outcome == Outcome.stranded
+}
+
+test "his three seconds start again if he rolls off the peg and comes back" {
+  var trial = Trial(Crossing.kettles.setup())
+  trial.throw(1, Vector(200.0, 460.0))
+  run(edit trial, 6)
+  trial.throw(2, Vector(420.0, 460.0))
+  run(edit trial, 4)
+  trial.throw(0, Vector(1080.0, 460.0))
+
+  var last_away = 0
+  while trial.outcome is none {
+    trial.step()
+    if trial.unicycle.along > 0.25 { last_away = trial.tick }
+  }
+
+  expect trial.outcome == Outcome.stranded and last_away > 12 * 180
+  expect trial.tick - last_away == 3 * 180
 }
 
 test "a thing that's thrown straight up returns" {
