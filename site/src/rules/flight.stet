@@ -44,6 +44,9 @@ pub fn glide(edit flight: Flight, kind: Kind, air: Vector) {
 
 // Finds what a piece has run into. If that's something springy, the piece bounces off it.
 pub fn collide(edit flight: Flight, kind: Kind, around: Surroundings) -> Contact? {
+  claim if result is some(:rope(_)) { kind is :kettle | :magnet | :goose }
+  claim if result is some(:head) { around.head is not none }
+
   if meet_balloon(edit flight, around.near, :near) is some(contact) { return contact }
   if meet_balloon(edit flight, around.far, :far) is some(contact) { return contact }
   for obstacle in around.obstacles {

@@ -60,6 +60,10 @@ spec fn is_fair(outcome: Outcome, wheel: Unicycle) -> Bool {
 }
 
 pub fn Trial.new(setup: Setup) -> Trial {
+  // He starts at rest against the peg, with just the objects supplied.
+  claim identical(result.pieces, setup.pieces) and result.outcome is none
+  claim result.unicycle == Unicycle { along: 0.25, speed: 0.0 }
+
   Trial {
     weather: setup.weather,
     obstacles: setup.obstacles,
@@ -97,8 +101,14 @@ pub fn Trial.can_throw(self, index: Int) -> Bool {
 pub fn Trial.throw(edit self, index: Int, target: Vector) {
   claim if not old @can_throw(index) { identical(self, old self) }
 
-  // No other piece moves.
+  // That piece leaves his hands, and no other moves.
   claim @pieces.size == old @pieces.size
+  claim if old @can_throw(index) {
+    @pieces[index].kind == old @pieces[index].kind
+      and @pieces[index].place is :flying(lobbed)
+      and identical(lobbed.position, old @hands())
+  }
+
   claim every other, piece in old @pieces { other == index or identical(@pieces[other], piece) }
 
   if not @can_throw(index) { return }
@@ -118,9 +128,17 @@ pub fn Trial.step(edit self) {
   // An outcome is final.
   claim if old @outcome is some(outcome) { @outcome == outcome }
 
+  // Pieces keep their number and kind. One in a basket stays there, and a lost one stays lost.
+  claim are_kept(old @pieces, @pieces, @has_fallen())
+
   @tick += 1
   @rig.step(@pieces, @rider().map(spot_at), @weather, @tick)
-  for index in 0..@pieces.size { @fly(index) }
+  for index in 0..@pieces.size {
+    invariant are_kept(old @pieces, @pieces, @has_fallen())
+
+    @fly(index)
+  }
+
   if @outcome is not none {
     @rig.wind_down()
     return
@@ -128,12 +146,35 @@ pub fn Trial.step(edit self) {
 
   @rig.prick()
   @unicycle.roll(@rope())
-  for index in 0..@pieces.size { @scoop(index) }
+  for index in 0..@pieces.size {
+    invariant are_kept(old @pieces, @pieces, @has_fallen())
+
+    @scoop(index)
+  }
+
   @idle_ticks = if @is_idle() { @idle_ticks + 1 } else { 0 }
   if @verdict() is some(outcome) {
     @finish(outcome)
   } else if @unicycle.along <= peg {
     @unicycle.speed = 0.0
+  }
+}
+
+spec fn are_kept(before: [Piece], after: [Piece], has_fallen: Bool) -> Bool {
+  after.size == before.size
+    and every index, piece in before { may_become(piece, after[index], has_fallen) }
+}
+
+// What one tick can do to a piece. He drops nothing unless he falls, a hanging piece stays put
+// until he has it, and only three kinds of thing can catch on the rope.
+spec fn may_become(before: Piece, after: Piece, has_fallen: Bool) -> Bool {
+  has_stayed = identical(after.place, before.place)
+  is_his = after.place is :held or has_fallen
+  after.kind == before.kind and match before.place {
+    :basket(_) | :lost => has_stayed
+    :held => is_his
+    :rope(_) => has_stayed or is_his
+    :flying(_) => after.place is not :rope(_) | :held or after.kind is :kettle | :magnet | :goose
   }
 }
 
@@ -151,6 +192,9 @@ fn Trial.surroundings(self) -> Surroundings {
 }
 
 fn Trial.fly(edit self, index: Int) {
+  claim are_kept(old @pieces, @pieces, @has_fallen())
+  claim @outcome == old @outcome or (old @outcome is none and @outcome is some(:bonked(_)))
+
   kind = @pieces[index].kind
   :flying(before) = @pieces[index].place else return
   var moved = copy before
@@ -203,6 +247,7 @@ fn Trial.is_idle(self) -> Bool {
 
 fn Trial.finish(edit self, outcome: Outcome) {
   proved require is_fair(outcome, @unicycle)
+  claim are_kept(old @pieces, @pieces, @has_fallen())
 
   if @outcome is not none { return }
   position = @hands()
@@ -212,6 +257,8 @@ fn Trial.finish(edit self, outcome: Outcome) {
 
   // The stack scatters as he falls.
   for index in 0..@pieces.size {
+    invariant are_kept(old @pieces, @pieces, true)
+
     velocity = Vector(@unicycle.speed + 110.0 * F64(index % 3 - 1), -200.0 - 40.0 * F64(index))
     if @pieces[index].place is :held {
       @pieces[index].place = :flying(Flight { position, velocity })
