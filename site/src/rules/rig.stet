@@ -69,7 +69,28 @@ pub fn Rig.new(level: F64, pieces: [Piece], rider: Spot, weather: Weather) -> Ri
   }
 }
 
+// Whether one tick has drawn the level and the tilt toward the depths that this load gives the two
+// balloons. The tilt's rate is left out, since a piece that lands in a basket jolts it.
+pub spec fn has_floated(before: Rig, after: Rig, pieces: [Piece], rider: Spot?) -> Bool {
+  near = F64(weight.depth(pieces, rider, :near)) / 1e6
+  far = F64(weight.depth(pieces, rider, :far)) / 1e6
+  level = pulled(before.level, before.datum + (near + far) / 2.0, 0.6, 1.4)
+  tilt = pulled(before.tilt, (far - near) / 2.0, 7.0, 3.2)
+  identical(after.heights(), (before.datum, level.value, level.rate, tilt.value))
+}
+
+pub spec fn Rig.heights(self) -> (F64, F64, F64, F64) {
+  (@datum, @level.value, @level.rate, @tilt.value)
+}
+
+spec fn pulled(spring: Spring, target: F64, stiffness: F64, damping: F64) -> Spring {
+  rate = spring.rate + ((target - spring.value) * stiffness - spring.rate * damping) * tick_seconds
+  Spring { value: spring.value + rate * tick_seconds, rate }
+}
+
 pub fn Rig.step(edit self, pieces: [Piece], rider: Spot?, weather: Weather, tick: Int) {
+  claim has_floated(old self, self, pieces, rider)
+
   (sunk, tilt) = settled(pieces, rider)
   @level.pull(@datum + sunk, 0.6, 1.4)
   @tilt.pull(tilt, 7.0, 3.2)
@@ -123,6 +144,13 @@ pub data Rope { from: Vector, to: Vector, dents: List<Dent> }
 
 // The rope as it hangs with the professor at `rider`.
 pub fn Rig.rope(self, pieces: [Piece], rider: F64?) -> Rope {
+  // It's dented by him and all that he holds, by each hanging piece, and by nothing else.
+  claim if rider is some(along) {
+    identical(result.dents[0], Dent { along, kilograms: weight.rolling_kilograms(pieces) })
+  }
+
+  claim identical(result.dents[if rider is none { 0 } else { 1 }..], pieces.flat_map(dents_of))
+
   var dents = List<Dent>()
   if rider is some(along) {
     dents.push(Dent { along, kilograms: weight.rolling_kilograms(pieces) })
@@ -136,6 +164,11 @@ pub fn Rig.rope(self, pieces: [Piece], rider: F64?) -> Rope {
 
   inward = Vector(basket_half_width, 0.0)
   Rope { from: @balloon(:near).rim + inward, to: @balloon(:far).rim - inward, dents }
+}
+
+spec fn dents_of(piece: Piece) -> [Dent] {
+  :rope(spot) = piece.place else return []
+  [Dent { along: F64(spot) / 1000.0, kilograms: piece.kind.kilograms }]
 }
 
 pub fn Rope.span(self) -> F64 { @to.x - @from.x }

@@ -78,13 +78,21 @@ fn Trial.rider(self) -> F64? {
   if @has_fallen() { none } else { @unicycle.along }
 }
 
-pub fn Trial.rope(self) -> Rope { @rig.rope(@pieces, @rider()) }
+pub fn Trial.rope(self) -> Rope {
+  claim if @outcome is none { identical(result, @rig.rope(@pieces, @unicycle.along)) }
+
+  @rig.rope(@pieces, @rider())
+}
 
 pub fn Trial.seconds(self) -> F64 { F64(@tick) * sheet.tick_seconds }
 
 // What a balloon bears, to the nearest kilogram. A half goes to the far side, so that the two
 // figures add up to the whole.
 pub fn Trial.kilograms_on(self, side: Side) -> Int {
+  spec is_aboard = @outcome is none | some(:arrived(_))
+  spec rider = if is_aboard { some(spot_at(@unicycle.along)) } else { none }
+  claim (1000 * result - weight.load(@pieces, rider, side)).abs() <= 500
+
   (weight.load(@pieces, @rider().map(spot_at), side) + (if side == :far { 500 } else { 499 }))
     / 1000
 }
@@ -131,9 +139,16 @@ pub fn Trial.step(edit self) {
   // Pieces keep their number and kind. One in a basket stays there, and a lost one stays lost.
   claim are_kept(old @pieces, @pieces, @has_fallen())
 
+  // While he rides, the balloons float by his weight and every piece's, wherever it rests.
+  claim if @outcome is none {
+    rig.has_floated(old @rig, @rig, old @pieces, spot_at(old @unicycle.along))
+  }
+
   @tick += 1
   @rig.step(@pieces, @rider().map(spot_at), @weather, @tick)
+  spec floated = @rig
   for index in 0..@pieces.size {
+    invariant identical(@rig.heights(), floated.heights())
     invariant are_kept(old @pieces, @pieces, @has_fallen())
 
     @fly(index)

@@ -1,4 +1,5 @@
 import ./crossings { Crossing }
+import ./solutions { replay, solution }
 
 fn holding(kinds: [Kind], weather: Weather = Weather {}) -> Trial {
   Trial(Setup { pieces: kinds.map(kind => Piece { kind }), weather })
@@ -27,6 +28,66 @@ test "an anvil in the far basket sets him off, and with nothing lobbed back he c
   expect trial.pieces[0].place == :basket(:far) and trial.unicycle.speed > 0.0
   run(edit trial, 20)
   expect trial.outcome is some(:crashed(_))
+}
+
+// The heights of the two envelopes. At the usual level, they start either side of 308.
+fn heights(trial: Trial) -> (F64, F64) {
+  (trial.rig.balloon(:near).envelope.y, trial.rig.balloon(:far).envelope.y)
+}
+
+fn floats_at(trial: Trial, near: F64, far: F64) -> Bool {
+  (heights(trial).0 - near).abs() < 0.01 and (heights(trial).1 - far).abs() < 0.01
+}
+
+test "a running trial settles by a kettle's weight, wherever on the rope it hangs" {
+  spot = each(0, 1, 100, 237, 250, 263, 500, 750, 999, 1000)
+  var trial = holding([:anvil])
+  trial.pieces.push(Piece { kind: :kettle, place: :rope(spot) })
+  run(edit trial, 30)
+
+  // A kilogram sinks both balloons by 2, and each kilogram of difference tips them by 0.75.
+  far_kilograms = 25.0 + 20.0 * F64(spot) / 1000.0
+  tip = 0.75 * (120.0 - 2.0 * far_kilograms)
+  expect trial.outcome is none and floats_at(trial, 348.0 + tip, 348.0 - tip)
+}
+
+test "a kettle that's hung behind the peg on the third crossing drags the near balloon down" {
+  var trial = Trial(Crossing.kettles.setup())
+  (near, far) = heights(trial)
+  trial.throw(1, Vector(340.0, 530.0))
+  run(edit trial, 30)
+  :rope(spot) = trial.pieces[1].place else panic("the kettle missed the rope")
+  tip = 0.75 * 2.0 * 20.0 * F64(250 - spot) / 1000.0
+  expect spot < 150 and floats_at(trial, near + tip, far - tip)
+}
+
+test "every crossing starts at the heights at which its load would settle" {
+  var trial = Trial(each(Crossing.all).setup())
+  (near, far) = heights(trial)
+  run(edit trial, 10)
+  expect floats_at(trial, near, far)
+}
+
+test "once he has fallen, the balloons float by what's left aboard" {
+  var trial = Trial(Setup {
+    pieces: [
+      Piece { kind: :flask, place: :basket(:near) },
+      Piece { kind: :kettle, place: :rope(100) },
+    ],
+  })
+
+  run(edit trial, 40)
+
+  // They're 40 kg lighter, and the near one bears 28 kg to the far one's 2.
+  expect trial.has_fallen() and floats_at(trial, 228.0 + 19.5, 228.0 - 19.5)
+}
+
+test "once he has arrived, the far balloon bears him" {
+  var trial = replay(:first_principles, solution(:first_principles))
+  run(edit trial, 30)
+
+  // He and the anvil weigh 45 kg more than the microscope and the globe.
+  expect floats_at(trial, 308.0 - 33.75, 308.0 + 33.75)
 }
 
 test "each throw kicks him the other way, and a heavier thing kicks harder" {
