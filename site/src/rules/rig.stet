@@ -100,8 +100,19 @@ pub fn Rig.step(edit self, pieces: [Piece], rider: Spot?, weather: Weather, tick
   @far_drift = drift(:far, tick)
 }
 
+// An envelope has a radius of 64, and the spikes reach down to 74.
+pub spec fn Rig.is_on_spikes(self, side: Side) -> Bool {
+  @balloon(side).envelope.y - 64.0 - 74.0 < 0.0
+}
+
 // Bursts a balloon that has reached the spikes.
 pub fn Rig.prick(edit self) {
+  claim identical(self, Rig { ..old self, burst: @burst })
+  claim match @burst {
+    some(side) => @is_on_spikes(side)
+    none => not @is_on_spikes(:near) and not @is_on_spikes(:far)
+  }
+
   @burst = Side.all.first_where(side => @balloon(side).headroom() < 0.0)
 }
 

@@ -144,6 +144,15 @@ pub fn Trial.step(edit self) {
     rig.has_floated(old @rig, @rig, old @pieces, spot_at(old @unicycle.along))
   }
 
+  // He never rides on or arrives with either balloon on the spikes, and only such a balloon bursts.
+  claim if old @outcome is none {
+    match @outcome {
+      some(:burst) => @rig.burst is some(side) and @rig.is_on_spikes(side)
+      some(:bonked(_)) => true
+      else => not @rig.is_on_spikes(:near) and not @rig.is_on_spikes(:far)
+    }
+  }
+
   @tick += 1
   @rig.step(@pieces, @rider().map(spot_at), @weather, @tick)
   spec floated = @rig
@@ -161,12 +170,16 @@ pub fn Trial.step(edit self) {
 
   @rig.prick()
   @unicycle.roll(@rope())
+  spec rolled = self
   for index in 0..@pieces.size {
+    invariant identical(@rig, rolled.rig)
     invariant are_kept(old @pieces, @pieces, @has_fallen())
 
     @scoop(index)
   }
 
+  prove if @rig.burst is some(side) { @rig.is_on_spikes(side) }
+  prove if @rig.burst is none { not @rig.is_on_spikes(:near) and not @rig.is_on_spikes(:far) }
   @idle_ticks = if @is_idle() { @idle_ticks + 1 } else { 0 }
   if @verdict() is some(outcome) {
     @finish(outcome)
@@ -245,6 +258,8 @@ fn Trial.scoop(edit self, index: Int) {
 }
 
 fn Trial.verdict(self) -> Outcome? {
+  claim (result is some(:burst)) == (@rig.burst is not none)
+
   speed = @unicycle.centimeters_per_second()
   if @rig.burst is not none { return Outcome.burst }
   if @unicycle.along >= 1.0 {
@@ -262,6 +277,8 @@ fn Trial.is_idle(self) -> Bool {
 
 fn Trial.finish(edit self, outcome: Outcome) {
   proved require is_fair(outcome, @unicycle)
+  claim @outcome == (old @outcome else outcome)
+  claim identical(@rig, old @rig) and identical(@unicycle, old @unicycle)
   claim are_kept(old @pieces, @pieces, @has_fallen())
 
   if @outcome is not none { return }

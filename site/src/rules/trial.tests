@@ -117,6 +117,30 @@ test "enough misses lift a balloon into the binding" {
   expect trial.outcome == Outcome.burst and trial.rig.burst == Side.far
 }
 
+test "on the ninth crossing, two misses after the safe has gone across burst the near balloon" {
+  var trial = Trial(Crossing.publish.setup())
+  for _ in 0..270 { trial.step() }
+  trial.throw(0, Vector(1038.0, 380.0))
+  run(edit trial, 2)
+  trial.throw(1, overboard)
+  trial.throw(3, overboard)
+  while trial.outcome is none { trial.step() }
+  expect trial.outcome == Outcome.burst and trial.rig.burst == Side.near
+
+  // Its top has only just passed the tips, and from there it's the one that sinks.
+  expect 73.5 < heights(trial).0 - 64.0 < 74.0 < heights(trial).1 - 64.0
+  run(edit trial, 3)
+  expect heights(trial).0 > heights(trial).1 + 100.0
+}
+
+test "once he has fallen, a rising balloon stops at the binding, and stays whole" {
+  var trial = holding([:anvil, :safe])
+  trial.throw(0, trial.hands() + Vector(0.0, -150.0))
+  run(edit trial, 20)
+  expect trial.outcome == Outcome.bonked(:anvil) and trial.rig.burst is none
+  expect floats_at(trial, 74.0 + 64.0, 74.0 + 64.0)
+}
+
 test "with nothing left to throw, he's stranded" {
   var trial = holding([:flask])
   trial.throw(0, overboard)
