@@ -48,13 +48,15 @@ pub type Trial {
 }
   claim if @outcome is some(outcome) { is_fair(outcome, @unicycle) }
 
-// He arrives or crashes only at the far basket, and which it is depends on his real speed.
+// He arrives or crashes only at the far basket, and which it is depends on his real speed. He only
+// rolls back over the peg if he's too fast for it.
 spec fn is_fair(outcome: Outcome, wheel: Unicycle) -> Bool {
   match outcome {
     :arrived(speed) =>
       wheel.along >= 1.0 and speed == wheel.centimeters_per_second() and speed <= 120
     :crashed(speed) =>
       wheel.along >= 1.0 and speed == wheel.centimeters_per_second() and speed > 120
+    :rolled_back => wheel.along <= 0.25 and wheel.centimeters_per_second() > 120
     else => true
   }
 }
@@ -119,6 +121,15 @@ pub fn Trial.throw(edit self, index: Int, target: Vector) {
 
   claim every other, piece in old @pieces { other == index or identical(@pieces[other], piece) }
 
+  // He gets the whole kick of that very throw, and the rest of the world is as it was.
+  claim if old @can_throw(index) and @pieces[index].place is :flying(lobbed) {
+    kilograms = @pieces[index].kind.kilograms
+    kick = unicycle.kick(lobbed.velocity.x, kilograms, weight.rolling_kilograms(@pieces))
+    identical(@unicycle, Unicycle { ..old @unicycle, speed: old @unicycle.speed + kick })
+  }
+
+  claim identical(@rig, old @rig) and @outcome == old @outcome and @tick == old @tick
+
   if not @can_throw(index) { return }
   position = @hands()
   velocity = flight.lob(position, target)
@@ -153,6 +164,22 @@ pub fn Trial.step(edit self) {
     }
   }
 
+  // He has no brakes. Off the peg, unless he scoops something up, he just rolls on the rope as all
+  // its weights have dented it.
+  claim if @outcome is none and @unicycle.along > 0.25 and not has_gained(old @pieces, @pieces) {
+    identical(@unicycle, rolled(old @unicycle, @rig.rope(@pieces, old @unicycle.along)))
+  }
+
+  // Reaching the far basket ends the trial.
+  claim if @unicycle.along >= 1.0 { @outcome is not none }
+
+  // He's stranded after three unbroken seconds at the peg with nothing held or in the air.
+  claim if old @outcome is none and @outcome is none | some(:stranded) {
+    has_nothing = every piece in @pieces { piece.place is :basket(_) | :rope(_) | :lost }
+    waited = if @unicycle.along <= 0.25 and has_nothing { old @idle_ticks + 1 } else { 0 }
+    @idle_ticks == waited and (@outcome is some(:stranded)) == (waited >= 3 * 180)
+  }
+
   @tick += 1
   @rig.step(@pieces, @rider().map(spot_at), @weather, @tick)
   spec floated = @rig
@@ -170,9 +197,10 @@ pub fn Trial.step(edit self) {
 
   @rig.prick()
   @unicycle.roll(@rope())
-  spec rolled = self
+  spec moved = self
   for index in 0..@pieces.size {
-    invariant identical(@rig, rolled.rig)
+    invariant identical(@rig, moved.rig)
+    invariant identical(self, moved) or has_gained(old @pieces, @pieces)
     invariant are_kept(old @pieces, @pieces, @has_fallen())
 
     @scoop(index)
@@ -185,6 +213,18 @@ pub fn Trial.step(edit self) {
     @finish(outcome)
   } else if @unicycle.along <= peg {
     @unicycle.speed = 0.0
+  }
+}
+
+fn rolled(take wheel: Unicycle, rope: Rope) -> Unicycle {
+  wheel.roll(rope)
+  wheel
+}
+
+// Whether he holds something that he didn't before.
+spec fn has_gained(before: [Piece], after: [Piece]) -> Bool {
+  any index in 0..min(before.size, after.size) {
+    before[index].place is not :held and after[index].place is :held
   }
 }
 
@@ -259,6 +299,7 @@ fn Trial.scoop(edit self, index: Int) {
 
 fn Trial.verdict(self) -> Outcome? {
   claim (result is some(:burst)) == (@rig.burst is not none)
+  claim if result is none | some(:stranded) { (result is none) == (@idle_ticks < 3 * 180) }
 
   speed = @unicycle.centimeters_per_second()
   if @rig.burst is not none { return Outcome.burst }
@@ -278,7 +319,11 @@ fn Trial.is_idle(self) -> Bool {
 fn Trial.finish(edit self, outcome: Outcome) {
   proved require is_fair(outcome, @unicycle)
   claim @outcome == (old @outcome else outcome)
-  claim identical(@rig, old @rig) and identical(@unicycle, old @unicycle)
+  claim identical(self, Trial { ..old self, outcome: @outcome, pieces: @pieces, events: @events })
+  claim if every piece in old @pieces { piece.place is not :held } {
+    identical(@pieces, old @pieces)
+  }
+
   claim are_kept(old @pieces, @pieces, @has_fallen())
 
   if @outcome is not none { return }
@@ -290,6 +335,7 @@ fn Trial.finish(edit self, outcome: Outcome) {
   // The stack scatters as he falls.
   for index in 0..@pieces.size {
     invariant are_kept(old @pieces, @pieces, true)
+    invariant identical(@pieces, old @pieces) or any piece in old @pieces { piece.place is :held }
 
     velocity = Vector(@unicycle.speed + 110.0 * F64(index % 3 - 1), -200.0 - 40.0 * F64(index))
     if @pieces[index].place is :held {
