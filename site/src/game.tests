@@ -76,6 +76,24 @@ test "in the browser, each worked example arrives just as it did when it was pro
   expect tab.count(css("nav small")) == 0
 }
 
+test "a player who makes the worked throws with the tags and the pointer earns an A+" {
+  set_time_limit(5m)
+  played = each(Crossing.all)
+  tab = open_game()
+  tab.resize(400, 700)
+  tab.click("{played.number()}. {played.title}")
+  var tick = 0
+  for worked in solutions.solution(played) {
+    wait(1s * (worked.tick - tick) / 180)
+    tick = worked.tick
+    tab.click(css(".tray button:nth-child({worked.index + 1})"))
+    throw(tab, worked.target.x, worked.target.y)
+  }
+
+  expect becomes_true(60s, () => tab.count(css(".verdict")) == 1)
+  expect reading(tab, ".grade") == "A+"
+}
+
 test "a worked example ignores the player's throws, and stopping it leaves no ghost" {
   tab = open_game()
   tab.click("Show me")

@@ -2,7 +2,7 @@
 // who's stuck.
 import ./crossings { Crossing }
 import ./sheet
-import ./trial { Trial }
+import ./trial { Outcome, Trial }
 import ./vector { Vector }
 
 pub data Throw { tick: Int, index: Int, target: Vector }
@@ -59,8 +59,35 @@ pub fn replay(crossing: Crossing, throws: [Throw]) -> Trial {
   trial
 }
 
+// `throws_made` leaves out any throw that came after the end, or of a piece that he didn't hold.
+data Rehearsal { throws: List<Throw>, throws_made: Int, outcome: Outcome? }
+
+fn rehearse(crossing: Crossing, throws: [Throw]) -> Rehearsal {
+  var trial = replay(crossing, throws)
+  throws_made = trial.take_events().count(event => event.happening is :threw)
+  Rehearsal { throws, throws_made, outcome: trial.outcome }
+}
+
 // The compiler plays each solution through, so a build can't have a crossing that's impossible.
-const outcomes = Crossing.all.map(crossing => replay(crossing, solution(crossing)).outcome)
+const rehearsals = Crossing.all.map(crossing => rehearse(crossing, solution(crossing)))
 
 // Every crossing can be finished gently with the objects supplied.
-claim every outcome in outcomes { outcome is some(:arrived(_)) }
+claim rehearsals.size == Crossing.all.size
+claim every played in rehearsals { played.outcome is some(:arrived(_)) }
+
+// A player could make each of those throws. He holds the piece, the target is on the sheet, and
+// there are three quarters of a second in which to choose and aim.
+claim every played in rehearsals { played.throws_made == played.throws.size }
+
+claim every played in rehearsals {
+  every throw in played.throws {
+    0.0 <= throw.target.x <= sheet.width and 0.0 <= throw.target.y <= sheet.height
+  }
+}
+
+claim every played in rehearsals {
+  every index, throw in played.throws {
+    previous = if index == 0 { 0 } else { played.throws[index - 1].tick }
+    4 * (throw.tick - previous) >= 3 * sheet.ticks_per_second
+  }
+}

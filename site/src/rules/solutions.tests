@@ -40,3 +40,11 @@ test "every crossing ends in a crash if he gets rolling and lobs nothing backwar
   opening = solution(crossing).filter(throw => throw.tick < 3 * 180)
   expect replay(crossing, opening).outcome is some(:crashed(_))
 }
+
+test "a rehearsal doesn't count a throw that he can't make" {
+  worked = solution(:first_principles)
+  (already_thrown, no_such_piece, too_late) =
+    (at(12.0, 0, 200, 400), at(12.0, 3, 200, 400), at(80.0, 2, 200, 400))
+  expect rehearse(:first_principles, worked + [already_thrown, no_such_piece]).throws_made == 3
+  expect rehearse(:first_principles, worked[..2] + [too_late]).throws_made == 2
+}
