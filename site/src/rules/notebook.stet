@@ -68,6 +68,15 @@ pub fn Leaf.record(edit self, trial: Trial, tracing: Tracing) {
   // No ghost is rubbed out until there are thirty.
   claim if old @ghosts.size < 30 { @ghosts[..old @ghosts.size] == old @ghosts }
 
+  // After that, only the oldest goes. The new one has this trial's own note and tracing.
+  claim if trial.outcome is not some(:arrived(_)) {
+    kept = (old @ghosts)[if old @ghosts.size < 30 { 0 } else { 1 }..]
+    @ghosts.last() is some(ghost)
+      and @ghosts == kept + [ghost]
+      and ghost.note == remarks.note(@trials, trial)
+      and ghost.tracing == tracing
+  }
+
   @trials += 1
   grade = remarks.grade(trial)
   if rank(grade) > rank(@best) { @best = grade }
@@ -95,7 +104,19 @@ pub fn Notebook.first_unfinished(self) -> Crossing? {
 
 // Returns the trial's number.
 pub fn Notebook.record(edit self, crossing: Crossing, trial: Trial, tracing: Tracing) -> Int {
+  // The trial goes on its own crossing's leaf, and on no other.
+  claim identical(@leaf(crossing), recorded(old @leaf(crossing), trial, tracing))
+  claim result == @leaf(crossing).trials
+  claim every other: Crossing {
+    other == crossing or identical(@leaf(other), old @leaf(other))
+  }
+
   edit leaf = @leaves.get_or_insert(crossing.name, Leaf {})
   leaf.record(trial, tracing)
   leaf.trials
+}
+
+fn recorded(take leaf: Leaf, trial: Trial, tracing: Tracing) -> Leaf {
+  leaf.record(trial, tracing)
+  leaf
 }

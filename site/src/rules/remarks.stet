@@ -20,6 +20,16 @@ fn lost_count(trial: Trial) -> Int {
 }
 
 pub fn grade(trial: Trial) -> Grade? {
+  // Only an arrival is graded. It's a B, and a mark better each for grace and for a full set.
+  claim if trial.outcome is some(:arrived(speed)) {
+    is_complete = every piece in trial.pieces { piece.place is :held | :basket(_) | :rope(_) }
+    result is some(earned)
+      and (earned == :distinction) == (speed <= 90 and is_complete)
+      and (earned == :pass) == (speed > 90 and not is_complete)
+  } else {
+    result is none
+  }
+
   some(:arrived(speed)) = trial.outcome else return none
   match (speed <= graceful_speed, lost_count(trial) == 0) {
     (true, true) => Grade.distinction
