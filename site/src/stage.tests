@@ -55,3 +55,33 @@ test "each basket's label is as wide as its own load is when written out" {
     expect (last_ink - alphabet.spell(label).width * 17.0 / 20.0 / 2.0).abs() < 2.0
   }
 }
+
+test "the spikes are drawn down to the height at which they burst a balloon" {
+  tab = open_game()
+  for x in [220.0, 1100.0] {
+    expect color_at(tab, "#paper", x, 71.0).r < 120 and color_at(tab, "#paper", x, 77.0).r > 180
+  }
+}
+
+test "the rope is drawn as he and the geese have dented it" {
+  tab = open_game()
+  tab.click("8. Peer Review")
+  wait(200ms)
+  var trial = Trial(Crossing.peer_review.setup())
+  for _ in 0..36 { trial.step() }
+  for along in [0.1, 0.4, 0.5, 0.63, 0.8, 0.9] {
+    point = trial.rope().point(along)
+    expect color_at(tab, "#scene", point.x, point.y).a == 255
+    expect color_at(tab, "#scene", point.x, point.y - 5.0).a < 255
+  }
+}
+
+test "a thrown piece is drawn where it is" {
+  tab = open_game()
+  tab.click("Show me")
+  wait(2200ms)
+  :flying(flight) = first_example_after(396).pieces[0].place else panic("the anvil has landed")
+  expect color_at(tab, "#scene", flight.position.x, flight.position.y).a == 255
+  wait(100ms)
+  expect color_at(tab, "#scene", flight.position.x, flight.position.y).a == 0
+}
