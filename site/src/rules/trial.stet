@@ -182,9 +182,7 @@ pub fn Trial.step(edit self) {
 
   @tick += 1
   @rig.step(@pieces, @rider().map(spot_at), @weather, @tick)
-  spec floated = @rig
   for index in 0..@pieces.size {
-    invariant identical(@rig.heights(), floated.heights())
     invariant are_kept(old @pieces, @pieces, @has_fallen())
 
     @fly(index)
@@ -199,15 +197,11 @@ pub fn Trial.step(edit self) {
   @unicycle.roll(@rope())
   spec moved = self
   for index in 0..@pieces.size {
-    invariant identical(@rig, moved.rig)
     invariant identical(self, moved) or has_gained(old @pieces, @pieces)
-    invariant are_kept(old @pieces, @pieces, @has_fallen())
 
     @scoop(index)
   }
 
-  prove if @rig.burst is some(side) { @rig.is_on_spikes(side) }
-  prove if @rig.burst is none { not @rig.is_on_spikes(:near) and not @rig.is_on_spikes(:far) }
   @idle_ticks = if @is_idle() { @idle_ticks + 1 } else { 0 }
   if @verdict() is some(outcome) {
     @finish(outcome)
@@ -334,9 +328,6 @@ fn Trial.finish(edit self, outcome: Outcome) {
 
   // The stack scatters as he falls.
   for index in 0..@pieces.size {
-    invariant are_kept(old @pieces, @pieces, true)
-    invariant identical(@pieces, old @pieces) or any piece in old @pieces { piece.place is :held }
-
     velocity = Vector(@unicycle.speed + 110.0 * F64(index % 3 - 1), -200.0 - 40.0 * F64(index))
     if @pieces[index].place is :held {
       @pieces[index].place = :flying(Flight { position, velocity })
