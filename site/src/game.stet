@@ -52,7 +52,7 @@ pub fn resume() { start(@book.bookmark) }
 
 pub fn start(next: Crossing, as_example: Bool = false) {
   // A trial that's left unfinished counts as a failure, if anything was thrown in it.
-  if @trial.outcome is none and not @tracing.lobs.is_empty() and not @is_example { _ = write_up() }
+  if @trial.outcome is none and has_thrown() and not @is_example { _ = write_up() }
   if next != @book.bookmark { @saved.change(it => it.bookmark = next) }
   @tracing = Tracing {}
   @noises = []
@@ -62,6 +62,11 @@ pub fn start(next: Crossing, as_example: Bool = false) {
   @report = none
   @trial = Trial(@crossing.setup())
   @chosen = 0
+}
+
+// A throw isn't traced until the next tick.
+fn has_thrown() -> Bool {
+  not @tracing.lobs.is_empty() or @trial.pieces.any(piece => piece.place is :flying(_))
 }
 
 pub fn choose(index: Int) {

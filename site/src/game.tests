@@ -35,6 +35,13 @@ test "starting over counts as a trial only if something was thrown" {
   expect notes(tab) == ["Trial 1: abandoned for tea."]
 }
 
+test "starting over counts even in the same frame as the throw" {
+  tab = open_game()
+  throw(tab, 800.0, 600.0)
+  tab.press("r")
+  expect notes(tab) == ["Trial 1: abandoned for tea."]
+}
+
 test "a grade is kept through a later failure" {
   set_time_limit(120s)
   tab = open_game()
