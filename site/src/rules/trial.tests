@@ -168,6 +168,14 @@ test "his three seconds start again if he rolls off the peg and comes back" {
   expect trial.tick - last_away == 3 * 180
 }
 
+test "he's stranded even if the wind keeps rocking him off the peg" {
+  var trial = Trial(Crossing.one_magnet.setup())
+  for _ in 0..298 { trial.step() }
+  trial.throw(0, Vector(583.0, 32.0))
+  run(edit trial, 30)
+  expect trial.outcome == Outcome.stranded
+}
+
 test "a thing that's thrown straight up returns" {
   var trial = holding([:kettle, :globe])
   trial.throw(0, trial.hands() + Vector(0.0, -150.0))
