@@ -176,6 +176,28 @@ test "he's stranded even if the wind keeps rocking him off the peg" {
   expect trial.outcome == Outcome.stranded
 }
 
+test "with nothing left to throw, a trial ends however finely the way is balanced" {
+  set_time_limit(120s)
+  weather = each(Crossing.all).setup().weather
+  (hung, ballast) = each((Kind.magnet, Place.lost), (Kind.kettle, Place.basket(:far)))
+  starts = List.filled_by(700, step => {
+    pieces = [
+      Piece { kind: hung, place: :rope(300 + step) },
+      Piece { kind: :flask, place: ballast },
+    ]
+    Trial(Setup { pieces, weather })
+  })
+
+  var balanced = starts.filter(start => start.rope().slope(peg).abs() < 0.002)
+  expect balanced.size > 10
+  for edit trial in balanced {
+    while trial.outcome is none and not trial.can_throw(0) {
+      trial.step()
+      expect trial.seconds() < 90.0
+    }
+  }
+}
+
 test "a thing that's thrown straight up returns" {
   var trial = holding([:kettle, :globe])
   trial.throw(0, trial.hands() + Vector(0.0, -150.0))
