@@ -5,7 +5,7 @@ import ./rig { Rig, Rope, spot_at }
 import ./sheet
 import ./unicycle { Unicycle, gentle_speed, peg }
 import ./vector { Vector }
-import ./weather { Weather }
+import ./weather { Weather, cycle_ticks }
 import ./weight
 
 // How long he waits at the peg with empty hands before he admits defeat.
@@ -44,6 +44,9 @@ pub type Trial {
   pub readonly tick: Int = 0,
   pub readonly outcome: Outcome? = none,
   idle_ticks: Int = 0,
+
+  // The wheel each time that the weather has come round since he last had anything to throw.
+  rounds: List<Unicycle> = [],
   events: List<Event> = [],
 }
   claim if @outcome is some(outcome) { is_fair(outcome, @unicycle) }
@@ -173,11 +176,19 @@ pub fn Trial.step(edit self) {
   // Reaching the far basket ends the trial.
   claim if @unicycle.along >= 1.0 { @outcome is not none }
 
-  // He's stranded after three unbroken seconds at the peg with nothing held or in the air.
+  // He's stranded only with nothing held or in the air. That's after three unbroken seconds at the
+  // peg, or when the weather comes round and finds him just as it did before.
   claim if old @outcome is none and @outcome is none | some(:stranded) {
     has_nothing = every piece in @pieces { piece.place is :basket(_) | :rope(_) | :lost }
     waited = if @unicycle.along <= 0.25 and has_nothing { old @idle_ticks + 1 } else { 0 }
-    @idle_ticks == waited and (@outcome is some(:stranded)) == (waited >= 3 * 180)
+    is_new_round = @tick % (12 * 180) == 0
+    is_in_rut = has_nothing
+      and is_new_round
+      and any wheel in old @rounds { wheel.is_like(@unicycle) }
+    noted: [Unicycle] = if is_new_round and not is_in_rut { [@unicycle] } else { [] }
+    @idle_ticks == waited
+      and (@outcome is some(:stranded)) == (waited >= 3 * 180 or is_in_rut)
+      and if has_nothing { identical(@rounds, old @rounds + noted) } else { @rounds.is_empty() }
   }
 
   @tick += 1
@@ -202,12 +213,9 @@ pub fn Trial.step(edit self) {
     @scoop(index)
   }
 
-  @idle_ticks = if @is_idle() { @idle_ticks + 1 } else { 0 }
-  if @verdict() is some(outcome) {
-    @finish(outcome)
-  } else if @unicycle.along <= peg {
-    @unicycle.speed = 0.0
-  }
+  @unicycle.meet_peg()
+  is_stranded = @wait()
+  if @verdict(is_stranded) is some(outcome) { @finish(outcome) }
 }
 
 fn rolled(take wheel: Unicycle, rope: Rope) -> Unicycle {
@@ -291,9 +299,9 @@ fn Trial.scoop(edit self, index: Int) {
   @events.push(Event { happening: :scooped, position: @foot() })
 }
 
-fn Trial.verdict(self) -> Outcome? {
+fn Trial.verdict(self, is_stranded: Bool) -> Outcome? {
   claim (result is some(:burst)) == (@rig.burst is not none)
-  claim if result is none | some(:stranded) { (result is none) == (@idle_ticks < 3 * 180) }
+  claim if result is none | some(:stranded) { (result is none) != is_stranded }
 
   speed = @unicycle.centimeters_per_second()
   if @rig.burst is not none { return Outcome.burst }
@@ -302,12 +310,27 @@ fn Trial.verdict(self) -> Outcome? {
   }
 
   if @unicycle.along <= peg and speed > gentle_speed { return Outcome.rolled_back }
-  if @idle_ticks >= patience_ticks { return Outcome.stranded }
+  if is_stranded { return Outcome.stranded }
   none
 }
 
-fn Trial.is_idle(self) -> Bool {
-  @unicycle.along <= peg and not @pieces.any(piece => piece.place is :held | :flying(_))
+// Returns true once he has nothing to throw, and more waiting would get him nowhere. On a way
+// that's almost level he can rock or rest just off the peg, and since the weather repeats, he
+// always would.
+fn Trial.wait(edit self) -> Bool {
+  if @pieces.any(piece => piece.place is :held | :flying(_)) {
+    @idle_ticks = 0
+    @rounds.clear()
+    return false
+  }
+
+  @idle_ticks = if @unicycle.along <= peg { @idle_ticks + 1 } else { 0 }
+  if @tick % cycle_ticks == 0 {
+    if @rounds.any(wheel => wheel.is_like(@unicycle)) { return true }
+    @rounds.push(@unicycle)
+  }
+
+  @idle_ticks >= patience_ticks
 }
 
 fn Trial.finish(edit self, outcome: Outcome) {

@@ -198,6 +198,21 @@ test "with nothing left to throw, a trial ends however finely the way is balance
   }
 }
 
+test "he isn't stranded while he's creeping away, however slowly" {
+  var trial = Trial(Setup {
+    pieces: [
+      Piece { kind: :kettle, place: :rope(478) },
+      Piece { kind: :flask, place: :basket(:far) },
+    ],
+    weather: Crossing.errata.setup().weather,
+  })
+
+  run(edit trial, 36)
+  expect trial.unicycle.along < 0.26
+  while trial.outcome is none and not trial.can_throw(0) { trial.step() }
+  expect trial.can_throw(0)
+}
+
 test "a thing that's thrown straight up returns" {
   var trial = holding([:kettle, :globe])
   trial.throw(0, trial.hands() + Vector(0.0, -150.0))

@@ -25,6 +25,16 @@ pub fn Unicycle.roll(edit self, rope: Rope) {
   @along = (@along + @speed * tick_seconds / rope.span()).clamp(peg, 1.0)
 }
 
+// The peg stops him, unless he's too fast for it.
+pub fn Unicycle.meet_peg(edit self) {
+  if @along <= peg and @centimeters_per_second() <= gentle_speed { @speed = 0.0 }
+}
+
+// Whether the two are within about two millimeters, and two millimeters a second.
+pub fn Unicycle.is_like(self, other: Unicycle) -> Bool {
+  (@along - other.along).abs() < 0.0001 and (@speed - other.speed).abs() < 0.1
+}
+
 // The page shows this very number, so a verdict never disagrees with it.
 pub fn Unicycle.centimeters_per_second(self) -> Int {
   (@speed.abs() * 100.0 / sheet.units_per_meter).round().to_int_clamped(low: 0)

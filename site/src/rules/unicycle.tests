@@ -27,3 +27,10 @@ test "a speed is rounded to the nearest centimeter a second, whichever way he's 
   speeds = [60.2, 60.3, -60.3].map(speed => Unicycle { speed }.centimeters_per_second())
   expect speeds == [120, 121, 121]
 }
+
+test "a wheel is like another only if it's in the same place at the same speed" {
+  wheel = Unicycle { along: 0.5, speed: 1.0 }
+  others = [(0.50005, 0.95), (0.5002, 1.0), (0.4998, 1.0), (0.5, 1.2), (0.5, -1.0)]
+  expect others.map(((along, speed)) => wheel.is_like(Unicycle { along, speed }))
+    == [true, false, false, false, false]
+}
