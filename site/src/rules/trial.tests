@@ -234,6 +234,43 @@ test "a magnet on the rope tilts the way, and he slows as he scoops it up" {
   expect speed > 30.0 and (trial.unicycle.speed - speed * 40.0 / 95.0).abs() < 1.0
 }
 
+// Runs the trial until all has landed. Returns how near to the middle of an envelope anything came,
+// and the most bounces that were heard in a quarter of a second.
+fn watch_bounces(edit trial: Trial) -> (F64, Int) {
+  var nearest = 1000.0, most = 0, recent = List<Int>()
+  while trial.pieces.any(piece => piece.place is :flying(_)) {
+    trial.step()
+    for piece in trial.pieces {
+      :flying(flight) = piece.place else continue
+      for side in Side.all {
+        nearest = min(nearest, flight.position.distance_to(trial.rig.balloon(side).envelope))
+      }
+    }
+
+    for event in trial.take_events() {
+      if event.happening is :met(:bounce) { recent.push(trial.tick) }
+    }
+
+    recent.retain(tick => tick > trial.tick - 45)
+    most = max(most, recent.size)
+  }
+
+  (nearest, most)
+}
+
+test "an anvil that lands on a rising balloon stays outside it, and doesn't buzz" {
+  var trial = Trial(Crossing.first_principles.setup())
+  for (tick, index, x, y) in [
+    (810, 1, 341.0, 488.0), (903, 2, 893.0, 636.0), (1201, 0, 46.0, 306.0),
+  ] {
+    while trial.tick < tick { trial.step() }
+    trial.throw(index, Vector(x, y))
+  }
+
+  (nearest, bounces) = watch_bounces(edit trial)
+  expect nearest > 74.0 and bounces is 1..=4
+}
+
 type Index = Int where -1 <= it <= 4
 type Across = Int where 0 <= it <= 32
 type Down = Int where 0 <= it <= 18
