@@ -271,6 +271,26 @@ test "an anvil that lands on a rising balloon stays outside it, and doesn't buzz
   expect nearest > 74.0 and bounces is 1..=4
 }
 
+test "nothing that's thrown at a balloon, a basket or an obstacle gets inside a balloon, or buzzes" {
+  set_time_limit(120s)
+  start = Trial(each(Crossing.all).setup())
+  balloons = Side.all.map(side => start.rig.balloon(side))
+  marks = balloons.map(balloon => balloon.envelope - Vector(0.0, 90.0))
+    + balloons.map(balloon => balloon.rim + Vector(0.0, 40.0))
+    + start.obstacles.map(obstacle => obstacle.center - Vector(0.0, 60.0))
+
+  for index in 0..start.pieces.size {
+    for mark in marks {
+      for offset in -120..=120 by 4 {
+        var trial = copy start
+        trial.throw(index, mark + Vector(F64(offset), 0.0))
+        (nearest, bounces) = watch_bounces(edit trial)
+        expect nearest > 74.0 and bounces <= 4
+      }
+    }
+  }
+}
+
 type Index = Int where -1 <= it <= 4
 type Across = Int where 0 <= it <= 32
 type Down = Int where 0 <= it <= 18
