@@ -9,6 +9,9 @@ const piece_radius = 12.0
 const head_radius = 15.0
 const bounciness = 0.6
 
+// A piece that meets a surface more slowly than this is only sliding along it.
+const gentlest_bounce = 40.0
+
 // A piece that's this close below a rim has gone in, and one that's lower has hit the wicker.
 const mouth_depth = 24.0
 const hook_reach = 14.0
@@ -60,7 +63,7 @@ pub fn collide(edit flight: Flight, kind: Kind, around: Surroundings) -> Contact
 }
 
 fn meet_balloon(edit flight: Flight, balloon: Balloon, side: Side) -> Contact? {
-  if bounce_off(edit flight, balloon.envelope, envelope_radius) { return Contact.bounce }
+  if meet_envelope(edit flight, balloon.envelope) is some(contact) { return contact }
 
   offset = flight.position - balloon.rim
   is_touching =
@@ -68,37 +71,49 @@ fn meet_balloon(edit flight: Flight, balloon: Balloon, side: Side) -> Contact? {
   if not is_touching { return none }
   if offset.y < mouth_depth { return Contact.basket(side) }
   if offset.x * flight.velocity.x >= 0.0 { return none }
+  impact = flight.velocity.x.abs()
   flight.velocity.x *= -bounciness / 2.0
-  Contact.bounce
+  bounce_at(impact)
+}
+
+// An envelope moves, so it also has to push aside a piece that it's catching up with.
+fn meet_envelope(edit flight: Flight, center: Vector) -> Contact? {
+  impact = bounce_off(edit flight, center, envelope_radius)
+  outward = flight.position - center
+  clearance = envelope_radius + piece_radius
+  if outward.length() < clearance {
+    flight.position = center + outward * (clearance / outward.length())
+  }
+
+  bounce_at(try impact)
 }
 
 fn meet_obstacle(edit flight: Flight, obstacle: Obstacle) -> Contact? {
   match obstacle.hazard {
-    :eraser => if bounce_off(edit flight, obstacle.center, obstacle.radius) {
-      return Contact.bounce
-    }
-    :blot => if flight.position.distance_to(obstacle.center) < obstacle.radius {
-      return Contact.blot
-    }
+    :eraser => bounce_at(try bounce_off(edit flight, obstacle.center, obstacle.radius))
+    :blot if flight.position.distance_to(obstacle.center) < obstacle.radius => Contact.blot
+    :blot => none
   }
-
-  none
 }
 
-// Returns false if the piece isn't heading into the circle.
-fn bounce_off(edit flight: Flight, center: Vector, radius: F64) -> Bool {
+// Returns the speed of the impact, or none if the piece isn't heading into the circle.
+fn bounce_off(edit flight: Flight, center: Vector, radius: F64) -> F64? {
   outward = flight.position - center
   approach = flight.velocity.dot(outward)
-  if approach >= 0.0 or outward.length() >= radius + piece_radius { return false }
+  if approach >= 0.0 or outward.length() >= radius + piece_radius { return none }
   flight.velocity -= outward * ((1.0 + bounciness) * approach / outward.dot(outward))
-  true
+  -approach / outward.length()
+}
+
+fn bounce_at(impact: F64) -> Contact? {
+  if impact >= gentlest_bounce { Contact.bounce } else { none }
 }
 
 // A piece starts out beside his head, so it only counts once it has had time to come back.
 fn lands_on_head(edit flight: Flight, head: Vector) -> Bool {
   flight.age > sheet.ticks_per_second / 2
     and flight.position.y < head.y
-    and bounce_off(edit flight, head, head_radius)
+    and bounce_off(edit flight, head, head_radius) is not none
 }
 
 fn caught_at(flight: Flight, rope: Rope) -> Spot? {
