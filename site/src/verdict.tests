@@ -49,3 +49,13 @@ test "finishing the last crossing that's left earns tenure" {
   cross_gently(tab)
   expect tab.has_text(css(".verdict"), "The professor has tenure!")
 }
+
+test "a Space that's still held from aiming doesn't dismiss the result" {
+  tab = open_game()
+  throw(tab, 465.0, 300.0)
+  tab.key_down("space")
+  wait(7s)
+  tab.key_repeat("space")
+  tab.key_up("space")
+  expect reading(tab, ".verdict h2") == "Trial 1: anvil returned."
+}
