@@ -31,12 +31,16 @@ pub fn reading(tab: BrowserTab, selector: Str) -> Text { tab.texts(css(selector)
 
 // Plays the first crossing as its briefing says, straight after it has opened.
 pub fn cross_gently(tab: BrowserTab) {
+  make_gentle_throws(tab)
+  wait(12s)
+}
+
+pub fn make_gentle_throws(tab: BrowserTab) {
   throw(tab, 1090.0, 430.0)
   wait(6s)
   throw(tab, 190.0, 460.0)
   wait(1400ms)
   throw(tab, 190.0, 450.0)
-  wait(12s)
 }
 
 pub fn knock_him_off(tab: BrowserTab) {

@@ -1,6 +1,6 @@
 import json
-import test_tabs { css, wait }
-import ./player { cross_gently, knock_him_off, open_game, reading, throw, tray }
+import test_tabs { becomes_true, css, wait }
+import ./player { cross_gently, knock_him_off, make_gentle_throws, open_game, reading, throw, tray }
 import ./rules/crossings { Crossing }
 import ./rules/notebook { Leaf, Notebook }
 import ./rules/remarks { Grade }
@@ -58,4 +58,30 @@ test "a Space that's still held from aiming doesn't dismiss the result" {
   tab.key_repeat("space")
   tab.key_up("space")
   expect reading(tab, ".verdict h2") == "Trial 1: anvil returned."
+}
+
+type Attempt = failure | arrival | example
+
+test "every result waits for a new press, whichever key was being held as it appeared" {
+  set_time_limit(5m)
+  (attempt, key) = (each(Attempt.all), each("space", "enter"))
+  tab = open_game()
+  tab.resize(400, 700)
+  match attempt {
+    :failure => throw(tab, 465.0, 300.0)
+    :arrival => make_gentle_throws(tab)
+    :example => {
+      tab.click("Show me")
+      wait(10s)
+    }
+  }
+
+  expect tab.count(css(".verdict")) == 0
+  tab.key_down(key)
+  expect becomes_true(20s, () => tab.count(css(".verdict")) == 1)
+  tab.key_repeat(key)
+  tab.key_up(key)
+  expect tab.count(css(".verdict")) == 1
+  tab.press(key)
+  expect tab.count(css(".verdict")) == 0
 }
