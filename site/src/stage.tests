@@ -85,3 +85,17 @@ test "a thrown piece is drawn where it is" {
   wait(100ms)
   expect color_at(tab, "#scene", flight.position.x, flight.position.y).a == 0
 }
+
+// Whether a tip's yellow highlight is anywhere under either basket.
+fn has_tip(tab: BrowserTab) -> Bool {
+  heights = List.filled_by(50, step => 450.0 + 5.0 * F64(step))
+  [200.0, 1080.0].any(x => heights.any(y => rgb_at(tab, Vector(x, y)) == (255, 229, 138)))
+}
+
+test "the worked example doesn't ask for a click" {
+  tab = open_game()
+  expect has_tip(tab)
+  tab.click("Show me")
+  wait(400ms)
+  expect not has_tip(tab)
+}
