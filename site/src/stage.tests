@@ -1,7 +1,7 @@
 // These read the figures and signs that a player relies on from the canvas's own pixels.
 import test_tabs { BrowserTab, wait }
 import ./drawing/alphabet
-import ./player { color_at, open_game }
+import ./player { color_at, open_game, throw, tray }
 import ./rules/equipment { Side }
 import ./rules/solutions
 import ./rules/trial { Trial }
@@ -98,4 +98,16 @@ test "the worked example doesn't ask for a click" {
   tab.click("Show me")
   wait(400ms)
   expect not has_tip(tab)
+}
+
+test "whenever a tip asks for a throw, a click makes one" {
+  set_time_limit(5m)
+  tab = open_game()
+  tab.click(each("Start over", "Show me"))
+  (throws, pause) = each((0, 300ms), (1, 6s), (3, 300ms))
+  for _ in 0..throws { throw(tab, 1090.0, 430.0) }
+  wait(pause)
+  (is_asked, before) = (has_tip(tab), tray(tab))
+  throw(tab, 800.0, 600.0)
+  expect not is_asked or tray(tab) != before
 }
