@@ -38,7 +38,7 @@ var report: Report? = none
 // The report waits until the player has seen what happened.
 pub live shown_report = if (@finale?.seconds else 0.0) > 1.1 { @report } else { none }
 
-pub live tip = if @crossing == :first_principles and @leaf.best is none {
+pub live tip = if @crossing == :first_principles and @leaf.best is none and not @is_example {
   coaching.tip(@trial)
 } else {
   none
