@@ -42,6 +42,14 @@ test "starting over counts even in the same frame as the throw" {
   expect notes(tab) == ["Trial 1: abandoned for tea."]
 }
 
+test "a trial that's cut short by a reload leaves its ghost" {
+  tab = open_game()
+  throw(tab, 800.0, 600.0)
+  wait(2s)
+  tab.reload()
+  expect notes(tab) == ["Trial 1: abandoned for tea."]
+}
+
 test "a grade is kept through a later failure" {
   set_time_limit(120s)
   tab = open_game()
