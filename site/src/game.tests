@@ -50,6 +50,41 @@ test "a trial that's cut short by a reload leaves its ghost" {
   expect notes(tab) == ["Trial 1: abandoned for tea."]
 }
 
+type Exit = start_over | show_me | turn_page | reload | close
+type Progress = untouched | thrown | failed | example
+
+test "however a trial is left, it's written up just once if the player threw anything" {
+  set_time_limit(5m)
+  (exit, progress) = (each(Exit.all), each(Progress.all))
+  tab = open_game()
+  tab.resize(400, 700)
+  match progress {
+    :untouched => {}
+    :thrown => throw(tab, 800.0, 600.0)
+    :failed => knock_him_off(tab)
+    :example => {
+      tab.click("Show me")
+      wait(2s)
+    }
+  }
+
+  match exit {
+    :start_over => tab.press("r")
+    :show_me => tab.press("e")
+    :turn_page => tab.click("5. Errata")
+    :reload => tab.reload()
+    :close => tab.close()
+  }
+
+  reader = open_game()
+  reader.click("1. First Principles")
+  expect reading(reader, "#notes li") == match progress {
+    :untouched | :example => ""
+    :thrown => "Trial 1: abandoned for tea."
+    :failed => "Trial 1: anvil returned."
+  }
+}
+
 test "a grade is kept through a later failure" {
   set_time_limit(120s)
   tab = open_game()
