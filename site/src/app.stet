@@ -13,6 +13,13 @@ import ./tray { Tray }
 
 task open_notebook { game.resume() }
 
+task close_notebook {
+  loop {
+    await Window.wait_for(["pagehide"])
+    game.leave()
+  }
+}
+
 view Page() {
   <main
     class="light"

@@ -50,9 +50,14 @@ var tracing = Tracing {}
 
 pub fn resume() { start(@book.bookmark) }
 
+// This starts over, so that the trial isn't written up again if Back brings the page to life.
+pub fn leave() {
+  if is_under_way() { start(@crossing) }
+}
+
 pub fn start(next: Crossing, as_example: Bool = false) {
-  // A trial that's left unfinished counts as a failure, if anything was thrown in it.
-  if @trial.outcome is none and has_thrown() and not @is_example { _ = write_up() }
+  // A trial that's left unfinished counts as a failure.
+  if is_under_way() { _ = write_up() }
   if next != @book.bookmark { @saved.change(it => it.bookmark = next) }
   @tracing = Tracing {}
   @noises = []
@@ -63,6 +68,8 @@ pub fn start(next: Crossing, as_example: Bool = false) {
   @trial = Trial(@crossing.setup())
   @chosen = 0
 }
+
+fn is_under_way() -> Bool { @trial.outcome is none and has_thrown() and not @is_example }
 
 // A throw isn't traced until the next tick.
 fn has_thrown() -> Bool {
