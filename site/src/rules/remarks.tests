@@ -33,3 +33,19 @@ test "an A+ can be had on every crossing" {
   crossing = each(Crossing.all)
   expect grade(replay(crossing, solution(crossing))) == Grade.distinction
 }
+
+test "a throw that's still on its way aboard isn't called a loss" {
+  var trial = replay(:peer_review, solution(:peer_review)[..4] + [at(159, 4, 1070.0, 490.0)])
+  (mark, advised) = (grade(trial), advice(trial))
+  while trial.pieces[4].place is :flying(_) { trial.step() }
+  expect trial.pieces.all(piece => piece.place is :basket(_)) and mark == Grade.merit
+  expect advised == "The goose was still in the air. For an A+, land everything before he arrives."
+}
+
+test "a burst isn't blamed on a miss if every throw went into a basket" {
+  trial = replay(:publish, [at(16, 1, 140.0, 573.0), at(28, 0, 198.0, 451.0)])
+  expect trial.outcome is some(:burst)
+  expect trial.pieces[..2].all(piece => piece.place is :basket(:near))
+  expect advice(trial)
+    == "A balloon rises as weight leaves it, even for the other side. Keep some on each."
+}
