@@ -49,3 +49,23 @@ test "a burst isn't blamed on a miss if every throw went into a basket" {
   expect advice(trial)
     == "A balloon rises as weight leaves it, even for the other side. Keep some on each."
 }
+
+test "the advice to keep the equipment aboard is given only when some has been lost" {
+  set_time_limit(120s)
+  crossing = each(Crossing.all)
+
+  // Each worked throw in turn is sent somewhere else, either when it's due or at the last moment.
+  worked = solution(crossing)
+  for changed, throw in worked {
+    others = worked[..changed] + worked[changed + 1..]
+    for tick in [throw.tick, replay(crossing, others).tick - 60] {
+      for x in 80..1280 by 120 {
+        trial = replay(crossing, others + [Throw { ..throw, tick, target: Vector(F64(x), 450.0) }])
+        if trial.outcome is some(:burst | :arrived(0..=90)) {
+          has_lost = trial.pieces.any(piece => piece.place is :lost)
+          expect advice(trial).contains("equipment aboard") == has_lost
+        }
+      }
+    }
+  }
+}
