@@ -24,7 +24,7 @@ pub view Help(on.close) {
         "Kettles, magnets and geese catch on the rope, and weigh on it until he scoops them up."
       </Point>
       <Point kind={:thesis}>
-        "Reach the far basket at {speed_text(gentle_speed)} or less. For an A+, make that {speed_text(graceful_speed)} and lose nothing."
+        "Reach the far basket at {speed_text(gentle_speed)} or less. For an A+, make that {speed_text(graceful_speed)}, with nothing lost or still in the air."
       </Point>
     </ul>
     <shortcuts.Sheet commands={commands.all} class="wide-only"/>

@@ -64,15 +64,20 @@ fn why_stranded(trial: Trial) -> Text {
 
 pub fn advice(trial: Trial) -> Text {
   outcome = trial.outcome else return ""
+  has_lost = trial.pieces.any(piece => piece.place is :lost)
+  airborne = trial.pieces.first_where(piece => piece.place is :flying(_))
   match outcome {
     :arrived(speed) if speed > graceful_speed =>
       "For an A+, arrive at {speed_text(graceful_speed)} or less with all the equipment aboard."
-    :arrived(_) if lost_count(trial) > 0 => "For an A+, do it again with all the equipment aboard."
+    :arrived(_) if has_lost => "For an A+, do it again with all the equipment aboard."
+    :arrived(_) if airborne is some(piece) =>
+      "The {piece.kind.name} was still in the air. For an A+, land everything before he arrives."
     :arrived(_) => "Not a ripple in the tea, and nothing lost."
     :crashed(_) => "He can only stop from {speed_text(unicycle.gentle_speed)}. Get more weight behind him, and sooner."
     :rolled_back => "Too much weight went behind him too soon. Let him roll further first."
     :bonked(_) => "What goes up comes down. See where the dots end before you let go."
-    :burst => "Every miss lightens the balloons. Keep the equipment aboard."
+    :burst if has_lost => "Every miss lightens the balloons. Keep the equipment aboard."
+    :burst => "A balloon rises as weight leaves it, even for the other side. Keep some on each."
     :stranded => "There's nothing left to throw, and it's still uphill. Keep more weight ahead of him until the middle."
   }
 }
