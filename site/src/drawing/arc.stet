@@ -22,8 +22,10 @@ table destination(landing: Place) -> Str {
   else           => "a miss"
 }
 
+fn is_safe(arc: Forecast) -> Bool { arc.landing is not :lost and not hits_him(arc) }
+
 pub fn draw(pen: Pen, arc: Forecast, target: Vector) {
-  color = if arc.landing is :lost or hits_him(arc) { ink.red } else { ink.green }
+  color = if is_safe(arc) { ink.green } else { ink.red }
   var dots = ""
   for tick in ticks_per_dot..arc.path.size by ticks_per_dot {
     dots.add(circle(arc.path[tick].x, arc.path[tick].y, 3.4))

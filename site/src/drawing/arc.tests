@@ -2,8 +2,9 @@
 import test_tabs { BrowserTab, css, wait }
 import ../player { aim, color_at, open_game, reading, throw, tray }
 import ../rules/crossings { Crossing }
-import ../rules/equipment { Side }
-import ../rules/trial { Trial }
+import ../rules/equipment { Piece, Side }
+import ../rules/trial { Setup, Trial }
+import ../rules/weather { Weather }
 
 with test_tabs
 
@@ -115,4 +116,16 @@ test "the arc warns if an earlier throw will hit him before this one lands" {
   wait(300ms)
   aim(tab, to_far_basket.target.x, to_far_basket.target.y)
   expect reading(tab, "#aim") == "Aim: mind his head!"
+}
+
+test "an arc that ends before its piece comes down isn't green" {
+  setup = Setup {
+    pieces: [Piece { kind: :goose }],
+    level: 760.0,
+    weather: Weather { burner_x: 470.0 },
+  }
+
+  arc = forecast.forecast(Trial(setup), 0, Vector(470.0, 0.0))
+  expect arc.landing is :flying(_) and promise(arc) == "a miss"
+  expect not is_safe(arc)
 }
