@@ -22,7 +22,13 @@ table destination(landing: Place) -> Str {
   else           => "a miss"
 }
 
-fn is_safe(arc: Forecast) -> Bool { arc.landing is not :lost and not hits_him(arc) }
+fn is_safe(arc: Forecast) -> Bool {
+  // Green is a promise that the piece ends up aboard, and that nothing hits him meanwhile.
+  claim result
+    == (arc.landing is :basket(_) | :rope(_) | :held and arc.after.outcome is not some(:bonked(_)))
+
+  arc.landing is not :lost and not hits_him(arc)
+}
 
 pub fn draw(pen: Pen, arc: Forecast, target: Vector) {
   color = if is_safe(arc) { ink.green } else { ink.red }
