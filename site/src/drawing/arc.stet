@@ -8,10 +8,8 @@ import ./lettering
 
 const ticks_per_dot = 8
 
-fn hits_him(arc: Forecast) -> Bool { arc.after.outcome is some(:bonked(_)) }
-
 pub fn promise(arc: Forecast) -> Text {
-  if hits_him(arc) { "mind his head!" } else { destination(arc.landing) }
+  if arc.hits_him() { "mind his head!" } else { destination(arc.landing) }
 }
 
 table destination(landing: Place) -> Str {
@@ -22,16 +20,8 @@ table destination(landing: Place) -> Str {
   else           => "a miss"
 }
 
-fn is_safe(arc: Forecast) -> Bool {
-  // Green is a promise that the piece ends up aboard, and that nothing hits him meanwhile.
-  claim result
-    == (arc.landing is :basket(_) | :rope(_) | :held and arc.after.outcome is not some(:bonked(_)))
-
-  arc.landing is not :lost and not hits_him(arc)
-}
-
 pub fn draw(pen: Pen, arc: Forecast, target: Vector) {
-  color = if is_safe(arc) { ink.green } else { ink.red }
+  color = if arc.is_safe() { ink.green } else { ink.red }
   var dots = ""
   for tick in ticks_per_dot..arc.path.size by ticks_per_dot {
     dots.add(circle(arc.path[tick].x, arc.path[tick].y, 3.4))

@@ -127,5 +127,5 @@ test "an arc that ends before its piece comes down isn't green" {
 
   arc = forecast.forecast(Trial(setup), 0, Vector(470.0, 0.0))
   expect arc.landing is :flying(_) and promise(arc) == "a miss"
-  expect not is_safe(arc)
+  expect not arc.is_safe()
 }

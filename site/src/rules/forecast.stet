@@ -10,6 +10,17 @@ const longest_flight = 20 * sheet.ticks_per_second
 // `path` has the piece's position at each tick of its flight, and `after` is the trial as it ends.
 pub data Forecast { path: List<Vector>, landing: Place, after: Trial }
 
+pub fn Forecast.hits_him(self) -> Bool { @after.outcome is some(:bonked(_)) }
+
+// Whether the arc is drawn in green.
+pub fn Forecast.is_safe(self) -> Bool {
+  // That's a promise that the piece ends up aboard, and that nothing hits him meanwhile.
+  spec is_aboard = @landing is :basket(_) | :rope(_) | :held
+  claim result == (is_aboard and @after.outcome is not some(:bonked(_)))
+
+  @landing is not :lost | :flying(_) and not @hits_him()
+}
+
 pub fn forecast(now: Trial, index: Int, target: Vector) -> Forecast {
   require now.can_throw(index)
 
