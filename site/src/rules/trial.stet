@@ -107,6 +107,8 @@ pub fn Trial.foot(self) -> Vector { @rope().point(@unicycle.along) }
 pub fn Trial.hands(self) -> Vector { @foot() + Vector(22.0, -76.0) }
 
 pub fn Trial.can_throw(self, index: Int) -> Bool {
+  claim result == (@outcome is none and @pieces.get(index)?.place is some(:held))
+
   @outcome is none and 0 <= index < @pieces.size and @pieces[index].place is :held
 }
 
@@ -131,7 +133,7 @@ pub fn Trial.throw(edit self, index: Int, target: Vector) {
     identical(@unicycle, Unicycle { ..old @unicycle, speed: old @unicycle.speed + kick })
   }
 
-  claim identical(@rig, old @rig) and @outcome == old @outcome and @tick == old @tick
+  claim identical(self, Trial { ..old self, pieces: @pieces, unicycle: @unicycle, events: @events })
 
   if not @can_throw(index) { return }
   position = @hands()
@@ -167,10 +169,18 @@ pub fn Trial.step(edit self) {
     }
   }
 
-  // He has no brakes. Off the peg, unless he scoops something up, he just rolls on the rope as all
-  // its weights have dented it.
-  claim if @outcome is none and @unicycle.along > 0.25 and not has_gained(old @pieces, @pieces) {
-    identical(@unicycle, rolled(old @unicycle, @rig.rope(@pieces, old @unicycle.along)))
+  // He has no brakes, even as he arrives. Unless he scoops something up, he just rolls on the rope
+  // as all its weights have dented it. Only the peg stops him, and only from a gentle speed.
+  claim if old @outcome is none
+      and @outcome is none | some(:arrived(_))
+      and not has_gained(old @pieces, @pieces) {
+    wheel = rolled(old @unicycle, @rig.rope(@pieces, old @unicycle.along))
+    if wheel.along <= 0.25 {
+      wheel.centimeters_per_second() <= 120
+        and identical(@unicycle, Unicycle { ..wheel, speed: 0.0 })
+    } else {
+      identical(@unicycle, wheel)
+    }
   }
 
   // Reaching the far basket ends the trial.
@@ -213,6 +223,8 @@ pub fn Trial.step(edit self) {
     @scoop(index)
   }
 
+  prove has_gained(old @pieces, @pieces)
+    or identical(@unicycle, rolled(old @unicycle, @rig.rope(@pieces, old @unicycle.along)))
   @unicycle.meet_peg()
   is_stranded = @wait()
   if @verdict(is_stranded) is some(outcome) { @finish(outcome) }
@@ -249,7 +261,12 @@ spec fn may_become(before: Piece, after: Piece, has_fallen: Bool) -> Bool {
 }
 
 // Hands over all that has happened since the last call.
-pub fn Trial.take_events(edit self) -> List<Event> { replace(edit @events, []) }
+pub fn Trial.take_events(edit self) -> List<Event> {
+  // The page calls this between ticks, and a forecast doesn't, so it mustn't move anything.
+  claim identical(self, Trial { ..old self, events: [] }) and identical(result, old @events)
+
+  replace(edit @events, [])
+}
 
 fn Trial.surroundings(self) -> Surroundings {
   Surroundings {
@@ -302,6 +319,9 @@ fn Trial.scoop(edit self, index: Int) {
 fn Trial.verdict(self, is_stranded: Bool) -> Outcome? {
   claim (result is some(:burst)) == (@rig.burst is not none)
   claim if result is none | some(:stranded) { (result is none) != is_stranded }
+  claim if result is none | some(:arrived(_)) and @unicycle.along <= 0.25 {
+    @unicycle.centimeters_per_second() <= 120
+  }
 
   speed = @unicycle.centimeters_per_second()
   if @rig.burst is not none { return Outcome.burst }
@@ -337,7 +357,7 @@ fn Trial.finish(edit self, outcome: Outcome) {
   proved require is_fair(outcome, @unicycle)
   claim @outcome == (old @outcome else outcome)
   claim identical(self, Trial { ..old self, outcome: @outcome, pieces: @pieces, events: @events })
-  claim if every piece in old @pieces { piece.place is not :held } {
+  claim if not @has_fallen() or every piece in old @pieces { piece.place is not :held } {
     identical(@pieces, old @pieces)
   }
 
