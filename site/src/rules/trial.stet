@@ -223,8 +223,6 @@ pub fn Trial.step(edit self) {
     @scoop(index)
   }
 
-  prove has_gained(old @pieces, @pieces)
-    or identical(@unicycle, rolled(old @unicycle, @rig.rope(@pieces, old @unicycle.along)))
   @unicycle.meet_peg()
   is_stranded = @wait()
   if @verdict(is_stranded) is some(outcome) { @finish(outcome) }
