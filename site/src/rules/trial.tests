@@ -1,4 +1,5 @@
 import ./crossings { Crossing }
+import ./forecast { forecast }
 import ./solutions { replay, solution }
 
 fn holding(kinds: [Kind], weather: Weather = Weather {}) -> Trial {
@@ -289,6 +290,26 @@ test "nothing that's thrown at a balloon, a basket or an obstacle gets inside a 
       }
     }
   }
+}
+
+test "an anvil that comes down on the near balloon is clear of it within half a second" {
+  var trial = Trial(Crossing.first_principles.setup())
+  run(edit trial, 1)
+  dots = forecast(trial, 0, Vector(140.0, 360.0)).path
+  trial.throw(0, Vector(140.0, 360.0))
+
+  var path = List<Vector>(), close_ticks = List<Int>()
+  while trial.pieces[0].place is :flying(flight) {
+    path.push(flight.position)
+    if flight.position.distance_to(trial.rig.balloon(:near).envelope) < 82.0 {
+      close_ticks.push(trial.tick)
+    }
+
+    trial.step()
+  }
+
+  expect close_ticks[close_ticks.size - 1] - close_ticks[0] <= 90
+  expect path == dots
 }
 
 type Index = Int where -1 <= it <= 4
