@@ -4,21 +4,25 @@ fn balloon_at(x: F64) -> Balloon {
   Balloon { envelope: Vector(x, 318.0), rim: Vector(x, 500.0), swing: 0.0 }
 }
 
-// Lobs a piece over a level rope from x = 250 to x = 1050, and lists all that it meets.
-fn contacts(
-  kind: Kind,
-  target: Vector,
-  wind: F64 = 0.0,
-  obstacles: [Obstacle] = [],
-) -> List<Contact> {
-  around = Surroundings {
+// A level rope from x = 250 to x = 1050.
+fn level_crossing(obstacles: [Obstacle]) -> Surroundings {
+  Surroundings {
     near: balloon_at(198.0),
     far: balloon_at(1102.0),
     rope: Rope { from: Vector(250.0, 500.0), to: Vector(1050.0, 500.0), dents: [] },
     head: Vector(435.0, 400.0),
     obstacles,
   }
+}
 
+// Lobs a piece, and lists all that it meets.
+fn contacts(
+  kind: Kind,
+  target: Vector,
+  wind: F64 = 0.0,
+  obstacles: [Obstacle] = [],
+) -> List<Contact> {
+  around = level_crossing(obstacles)
   var flight = Flight { position: hands, velocity: lob(hands, target) }
   var met = List<Contact>()
   while met.all(contact => contact is :bounce) {
@@ -76,4 +80,18 @@ test "a blot swallows a throw, and an eraser turns it back" {
 
 test "an envelope is springy" {
   expect contacts(:anvil, Vector(1050.0, 300.0)).first() == Contact.bounce
+}
+
+test "a piece that lands on a balloon, even dead center, is past its edge in half a second" {
+  around = level_crossing([])
+  (offset, speed) = (each(0.0, 0.001, -0.001, -20.0), each(0.0, 30.0, 200.0, 700.0))
+  middle = around.near.envelope
+  position = middle + Vector(offset, -(76.0 * 76.0 - offset * offset).sqrt())
+  var flight = Flight { position, velocity: Vector(0.0, speed) }
+  for _ in 0..90 {
+    glide(edit flight, :anvil, Vector {})
+    _ = collide(edit flight, :anvil, around)
+  }
+
+  expect (flight.position.x - middle.x).abs() > 76.0
 }

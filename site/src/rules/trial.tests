@@ -312,6 +312,51 @@ test "an anvil that comes down on the near balloon is clear of it within half a 
   expect path == dots
 }
 
+// Runs the trial until a piece has landed. Returns the ticks at which it was within six units of
+// touching a ball, whose middle may move.
+fn ticks_on(edit trial: Trial, index: Int, radius: F64, middle: fn(Trial) -> Vector) -> List<Int> {
+  var ticks = List<Int>()
+  while trial.pieces[index].place is :flying(flight) {
+    if flight.position.distance_to(middle(trial)) < radius + 12.0 + 6.0 { ticks.push(trial.tick) }
+    trial.step()
+  }
+
+  ticks
+}
+
+test "no piece spends more than half a second on a balloon, in all its bounces" {
+  set_time_limit(120s)
+  (start, side) = (Trial(each(Crossing.all).setup()), each(Side.all))
+  var touches = 0
+  for index in 0..start.pieces.size {
+    for height in [0.0, 80.0] {
+      for offset in -150..=150 by 5 {
+        var trial = copy start
+        trial.throw(index, start.rig.balloon(side).envelope + Vector(F64(offset), -height))
+        ticks = ticks_on(edit trial, index, 64.0, now => now.rig.balloon(side).envelope)
+        expect ticks.size <= 90
+        if not ticks.is_empty() { touches += 1 }
+      }
+    }
+  }
+
+  expect touches > 30
+}
+
+test "no piece stays on the eraser for three quarters of a second on end" {
+  set_time_limit(120s)
+  (start, index) = (Trial(Crossing.errata.setup()), each(0..4))
+  eraser = start.obstacles[0]
+  for height in [0.0, 30.0, 60.0] {
+    for offset in -80..=80 {
+      var trial = copy start
+      trial.throw(index, eraser.center + Vector(F64(offset), -height))
+      ticks = ticks_on(edit trial, index, eraser.radius, _ => eraser.center)
+      for last in 135..ticks.size { expect ticks[last] - ticks[last - 135] > 135 }
+    }
+  }
+}
+
 type Index = Int where -1 <= it <= 4
 type Across = Int where 0 <= it <= 32
 type Down = Int where 0 <= it <= 18
