@@ -25,8 +25,9 @@ pub type Side = near | far
 // A point on the rope, in thousandths of the way from the near basket to the far one.
 pub type Spot = Int where 0 <= it <= 1000
 
-// `age` counts the ticks since the throw.
-pub data Flight { position: Vector, velocity: Vector, age: Int = 0 }
+// `age` counts the ticks since the throw, and `eraser_ticks` those since it was clear of any
+// eraser.
+pub data Flight { position: Vector, velocity: Vector, age: Int = 0, eraser_ticks: Int = 0 }
 
 pub type Place = held | flying(Flight) | basket(Side) | rope(Spot) | lost
 

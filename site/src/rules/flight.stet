@@ -12,6 +12,15 @@ const bounciness = 0.6
 // A piece that meets a surface more slowly than this is only sliding along it.
 const gentlest_bounce = 40.0
 
+// A piece in the air weighs on nothing, so it mustn't come to rest. One that's shrugged off
+// something round is sent this far past its edge, in this many seconds.
+const shrug_margin = 30.0
+const shrug_seconds = 0.4
+
+// A piece that stays this close to an eraser for more than this many ticks is lying on it.
+const lying_gap = 6.0
+const lying_ticks = sheet.ticks_per_second / 2
+
 // A piece that's this close below a rim has gone in, and one that's lower has hit the wicker.
 const mouth_depth = 24.0
 const hook_reach = 14.0
@@ -52,6 +61,7 @@ pub fn collide(edit flight: Flight, kind: Kind, around: Surroundings) -> Contact
 
   if meet_balloon(edit flight, around.near, :near) is some(contact) { return contact }
   if meet_balloon(edit flight, around.far, :far) is some(contact) { return contact }
+  keep_off_erasers(edit flight, around.obstacles)
   for obstacle in around.obstacles {
     if meet_obstacle(edit flight, obstacle) is some(contact) { return contact }
   }
@@ -83,9 +93,38 @@ fn meet_envelope(edit flight: Flight, center: Vector) -> Contact? {
   clearance = envelope_radius + piece_radius
   if outward.length() < clearance {
     flight.position = center + outward * (clearance / outward.length())
+    shrug_off(edit flight, center, envelope_radius)
   }
 
   bounce_at(try impact)
+}
+
+// Sends a piece that's on top of a circle over whichever edge it would soon be nearer to. One
+// that's already heading clear keeps its own speed.
+fn shrug_off(edit flight: Flight, center: Vector, radius: F64) {
+  outward = flight.position - center
+  clear = radius + piece_radius + shrug_margin
+  heading_for = outward.x + flight.velocity.x * shrug_seconds
+  if outward.y >= 0.0 or heading_for.abs() >= clear { return }
+  goal = if heading_for < 0.0 { -clear } else { clear }
+  flight.velocity.x = (goal - outward.x) / shrug_seconds
+}
+
+// An eraser leaves a bounce alone, and only shrugs off a piece that has come to lie on it.
+fn keep_off_erasers(edit flight: Flight, obstacles: [Obstacle]) {
+  for obstacle in obstacles {
+    gap = flight.position.distance_to(obstacle.center) - obstacle.radius - piece_radius
+    if obstacle.hazard is :eraser and gap < lying_gap {
+      flight.eraser_ticks += 1
+      if flight.eraser_ticks > lying_ticks {
+        shrug_off(edit flight, obstacle.center, obstacle.radius)
+      }
+
+      return
+    }
+  }
+
+  flight.eraser_ticks = 0
 }
 
 fn meet_obstacle(edit flight: Flight, obstacle: Obstacle) -> Contact? {

@@ -95,3 +95,16 @@ test "a piece that lands on a balloon, even dead center, is past its edge in hal
 
   expect (flight.position.x - middle.x).abs() > 76.0
 }
+
+test "an eraser lets a piece bounce freely, and only shrugs it off once it has come to lie there" {
+  center = Vector(740.0, 300.0)
+  around = level_crossing([Obstacle { hazard: :eraser, center, radius: 50.0 }])
+  var flight = Flight { position: Vector(740.0, 100.0), velocity: Vector {} }, last_clear = 0
+  while flight.velocity.x == 0.0 and flight.age < 20 * 180 {
+    glide(edit flight, :anvil, Vector {})
+    _ = collide(edit flight, :anvil, around)
+    if flight.position.distance_to(center) >= 50.0 + 12.0 + 6.0 { last_clear = flight.age }
+  }
+
+  expect flight.age - last_clear == 91
+}
