@@ -129,3 +129,22 @@ test "an arc that ends before its piece comes down isn't green" {
   expect arc.landing is :flying(_) and promise(arc) == "a miss"
   expect not arc.is_safe()
 }
+
+// The first crossing at 1.5 s, if a piece was thrown at 1.0 s.
+fn after_throwing(index: Int, target: Vector) -> Trial {
+  var trial = Trial(Crossing.first_principles.setup())
+  for _ in 0..180 { trial.step() }
+  trial.throw(index, target)
+  for _ in 0..90 { trial.step() }
+  trial
+}
+
+test "the arc warns that the microscope will cost him the anvil" {
+  arc = forecast.forecast(after_throwing(0, Vector(900.0, 100.0)), 1, Vector(1090.0, 440.0))
+  expect promise(arc) == "far basket, but loses the anvil"
+}
+
+test "the arc warns if an earlier throw will hit him after this one has landed" {
+  arc = forecast.forecast(after_throwing(1, Vector(440.0, 100.0)), 0, Vector(200.0, 440.0))
+  expect arc.landing == :basket(:near) and promise(arc) == "mind his head!"
+}
