@@ -1,4 +1,5 @@
 // These compare the canvas's own pixels with a throw that's really made, and not with a forecast.
+import random
 import test_tabs { BrowserTab, css, wait }
 import ../player { aim, color_at, open_game, reading, throw, tray }
 import ../rules/crossings { Crossing }
@@ -147,4 +148,61 @@ test "the arc warns that the microscope will cost him the anvil" {
 test "the arc warns if an earlier throw will hit him after this one has landed" {
   arc = forecast.forecast(after_throwing(1, Vector(440.0, 100.0)), 0, Vector(200.0, 440.0))
   expect arc.landing == :basket(:near) and promise(arc) == "mind his head!"
+}
+
+// Plays twenty seconds. Returns the pieces that were in the air and came down aboard, and whether
+// anything hit him.
+fn play_out(take trial: Trial) -> (Map<Int, Place>, Bool) {
+  var is_flying = trial.pieces.map(piece => piece.place is :flying(_))
+  var aboard = Map<Int, Place>()
+  for _ in 0..20 * 180 {
+    trial.step()
+    for index, piece in trial.pieces {
+      if not is_flying[index] or piece.place is :flying(_) { continue }
+      is_flying[index] = false
+      if piece.place is not :lost { aboard[index] = piece.place }
+    }
+  }
+
+  (aboard, trial.take_events().any(event => event.happening is :met(:head)))
+}
+
+// The label that an arc should have, found by playing on both with its throw and without it.
+fn true_label(now: Trial, index: Int, target: Vector) -> Text {
+  var thrown = copy now
+  thrown.throw(index, target)
+  (aboard, is_hit) = play_out(thrown)
+  if is_hit { return "mind his head!" }
+  landing = aboard.get(index) else return "a miss"
+
+  lost = play_out(now).0.keys().filter(other => not aboard.has(other))
+  named = lost.min_by(other => (-now.pieces[other].kind.kilograms, other))
+  warning = named.map(other => ", but loses the {now.pieces[other].kind.name}") else ""
+  "{destination(landing)}{warning}"
+}
+
+test "whatever is in the air, the label says what really happens" {
+  set_time_limit(120s)
+  var rng = random.new(1), labels = List<Text>()
+  for round in 0..450 {
+    var trial = Trial(Crossing.all[round % 9].setup())
+    for _ in 0..7 {
+      for _ in 0..rng.below(70) { trial.step() }
+      index = rng.below(trial.pieces.size)
+      if not trial.can_throw(index) { continue }
+
+      // Most targets are misses, so he takes the first of several that would land aboard.
+      targets = List.filled_by(12, _ => Vector(F64(rng.below(1281)), F64(rng.below(500))))
+      target = targets.first_where(point => forecast.forecast(trial, index, point).landing != :lost)
+        else targets[0]
+      label = promise(forecast.forecast(trial, index, target))
+      expect label == true_label(trial, index, target)
+      labels.push(label)
+      trial.throw(index, target)
+    }
+  }
+
+  for words in ["head", "miss", "basket, but", "rope, but"] {
+    expect labels.count(label => label.contains(words)) >= 10
+  }
 }

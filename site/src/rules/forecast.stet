@@ -23,21 +23,29 @@ pub fn Forecast.is_safe(self) -> Bool {
 
 pub fn forecast(now: Trial, index: Int, target: Vector) -> Forecast {
   require now.can_throw(index)
+  spec launched = thrown(now, index, target)
 
   // Each point is where the piece really is at that tick, and the path goes on until it lands.
   claim every tick in 0..result.path.size {
-    identical(position(later(now, index, target, tick), index), some(result.path[tick]))
+    identical(position(later(launched, tick), index), some(result.path[tick]))
   }
 
-  claim identical(result.after, later(now, index, target, result.path.size))
+  claim identical(result.after, later(launched, result.path.size))
   claim identical(result.landing, result.after.pieces[index].place)
   claim result.landing is not :flying(_) or result.path.size == longest_flight
+
+  // If the arc is green, the piece lands aboard, nothing hits him, and no other piece is the worse.
+  claim if result.is_safe() {
+    lands_aboard(launched, index)
+      and later(launched, longest_flight).outcome is not some(:bonked(_))
+      and every other in 0..now.pieces.size { not is_spoiled(now, launched, other) }
+  }
 
   var after = copy now
   after.throw(index, target)
   var path = List<Vector>()
   while path.size < longest_flight {
-    invariant identical(after, later(now, index, target, path.size))
+    invariant identical(after, later(launched, path.size))
 
     point = position(after, index) else break
     path.push(point)
@@ -51,13 +59,28 @@ fn position(trial: Trial, index: Int) -> Vector? {
   if trial.pieces.get(index)?.place is some(:flying(flight)) { flight.position } else { none }
 }
 
-// The trial some ticks after a throw, if nothing else is thrown meanwhile.
-spec fn later(now: Trial, index: Int, target: Vector, ticks: Int) -> Trial {
-  if ticks <= 0 {
-    thrown(now, index, target)
+// The trial some ticks on, if nothing is thrown meanwhile.
+spec fn later(trial: Trial, ticks: Int) -> Trial {
+  if ticks <= 0 { trial } else { stepped(later(trial, ticks - 1)) }
+}
+
+// Where a piece first comes down. It's still flying if that takes more than this many ticks.
+spec fn fate(trial: Trial, index: Int, ticks: Int) -> Place? {
+  if ticks <= 0 or fate(trial, index, ticks - 1) is some(:flying(_)) {
+    later(trial, ticks).pieces.get(index)?.place
   } else {
-    stepped(later(now, index, target, ticks - 1))
+    fate(trial, index, ticks - 1)
   }
+}
+
+spec fn lands_aboard(trial: Trial, index: Int) -> Bool {
+  trial.pieces.get(index)?.place is some(:flying(_))
+    and fate(trial, index, longest_flight) is some(:basket(_) | :rope(_) | :held)
+}
+
+// Whether a piece in the air would land aboard without a throw, and won't with it.
+spec fn is_spoiled(now: Trial, launched: Trial, index: Int) -> Bool {
+  lands_aboard(now, index) and not lands_aboard(launched, index)
 }
 
 fn thrown(take trial: Trial, index: Int, target: Vector) -> Trial {
