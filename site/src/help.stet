@@ -20,6 +20,9 @@ pub view Help(on.close) {
       <Point kind={:globe}>
         "The dots allow for the wind. Each throw kicks him the other way, and each miss lifts the balloons toward the spikes."
       </Point>
+      <Point kind={:flask}>
+        "Green dots land aboard, and red ones mean a miss or a knock on the head. Amber ones land aboard too, but cost you something that's already in the air."
+      </Point>
       <Point kind={:kettle}>
         "Kettles, magnets and geese catch on the rope, and weigh on it until he scoops them up."
       </Point>

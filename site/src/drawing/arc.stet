@@ -1,15 +1,27 @@
 // The dotted aiming arc.
 import browser
 import ../rules/equipment { Place }
-import ../rules/forecast { Forecast }
+import ../rules/forecast { Forecast, Outlook }
+import ../rules/sheet
 import ../rules/vector { Vector }
 import ./ink { Pen, circle }
 import ./lettering
 
 const ticks_per_dot = 8
+const label_size = 19.0
 
 pub fn promise(arc: Forecast) -> Text {
-  if arc.hits_him() { "mind his head!" } else { destination(arc.landing) }
+  match arc.outlook {
+    :hits_him => "mind his head!"
+    :loses(kind) => "{destination(arc.landing)}, but loses the {kind.name}"
+    :misses | :safe => destination(arc.landing)
+  }
+}
+
+table color_of(outlook: Outlook) -> Literal {
+  :hits_him or :misses => ink.red
+  :loses(_)            => ink.amber
+  :safe                => ink.green
 }
 
 table destination(landing: Place) -> Str {
@@ -21,7 +33,7 @@ table destination(landing: Place) -> Str {
 }
 
 pub fn draw(pen: Pen, arc: Forecast, target: Vector) {
-  color = if arc.is_safe() { ink.green } else { ink.red }
+  color = color_of(arc.outlook)
   var dots = ""
   for tick in ticks_per_dot..arc.path.size by ticks_per_dot {
     dots.add(circle(arc.path[tick].x, arc.path[tick].y, 3.4))
@@ -43,9 +55,15 @@ pub fn draw(pen: Pen, arc: Forecast, target: Vector) {
     () => ink.stroke(pen, circle(0.0, 0.0, 9.0) + "M-16 0H-5M5 0H16M0 -16V-5M0 5V16"),
   )
 
-  // The label is at the top of the arc, where no finger covers it. A high arc has it underneath,
-  // clear of the page's heading.
   top = arc.path.min_by(point => point.y) else return
+  label = promise(arc)
+  lettering.center(pen, label, label_middle(label, top), label_size, color)
+}
+
+// The label is at the top of the arc, where no finger covers it. A high arc has it underneath,
+// clear of the page's heading.
+fn label_middle(label: Str, top: Vector) -> Vector {
+  margin = max(lettering.width(label, label_size) / 2.0 + 20.0, 90.0)
   y = if top.y > 200.0 { top.y - 14.0 } else { max(top.y + 40.0, 190.0) }
-  lettering.center(pen, promise(arc), Vector(top.x.clamp(90.0, 1190.0), y), 19.0, color)
+  Vector(top.x.clamp(margin, sheet.width - margin), y)
 }

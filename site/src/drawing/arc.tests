@@ -4,12 +4,13 @@ import test_tabs { BrowserTab, css, wait }
 import ../player { aim, color_at, open_game, reading, throw, tray }
 import ../rules/crossings { Crossing }
 import ../rules/equipment { Piece, Side }
+import ../rules/remarks
 import ../rules/trial { Setup, Trial }
 import ../rules/weather { Weather }
 
 with test_tabs
 
-type Ink = green | red
+type Ink = green | amber | red
 
 // A piece that has been aimed at `target` for the first second of a crossing.
 data Shot { crossing: Crossing, index: Int, target: Vector }
@@ -51,6 +52,7 @@ fn ink_at(tab: BrowserTab, point: Vector) -> Ink? {
   color = color_at(tab, "#scene", point.x, point.y)
   match (color.r, color.g, color.b) {
     (31, 122, 77) => Ink.green
+    (201, 134, 0) => Ink.amber
     (194, 54, 43) => Ink.red
     else => none
   }
@@ -128,7 +130,7 @@ test "an arc that ends before its piece comes down isn't green" {
 
   arc = forecast.forecast(Trial(setup), 0, Vector(470.0, 0.0))
   expect arc.landing is :flying(_) and promise(arc) == "a miss"
-  expect not arc.is_safe()
+  expect color_of(arc.outlook) == ink.red
 }
 
 // The first crossing at 1.5 s, if a piece was thrown at 1.0 s.
@@ -140,14 +142,80 @@ fn after_throwing(index: Int, target: Vector) -> Trial {
   trial
 }
 
+fn settled(take trial: Trial) -> Trial {
+  while trial.pieces.any(piece => piece.place is :flying(_)) { trial.step() }
+  trial
+}
+
+fn marking(trial: Trial, index: Int, target: Vector) -> (Literal, Text) {
+  arc = forecast.forecast(trial, index, target)
+  (color_of(arc.outlook), promise(arc))
+}
+
 test "the arc warns that the microscope will cost him the anvil" {
-  arc = forecast.forecast(after_throwing(0, Vector(900.0, 100.0)), 1, Vector(1090.0, 440.0))
-  expect promise(arc) == "far basket, but loses the anvil"
+  var trial = after_throwing(0, Vector(900.0, 100.0))
+  expect marking(trial, 1, Vector(1090.0, 440.0)) == (ink.amber, "far basket, but loses the anvil")
+  expect marking(trial, 2, Vector(700.0, 440.0)) == (ink.red, "a miss")
+  expect settled(trial).pieces[0].place == :basket(:far)
+  trial.throw(1, Vector(1090.0, 440.0))
+  expect settled(trial).pieces[..2].map(piece => piece.place) == [:lost, :basket(:far)]
 }
 
 test "the arc warns if an earlier throw will hit him after this one has landed" {
-  arc = forecast.forecast(after_throwing(1, Vector(440.0, 100.0)), 0, Vector(200.0, 440.0))
-  expect arc.landing == :basket(:near) and promise(arc) == "mind his head!"
+  var trial = after_throwing(1, Vector(440.0, 100.0))
+  expect marking(trial, 0, Vector(200.0, 440.0)) == (ink.red, "mind his head!")
+  trial.throw(0, Vector(200.0, 440.0))
+  while trial.pieces[0].place is :flying(_) { trial.step() }
+  expect trial.pieces[0].place == :basket(:near) and trial.outcome is none
+  expect remarks.remark(1, settled(trial)) == "microscope returned."
+}
+
+test "an earlier piece needs no warning if it still lands aboard, or would miss anyway" {
+  far = Vector(1090.0, 440.0)
+  var trial = after_throwing(0, far)
+  expect marking(trial, 1, far) == (ink.green, "far basket")
+  trial.throw(1, far)
+  expect settled(trial).pieces[..2].all(piece => piece.place == :basket(:far))
+  expect marking(after_throwing(2, Vector(700.0, 440.0)), 0, far) == (ink.green, "far basket")
+}
+
+test "of two lost pieces that weigh the same, the arc names the first on the tags" {
+  var trial = Trial(Crossing.publish.setup())
+  for (index, x, y) in [(0, 250.0, 380.0), (3, 960.0, 360.0), (2, 940.0, 100.0)] {
+    trial.throw(index, Vector(x, y))
+    for _ in 0..18 { trial.step() }
+  }
+
+  expect marking(trial, 1, Vector(910.0, 230.0)).1.ends_with("but loses the kettle")
+  expect settled(trial).pieces[2..4].all(piece => piece.place is not :lost)
+  trial.throw(1, Vector(910.0, 230.0))
+  expect settled(trial).pieces[2..4].all(piece => piece.place is :lost)
+}
+
+test "the page draws that warning in amber, reads it out, explains it and allows the throw" {
+  set_time_limit(120s)
+  tab = line_up(Shot { crossing: :first_principles, index: 0, target: Vector(900.0, 100.0) })
+  expect reading(tab, "#aim") == "Aim: far basket"
+  expect ink_at(tab, Vector(913.0, 100.0)) == Ink.green
+  throw(tab, 900.0, 100.0)
+  wait(400ms)
+  aim(tab, 1090.0, 440.0)
+  wait(100ms)
+  expect reading(tab, "#aim") == "Aim: far basket, but loses the anvil"
+  expect ink_at(tab, Vector(1103.0, 440.0)) == Ink.amber
+
+  throw(tab, 1090.0, 440.0)
+  wait(4s)
+  expect tray(tab)[..2] == ["anvil lost", "microscope far basket"]
+  tab.click("Help")
+  expect tab.has_text(css("dialog"), "Amber")
+}
+
+test "even the longest label stays on the sheet, wherever the arc is" {
+  label = "he scoops it up, but loses the microscope"
+  middle = label_middle(label, Vector(each(-50.0, 120.0, 1160.0, 1330.0), each(-300.0, 500.0)))
+  half = lettering.width(label, label_size) / 2.0
+  expect half < middle.x < 1280.0 - half and 100.0 < middle.y < 700.0
 }
 
 // Plays twenty seconds. Returns the pieces that were in the air and came down aboard, and whether
@@ -202,7 +270,8 @@ test "whatever is in the air, the label says what really happens" {
     }
   }
 
-  for words in ["head", "miss", "basket, but", "rope, but"] {
+  // The trials above have to have met each warning.
+  for words in ["head", "miss", "but loses"] {
     expect labels.count(label => label.contains(words)) >= 10
   }
 }

@@ -4,6 +4,7 @@ import ../rules/vector { Vector }
 
 pub const blue: Literal = "#232f55"
 pub const red: Literal = "#c2362b"
+pub const amber: Literal = "#c98600"
 pub const green: Literal = "#1f7a4d"
 pub const pencil: Literal = "#66646a"
 pub const paper: Literal = "#fbf7ea"

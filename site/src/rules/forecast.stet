@@ -1,25 +1,17 @@
 // The aiming arc has no physics of its own. It makes the throw in a copy of the trial and watches
 // what happens, so it knows every gust and bounce, and where the baskets will have got to.
-import ./equipment { Place }
+import ./equipment { Kind, Place }
 import ./sheet
 import ./trial { Trial }
 import ./vector { Vector }
 
 const longest_flight = 20 * sheet.ticks_per_second
 
+// What will come of a throw if nothing more is thrown. The first of these that applies is given.
+pub type Outlook = hits_him | misses | loses(Kind) | safe
+
 // `path` has the piece's position at each tick of its flight, and `after` is the trial as it ends.
-pub data Forecast { path: List<Vector>, landing: Place, after: Trial }
-
-pub fn Forecast.hits_him(self) -> Bool { @after.outcome is some(:bonked(_)) }
-
-// Whether the arc is drawn in green.
-pub fn Forecast.is_safe(self) -> Bool {
-  // That's a promise that the piece ends up aboard, and that nothing hits him meanwhile.
-  spec is_aboard = @landing is :basket(_) | :rope(_) | :held
-  claim result == (is_aboard and @after.outcome is not some(:bonked(_)))
-
-  @landing is not :lost | :flying(_) and not @hits_him()
-}
+pub data Forecast { path: List<Vector>, landing: Place, after: Trial, outlook: Outlook }
 
 pub fn forecast(now: Trial, index: Int, target: Vector) -> Forecast {
   require now.can_throw(index)
@@ -35,25 +27,73 @@ pub fn forecast(now: Trial, index: Int, target: Vector) -> Forecast {
   claim result.landing is not :flying(_) or result.path.size == longest_flight
 
   // If the arc is green, the piece lands aboard, nothing hits him, and no other piece is the worse.
-  claim if result.is_safe() {
+  claim if result.outlook is :safe {
     lands_aboard(launched, index)
       and later(launched, longest_flight).outcome is not some(:bonked(_))
       and every other in 0..now.pieces.size { not is_spoiled(now, launched, other) }
   }
 
-  var after = copy now
-  after.throw(index, target)
+  // Each warning is given just when it's true, and none before it is.
+  spec is_hit = later(launched, longest_flight).outcome is some(:bonked(_))
+  claim (result.outlook is :hits_him) == is_hit
+  claim (result.outlook is :misses) == (not is_hit and not lands_aboard(launched, index))
+  claim if result.outlook is :loses(kind) { is_worst_loss(now, launched, kind) }
+
+  var preview = Preview(thrown(now, index, target))
   var path = List<Vector>()
   while path.size < longest_flight {
-    invariant identical(after, later(launched, path.size))
+    invariant identical(preview.start, launched) and preview.ticks == path.size
 
-    point = position(after, index) else break
+    point = position(preview.trial, index) else break
     path.push(point)
-    after.step()
+    preview.step()
   }
 
-  Forecast { path, landing: after.pieces[index].place, after }
+  after = copy preview.trial
+  preview.finish()
+  Forecast { path, landing: after.pieces[index].place, after, outlook: judge(now, preview, index) }
 }
+
+fn judge(now: Trial, preview: Preview, index: Int) -> Outlook {
+  if preview.trial.outcome is some(:bonked(_)) { return :hits_him }
+  if not preview.has_landed_aboard(index) { return :misses }
+  if worst_loss(now, preview) is some(kind) { :loses(kind) } else { :safe }
+}
+
+fn worst_loss(now: Trial, preview: Preview) -> Kind? {
+  strays = List.filled_by(now.pieces.size, index => index)
+    .filter(index => now.pieces[index].place is :flying(_) and not preview.has_landed_aboard(index))
+
+  // This runs for every frame, so it only plays the trial again if there's something to explain.
+  if strays.is_empty() { return none }
+  var unthrown = Preview(now)
+  unthrown.finish()
+  spoiled = strays.filter(index => unthrown.has_landed_aboard(index))
+  now.pieces[try spoiled.max_by(index => now.pieces[index].kind.kilograms)].kind
+}
+
+// A trial that's played on from `start` with no more throws. `fates` has where each piece first
+// came down, since one that has landed can still be scooped up and dropped.
+type Preview { start: Trial, ticks: Int = 0, trial: Trial, fates: List<Place> }
+
+fn Preview.new(start: Trial) -> Preview {
+  Preview { start, trial: start, fates: start.pieces.map(piece => piece.place) }
+}
+
+fn Preview.step(edit self) {
+  @trial.step()
+  @ticks += 1
+  for index, piece in @trial.pieces {
+    if @fates[index] is :flying(_) { @fates[index] = piece.place }
+  }
+}
+
+// Plays on until all has come down, or the time is up.
+fn Preview.finish(edit self) {
+  while @ticks < longest_flight and @fates.any(place => place is :flying(_)) { @step() }
+}
+
+fn Preview.has_landed_aboard(self, index: Int) -> Bool { @fates[index] is not :lost | :flying(_) }
 
 fn position(trial: Trial, index: Int) -> Vector? {
   if trial.pieces.get(index)?.place is some(:flying(flight)) { flight.position } else { none }
@@ -81,6 +121,17 @@ spec fn lands_aboard(trial: Trial, index: Int) -> Bool {
 // Whether a piece in the air would land aboard without a throw, and won't with it.
 spec fn is_spoiled(now: Trial, launched: Trial, index: Int) -> Bool {
   lands_aboard(now, index) and not lands_aboard(launched, index)
+}
+
+// Whether the heaviest piece that's spoiled, or the first of those in a tie, is of this kind.
+spec fn is_worst_loss(now: Trial, launched: Trial, kind: Kind) -> Bool {
+  any worst, named in now.pieces {
+    named.kind == kind and is_spoiled(now, launched, worst) and every other, piece in now.pieces {
+      not is_spoiled(now, launched, other)
+        or piece.kind.kilograms < kind.kilograms
+        or (piece.kind.kilograms == kind.kilograms and other >= worst)
+    }
+  }
 }
 
 fn thrown(take trial: Trial, index: Int, target: Vector) -> Trial {
