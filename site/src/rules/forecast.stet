@@ -61,7 +61,8 @@ fn judge(now: Trial, preview: Preview, index: Int) -> Outlook {
 }
 
 fn worst_loss(now: Trial, preview: Preview) -> Kind? {
-  strays = List.filled_by(now.pieces.size, index => index)
+  strays = List
+    .filled_by(now.pieces.size, index => index)
     .filter(index => now.pieces[index].place is :flying(_) and not preview.has_landed_aboard(index))
 
   // This runs for every frame, so it only plays the trial again if there's something to explain.

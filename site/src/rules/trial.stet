@@ -203,12 +203,7 @@ pub fn Trial.step(edit self) {
 
   @tick += 1
   @rig.step(@pieces, @rider().map(spot_at), @weather, @tick)
-  for index in 0..@pieces.size {
-    invariant are_kept(old @pieces, @pieces, @has_fallen())
-
-    @fly(index)
-  }
-
+  @fly_all()
   if @outcome is not none {
     @rig.wind_down()
     return
@@ -267,30 +262,48 @@ pub fn Trial.take_events(edit self) -> List<Event> {
 }
 
 fn Trial.surroundings(self) -> Surroundings {
+  rope = @rope()
   Surroundings {
     near: @rig.balloon(:near),
     far: @rig.balloon(:far),
-    rope: @rope(),
-    head: if @outcome is none { @foot() + Vector(-6.0, -100.0) } else { none },
+    head: if @outcome is none { rope.point(@unicycle.along) + Vector(-6.0, -100.0) } else { none },
+    rope,
     obstacles: @obstacles,
   }
 }
 
-fn Trial.fly(edit self, index: Int) {
+// An aiming arc takes hundreds of ticks for each frame, so the pieces share their surroundings
+// until one of them meets something.
+fn Trial.fly_all(edit self) {
+  claim are_kept(old @pieces, @pieces, @has_fallen())
+  claim @outcome == old @outcome or (old @outcome is none and @outcome is some(:bonked(_)))
+
+  if not @pieces.any(piece => piece.place is :flying(_)) { return }
+  var around = @surroundings()
+  for index in 0..@pieces.size {
+    invariant are_kept(old @pieces, @pieces, @has_fallen())
+
+    if @fly(index, around) { around = @surroundings() }
+  }
+}
+
+// Returns true if the piece has met something.
+fn Trial.fly(edit self, index: Int, around: Surroundings) -> Bool {
   claim are_kept(old @pieces, @pieces, @has_fallen())
   claim @outcome == old @outcome or (old @outcome is none and @outcome is some(:bonked(_)))
 
   kind = @pieces[index].kind
-  :flying(before) = @pieces[index].place else return
+  :flying(before) = @pieces[index].place else return false
   var moved = copy before
   flight.glide(edit moved, kind, @weather.air(@tick, before.position))
-  contact = flight.collide(edit moved, kind, @surroundings())
+  contact = flight.collide(edit moved, kind, around)
   @pieces[index].place = place_after(moved, contact)
 
-  met = contact else return
+  met = contact else return false
   @events.push(Event { happening: :met(met), position: moved.position })
   if met is :basket(side) { @rig.jolt(side, moved.velocity * F64(kind.kilograms)) }
   if met is :head { @finish(:bonked(kind)) }
+  true
 }
 
 fn place_after(moved: Flight, contact: Contact?) -> Place {
