@@ -29,14 +29,14 @@ pub fn forecast(now: Trial, index: Int, target: Vector) -> Forecast {
   // If the arc is green, the piece lands aboard, nothing hits him, and no other piece is the worse.
   claim if result.outlook is :safe {
     lands_aboard(launched, index)
-      and later(launched, longest_flight).outcome is not some(:bonked(_))
+      and not is_hit(later(launched, longest_flight))
       and every other in 0..now.pieces.size { not is_spoiled(now, launched, other) }
   }
 
-  // Each warning is given just when it's true, and none before it is.
-  spec is_hit = later(launched, longest_flight).outcome is some(:bonked(_))
-  claim (result.outlook is :hits_him) == is_hit
-  claim (result.outlook is :misses) == (not is_hit and not lands_aboard(launched, index))
+  // Otherwise it gives the first warning that's true.
+  spec will_be_hit = is_hit(later(launched, longest_flight))
+  claim (result.outlook is :hits_him) == will_be_hit
+  claim (result.outlook is :misses) == (not will_be_hit and not lands_aboard(launched, index))
   claim if result.outlook is :loses(kind) { is_worst_loss(now, launched, kind) }
 
   var preview = Preview(thrown(now, index, target))
@@ -51,16 +51,30 @@ pub fn forecast(now: Trial, index: Int, target: Vector) -> Forecast {
 
   after = copy preview.trial
   preview.finish()
-  Forecast { path, landing: after.pieces[index].place, after, outlook: judge(now, preview, index) }
-}
+  outlook: Outlook = if preview.trial.outcome is some(:bonked(_)) {
+    :hits_him
+  } else if not preview.has_landed_aboard(index) {
+    :misses
+  } else if worst_loss(now, preview) is some(kind) {
+    :loses(kind)
+  } else {
+    :safe
+  }
 
-fn judge(now: Trial, preview: Preview, index: Int) -> Outlook {
-  if preview.trial.outcome is some(:bonked(_)) { return :hits_him }
-  if not preview.has_landed_aboard(index) { return :misses }
-  if worst_loss(now, preview) is some(kind) { :loses(kind) } else { :safe }
+  Forecast { path, landing: after.pieces[index].place, after, outlook }
 }
 
 fn worst_loss(now: Trial, preview: Preview) -> Kind? {
+  proved require preview.is_final() and preview.start.pieces.size == now.pieces.size
+  proved require every index, piece in now.pieces {
+    piece.place is not :flying(_) or preview.start.pieces[index].place is :flying(_)
+  }
+
+  claim match result {
+    some(kind) => is_worst_loss(now, preview.start, kind)
+    none => every index in 0..now.pieces.size { not is_spoiled(now, preview.start, index) }
+  }
+
   strays = List
     .filled_by(now.pieces.size, index => index)
     .filter(index => now.pieces[index].place is :flying(_) and not preview.has_landed_aboard(index))
@@ -76,12 +90,23 @@ fn worst_loss(now: Trial, preview: Preview) -> Kind? {
 // A trial that's played on from `start` with no more throws. `fates` has where each piece first
 // came down, since one that has landed can still be scooped up and dropped.
 type Preview { start: Trial, ticks: Int = 0, trial: Trial, fates: List<Place> }
+  claim 0 <= @ticks <= longest_flight and identical(@trial, later(@start, @ticks))
+  claim @fates.size == @start.pieces.size and @trial.pieces.size == @start.pieces.size
+  claim every index, place in @fates { identical(some(place), fate(@start, index, @ticks)) }
+
+  // Until the trial ends, nothing that has come down goes up again.
+  claim @trial.outcome is not none or every index, piece in @trial.pieces {
+    piece.place is not :flying(_) or @fates[index] is :flying(_)
+  }
 
 fn Preview.new(start: Trial) -> Preview {
   Preview { start, trial: start, fates: start.pieces.map(piece => piece.place) }
 }
 
 fn Preview.step(edit self) {
+  proved require @ticks < longest_flight
+  claim @ticks == old @ticks + 1 and identical(@start, old @start)
+
   @trial.step()
   @ticks += 1
   for index, piece in @trial.pieces {
@@ -91,7 +116,22 @@ fn Preview.step(edit self) {
 
 // Plays on until all has come down, or the time is up.
 fn Preview.finish(edit self) {
+  claim identical(@start, old @start) and @is_final()
+
   while @ticks < longest_flight and @fates.any(place => place is :flying(_)) { @step() }
+  prove every index in 0..@fates.size {
+    identical(fate(@start, index, longest_flight), fate(@start, index, @ticks))
+  } by {
+    fate_is_final(@start, index, @ticks, longest_flight)
+  }
+
+  proof calm_is_final(@start, @ticks, longest_flight)
+}
+
+// Whether it shows all that the whole twenty seconds would.
+spec fn Preview.is_final(self) -> Bool {
+  is_hit(@trial) == is_hit(later(@start, longest_flight))
+    and every index, place in @fates { identical(some(place), fate(@start, index, longest_flight)) }
 }
 
 fn Preview.has_landed_aboard(self, index: Int) -> Bool { @fates[index] is not :lost | :flying(_) }
@@ -100,9 +140,11 @@ fn position(trial: Trial, index: Int) -> Vector? {
   if trial.pieces.get(index)?.place is some(:flying(flight)) { flight.position } else { none }
 }
 
-// The trial some ticks on, if nothing is thrown meanwhile.
+// The trial some ticks on, if nothing is thrown meanwhile. A tick that panicked would stop it.
 spec fn later(trial: Trial, ticks: Int) -> Trial {
-  if ticks <= 0 { trial } else { stepped(later(trial, ticks - 1)) }
+  if ticks <= 0 { return trial }
+  before = later(trial, ticks - 1)
+  stepped(before) else before
 }
 
 // Where a piece first comes down. It's still flying if that takes more than this many ticks.
@@ -113,6 +155,8 @@ spec fn fate(trial: Trial, index: Int, ticks: Int) -> Place? {
     fate(trial, index, ticks - 1)
   }
 }
+
+spec fn is_hit(trial: Trial) -> Bool { trial.outcome is some(:bonked(_)) }
 
 spec fn lands_aboard(trial: Trial, index: Int) -> Bool {
   trial.pieces.get(index)?.place is some(:flying(_))
@@ -135,12 +179,36 @@ spec fn is_worst_loss(now: Trial, launched: Trial, kind: Kind) -> Bool {
   }
 }
 
+proof fn fate_is_final(trial: Trial, index: Int, from: Int, to: Int) {
+  require 0 <= from <= to
+  claim if fate(trial, index, from) is not some(:flying(_)) {
+    identical(fate(trial, index, to), fate(trial, index, from))
+  }
+
+  if from < to { fate_is_final(trial, index, from, to - 1) }
+}
+
+spec fn is_calm(trial: Trial) -> Bool {
+  trial.outcome is not none or every piece in trial.pieces { piece.place is not :flying(_) }
+}
+
+// Once the trial has ended or the air is empty, nothing more can hit him.
+proof fn calm_is_final(trial: Trial, from: Int, to: Int) {
+  require 0 <= from <= to
+  claim if is_calm(later(trial, from)) {
+    is_calm(later(trial, to)) and is_hit(later(trial, to)) == is_hit(later(trial, from))
+  }
+
+  if from < to { calm_is_final(trial, from, to - 1) }
+}
+
 fn thrown(take trial: Trial, index: Int, target: Vector) -> Trial {
   trial.throw(index, target)
   trial
 }
 
-fn stepped(take trial: Trial) -> Trial {
+// To a proof, this is none if the tick panics.
+fn stepped(take trial: Trial) -> Trial? {
   trial.step()
   trial
 }

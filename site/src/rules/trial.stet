@@ -155,6 +155,11 @@ pub fn Trial.step(edit self) {
   // Pieces keep their number and kind. One in a basket stays there, and a lost one stays lost.
   claim are_kept(old @pieces, @pieces, @has_fallen())
 
+  // Only something in the air can hit him.
+  claim if old @outcome is none and @outcome is some(:bonked(_)) {
+    any piece in old @pieces { piece.place is :flying(_) }
+  }
+
   // While he rides, the balloons float by his weight and every piece's, wherever it rests.
   claim if @outcome is none {
     rig.has_floated(old @rig, @rig, old @pieces, spot_at(old @unicycle.along))
@@ -277,6 +282,7 @@ fn Trial.surroundings(self) -> Surroundings {
 fn Trial.fly_all(edit self) {
   claim are_kept(old @pieces, @pieces, @has_fallen())
   claim @outcome == old @outcome or (old @outcome is none and @outcome is some(:bonked(_)))
+  claim @outcome == old @outcome or any piece in old @pieces { piece.place is :flying(_) }
 
   if not @pieces.any(piece => piece.place is :flying(_)) { return }
   var around = @surroundings()
@@ -328,6 +334,7 @@ fn Trial.scoop(edit self, index: Int) {
 }
 
 fn Trial.verdict(self, is_stranded: Bool) -> Outcome? {
+  claim result is not some(:bonked(_))
   claim (result is some(:burst)) == (@rig.burst is not none)
   claim if result is none | some(:stranded) { (result is none) != is_stranded }
   claim if result is none | some(:arrived(_)) and @unicycle.along <= 0.25 {
