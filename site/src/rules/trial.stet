@@ -325,6 +325,15 @@ fn place_after(moved: Flight, contact: Contact?) -> Place {
 fn Trial.scoop(edit self, index: Int) {
   proved require @outcome is none
 
+  // He has no brakes, so his speed falls only by the ratio of the old rolling weight to the new.
+  spec carried = weight.rolling_kilograms(old @pieces)
+  claim if has_gained(old @pieces, @pieces) {
+    share = F64(carried) / F64(carried + @pieces[index].kind.kilograms)
+    identical(@unicycle, Unicycle { ..old @unicycle, speed: old @unicycle.speed * share })
+  } else {
+    identical(self, old self)
+  }
+
   :rope(spot) = @pieces[index].place else return
   if (spot - spot_at(@unicycle.along)).abs() > reach { return }
   before = weight.rolling_kilograms(@pieces)

@@ -235,6 +235,37 @@ test "a magnet on the rope tilts the way, and he slows as he scoops it up" {
   expect speed > 30.0 and (trial.unicycle.speed - speed * 40.0 / 95.0).abs() < 1.0
 }
 
+// Rolls on until he picks something up. Returns his speed as a share of what it would otherwise
+// have been on that tick.
+fn share_kept_at_pickup(edit trial: Trial) -> F64 {
+  while trial.outcome is none {
+    before = copy trial
+    trial.step()
+    if trial.take_events().any(event => event.happening is :scooped) {
+      unhindered = rolled(before.unicycle, trial.rig.rope(before.pieces, before.unicycle.along))
+      return trial.unicycle.speed / unhindered.speed
+    }
+  }
+
+  panic("he picked nothing up")
+}
+
+test "on the seventh crossing, scooping up the magnet leaves him 40/95 of his speed" {
+  var trial = Trial(Crossing.one_magnet.setup())
+  for _ in 0..270 { trial.step() }
+  trial.throw(0, Vector(835.0, 479.0))
+  expect (share_kept_at_pickup(edit trial) - 40.0 / 95.0).abs() < 1e-12
+}
+
+test "a pickup shares his momentum among all that he holds, even if it's of two things at once" {
+  hung = each([Kind.kettle][..], [Kind.goose][..], [Kind.magnet, :goose][..])
+  pieces = hung.map(kind => Piece { kind, place: :rope(700) })
+    + [Piece { kind: :flask }, Piece { kind: :anvil, place: :basket(:far) }]
+  var trial = Trial(Setup { pieces })
+  gained = F64(hung.sum(kind => Int(kind.kilograms)))
+  expect (share_kept_at_pickup(edit trial) - 50.0 / (50.0 + gained)).abs() < 1e-12
+}
+
 // Runs the trial until all has landed. Returns how near to the middle of an envelope anything came,
 // and the most bounces that were heard in a quarter of a second.
 fn watch_bounces(edit trial: Trial) -> (F64, Int) {
