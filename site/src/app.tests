@@ -1,4 +1,4 @@
-import test_tabs { TestColor, css }
+import test_tabs { BrowserTab, TestColor, css }
 import ./player { color_at, open_game }
 
 with test_tabs
@@ -41,4 +41,23 @@ test "the fullest crossing fits a phone either way up, a tablet and a small lapt
   for box in tab.bounding_boxes(css("button, #scene")) {
     expect box.y >= 0.0 and box.y + box.height <= F64(height)
   }
+}
+
+// Whether the sheet, nine tabs, five tags and four buttons are all wholly in a window of this size,
+// with none of them on another.
+fn fits(tab: BrowserTab, width: Int, height: Int) -> Bool {
+  tab.resize(width, height)
+  boxes = tab.bounding_boxes(css("button, #scene"))
+  boxes.size == 19 and boxes.all(box => {
+    0.0 <= box.x <= F64(width) - box.width
+      and 0.0 <= box.y <= F64(height) - box.height
+      and boxes.count(other => other.overlaps(box)) == 1
+  })
+}
+
+test "five tags and the buttons fit a short window" {
+  tab = open_game()
+  tab.click("4. Uncontrolled Variables")
+  (width, height) = each((1280, 560), (568, 320))
+  expect fits(tab, width, height)
 }
