@@ -1,4 +1,4 @@
-import test_tabs { BrowserTab, TestColor, css }
+import test_tabs { BrowserTab, TestColor, css, open_blank_tab }
 import ./player { color_at, open_game }
 
 with test_tabs
@@ -60,4 +60,22 @@ test "five tags and the buttons fit a short window" {
   tab.click("4. Uncontrolled Variables")
   (width, height) = each((1280, 560), (568, 320))
   expect fits(tab, width, height)
+}
+
+test "everything is in view at any size, with a mouse or a finger, and the sheet keeps its shape" {
+  set_time_limit(5m)
+  tab = open_blank_tab()
+  if each(false, true) { tab.add_touch_screen() }
+  tab.visit("/")
+  tab.click("4. Uncontrolled Variables")
+
+  // These lie on both sides of each size at which the styles change.
+  for width in [320, 360, 480, 568, 660, 661, 760, 761, 890, 1080, 1081, 1920] {
+    for height in [280, 320, 400, 520, 521, 568, 650, 760, 761, 1080] {
+      if width < 480 and height < 520 { continue }
+      expect fits(tab, width, height)
+      sheet = tab.bounding_box(css("#scene"))
+      expect (sheet.width / sheet.height - 16.0 / 9.0).abs() < 0.01 and sheet.width >= 200.0
+    }
+  }
 }
