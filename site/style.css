@@ -17,21 +17,27 @@ body {
   background: radial-gradient(ellipse at 50% 30%, #38594f, var(--desk) 75%) fixed var(--desk);
 }
 
-/* The sheet is as large as it can be while the bars above and below it stay in the window. */
+/* The sheet is as large as it can be while the bars above and below it stay in the window. They
+   may be wider than it, to keep to one line, and if they still have to wrap, it gives them room. */
 main {
-  display: grid;
-  grid-template-columns: minmax(0, 1fr);
-  align-content: center;
+  --sheet-width: min(100vw - 16px, (100dvh - 160px) * 16 / 9);
+  display: flex;
+  flex-direction: column;
+  justify-content: center;
   gap: 10px;
-  width: min(100vw - 16px, (100dvh - 160px) * 16 / 9);
-  min-height: 100dvh;
+  width: min(100vw - 16px, max(var(--sheet-width), 930px));
+  height: 100dvh;
   margin: 0 auto;
+  padding-block: 6px;
   background: none;
   color: var(--paper);
 }
 
 .stage {
   position: relative;
+  align-self: center;
+  height: calc(var(--sheet-width) * 9 / 16);
+  min-height: 0;
   aspect-ratio: 16 / 9;
   border-radius: 3px 3px 12px 12px;
   background: var(--paper);
@@ -85,7 +91,7 @@ dialog { background: var(--paper); color: var(--ink); }
 .briefing small { display: none; color: inherit; opacity: 0.75; }
 
 @media (max-width: 760px) and (orientation: portrait) {
-  main { align-content: start; gap: 14px; padding-block: 12px; }
+  main { justify-content: start; gap: 14px; padding-block: 12px; }
   main > header, main > footer { flex-direction: column; }
   .briefing { position: static; width: auto; height: auto; clip-path: none; text-align: center; }
 
@@ -94,9 +100,17 @@ dialog { background: var(--paper); color: var(--ink); }
   }
 }
 
+/* On a small phone, the title gives way before the sheet does. */
+@media (max-height: 660px) and (orientation: portrait) {
+  main { gap: 8px; padding-block: 6px; }
+  h1 { position: absolute; clip-path: inset(50%); }
+  .briefing { font-size: 13px; line-height: 1.25; }
+}
+
 /* A phone on its side has no height to spare, so the bars go beside the sheet. */
 @media (max-height: 520px) and (orientation: landscape) {
   main {
+    display: grid;
     grid-template-columns: 34px minmax(0, calc((100dvh - 16px) * 16 / 9)) 124px;
     align-items: center;
     justify-content: center;
@@ -104,7 +118,8 @@ dialog { background: var(--paper); color: var(--ink); }
   }
 
   h1 { position: absolute; clip-path: inset(50%); }
+  .stage { width: 100%; height: auto; }
   main > footer { flex-direction: column; margin: 0; }
   .tools { flex-wrap: wrap; gap: 4px; }
-  .tools button { flex: auto; min-height: 30px; height: 30px; font-size: 13px; }
+  .tools button { flex: auto; min-height: 0; height: min(30px, 8.5dvh); padding-block: 0; font-size: 13px; }
 }

@@ -70,8 +70,8 @@ test "everything is in view at any size, with a mouse or a finger, and the sheet
   tab.click("4. Uncontrolled Variables")
 
   // These lie on both sides of each size at which the styles change.
-  for width in [320, 360, 480, 568, 660, 661, 760, 761, 890, 1080, 1081, 1920] {
-    for height in [280, 320, 400, 520, 521, 568, 650, 760, 761, 1080] {
+  for width in [320, 360, 480, 568, 660, 661, 760, 761, 930, 1080, 1081, 1920] {
+    for height in [280, 320, 400, 520, 521, 568, 660, 661, 760, 761, 1080] {
       if width < 480 and height < 520 { continue }
       expect fits(tab, width, height)
       sheet = tab.bounding_box(css("#scene"))

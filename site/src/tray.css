@@ -27,3 +27,8 @@ b, small { display: block; color: inherit; font-size: 14px; }
   button { width: 112px; min-height: 0; padding: 5px 4px; }
   b, small { font-size: 12.5px; }
 }
+
+/* Beside the sheet, they have to share its height instead. */
+@media (max-height: 520px) and (orientation: landscape) {
+  button { height: min(40px, 11dvh); padding-block: 0; line-height: 1.1; }
+}
