@@ -1,6 +1,8 @@
 import json
-import test_tabs { becomes_true, css, wait }
-import ./player { cross_gently, knock_him_off, make_gentle_throws, open_game, reading, throw, tray }
+import test_tabs { BoundingBox, BrowserTab, becomes_true, css, wait }
+import ./player {
+  cross_gently, knock_him_off, make_gentle_throws, open_game, pixels_per_unit, reading, throw, tray,
+}
 import ./rules/crossings { Crossing }
 import ./rules/notebook { Leaf, Notebook }
 import ./rules/remarks { Grade }
@@ -84,4 +86,32 @@ test "every result waits for a new press, whichever key was being held as it app
   expect tab.count(css(".verdict")) == 1
   tab.press(key)
   expect tab.count(css(".verdict")) == 0
+}
+
+// For the heading and then the briefing, whether it's written on the paper.
+fn written_lines(tab: BrowserTab) -> List<Bool> {
+  scale = pixels_per_unit(tab)
+  across = List.filled_by(20, step => 600.0 + 2.0 * F64(step))
+  [113.0, 150.0].map(
+    y => across.any(x => tab.color_at(css("#paper"), x * scale, y * scale).r < 170)
+  )
+}
+
+// Whether the result lies across the heading or the briefing.
+fn cuts_writing(tab: BrowserTab) -> Bool {
+  (sheet, note) = (tab.bounding_box(css("#paper")), tab.bounding_box(css(".verdict")))
+  scale = pixels_per_unit(tab)
+  writing = BoundingBox { ..sheet, y: sheet.y + 95.0 * scale, height: 65.0 * scale }
+  note.overlaps(writing) and written_lines(tab).has(true)
+}
+
+test "after a crash, the result cuts no word of the heading or the briefing" {
+  set_time_limit(120s)
+  tab = open_game()
+  throw(tab, 1090.0, 440.0)
+  wait(14s)
+  expect not cuts_writing(tab)
+  tab.click("Try again")
+  wait(200ms)
+  expect written_lines(tab) == [true, true]
 }
