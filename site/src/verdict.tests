@@ -43,12 +43,16 @@ test "nothing can be thrown after a fall, and Enter starts the next trial" {
   expect reading(tab, ".verdict h2") == "Trial 2: globe returned."
 }
 
-test "finishing the last crossing that's left earns tenure" {
-  set_time_limit(120s)
-  tab = open_game()
+fn earn_tenure(tab: BrowserTab) {
   leaves = Map.of(Crossing.all[1..], crossing => (Text(crossing.name), Leaf { best: Grade.pass }))
   tab.store(:local, "notebook", json.encode(Notebook { leaves }))
   cross_gently(tab)
+}
+
+test "finishing the last crossing that's left earns tenure" {
+  set_time_limit(120s)
+  tab = open_game()
+  earn_tenure(tab)
   expect tab.has_text(css(".verdict"), "The professor has tenure!")
 }
 
@@ -114,4 +118,28 @@ test "after a crash, the result cuts no word of the heading or the briefing" {
   tab.click("Try again")
   wait(200ms)
   expect written_lines(tab) == [true, true]
+}
+
+test "at any size, a result is wholly in view, and is on no writing, tab, tag or button" {
+  set_time_limit(5m)
+  tab = open_game()
+  tab.resize(400, 700)
+  if each(Attempt.failure, Attempt.arrival) is :failure {
+    knock_him_off(tab)
+  } else {
+    earn_tenure(tab)
+  }
+
+  for (width, height) in [
+    (1920, 1080), (1280, 800), (1280, 560), (820, 1180), (844, 390), (568, 320), (390, 800),
+    (320, 568),
+  ] {
+    tab.resize(width, height)
+    wait(200ms)
+    note = tab.bounding_box(css(".verdict"))
+    expect 0.0 <= note.x <= F64(width) - note.width and 0.0 <= note.y <= F64(height) - note.height
+    expect not cuts_writing(tab)
+    others = tab.bounding_boxes(css(".briefing, nav button, footer button"))
+    expect not others.any(other => other.overlaps(note))
+  }
 }
