@@ -93,7 +93,18 @@ dialog { background: var(--paper); color: var(--ink); }
 @media (max-width: 760px) and (orientation: portrait) {
   main { justify-content: start; gap: 14px; padding-block: 12px; }
   main > header, main > footer { flex-direction: column; }
-  .briefing { position: static; width: auto; height: auto; clip-path: none; text-align: center; }
+
+  /* The result goes below the sheet, in the briefing's place. */
+  .stage:has(.verdict) { margin-bottom: 150px; }
+
+  .stage:not(:has(.verdict)) + .briefing {
+    position: static;
+    flex: none;
+    width: auto;
+    height: auto;
+    clip-path: none;
+    text-align: center;
+  }
 
   @media (pointer: coarse) {
     .briefing small { display: block; }

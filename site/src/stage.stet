@@ -19,7 +19,7 @@ import ./verdict { Verdict }
 const most_pixels = 2560.0
 
 // The paper has a canvas of its own, which is only redrawn when this changes.
-live edition = (game.crossing, game.leaf.trials)
+live edition = (game.crossing, game.leaf.trials, game.shown_report is none)
 
 // Gives a canvas a pixel for each of the screen's. Returns true if that has wiped it.
 fn fit(canvas: HTMLCanvasElement, pen: Pen) -> Bool {
@@ -38,10 +38,17 @@ fn show_paper(canvas: HTMLCanvasElement) {
   pen = canvas.get_context("2d") else return
   var drawn = @edition
   loop {
-    if fit(canvas, pen) or drawn != @edition { paper.draw(pen, game.crossing, game.leaf.ghosts) }
+    if fit(canvas, pen) or drawn != @edition { draw_paper(pen) }
     drawn = @edition
     _ = await Window.next_frame()
   }
+}
+
+fn draw_paper(pen: Pen) {
+  paper.draw(pen, game.crossing, game.leaf.ghosts)
+
+  // The result is stuck where the heading goes, and would cut it off.
+  if game.shown_report is none { paper.draw_heading(pen, game.crossing) }
 }
 
 // The game moves on just before it's drawn, and at no other time. So a throw is always made in the

@@ -42,6 +42,6 @@ p { margin: 4px 0 12px; font-size: 16px; }
 
 /* An upright phone has room below the sheet, and none on it. */
 @media (max-width: 760px) and (orientation: portrait) {
-  .verdict { top: 102%; left: 50%; width: 98%; }
+  .verdict { top: 102%; left: 50%; width: calc(100vw - 24px); }
   .grade { right: 6px; }
 }

@@ -18,6 +18,10 @@ pub fn draw(pen: Pen, crossing: Crossing, failures: [Ghost]) {
   draw_coffee_ring(pen, crossing)
   ghosts.draw(pen, failures)
   draw_binding(pen)
+  for obstacle in crossing.setup().obstacles { obstacles.draw(pen, obstacle) }
+}
+
+pub fn draw_heading(pen: Pen, crossing: Crossing) {
   lettering.center(
     pen,
     "Fig. {crossing.number()}: {crossing.title}",
@@ -26,7 +30,6 @@ pub fn draw(pen: Pen, crossing: Crossing, failures: [Ghost]) {
     ink.blue,
   )
   lettering.center(pen, briefing(crossing), Vector(640.0, 154.0), 17.0, ink.blue)
-  for obstacle in crossing.setup().obstacles { obstacles.draw(pen, obstacle) }
 }
 
 fn draw_grid(pen: Pen) {
