@@ -104,7 +104,7 @@ pub fn step() {
   @noises.retain(noise => noise.tick > oldest)
   for event in @trial.take_events() {
     sound.play(event.happening)
-    @noises.push(Exclamation { event, tick: @trial.tick })
+    @noises.push(Exclamation(event, @trial))
     if event.happening is :ended(outcome) { conclude(outcome, event.position) }
   }
 }

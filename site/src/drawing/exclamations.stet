@@ -1,7 +1,7 @@
 // Comic-strip noises, which pop up where something has happened and then fade.
 import browser
 import ../rules/sheet
-import ../rules/trial { Event, Happening }
+import ../rules/trial { Event, Happening, Trial }
 import ../rules/vector { Vector }
 import ./ink { Pen }
 import ./lettering
@@ -10,7 +10,15 @@ pub const lifetime_ticks = 2 * sheet.ticks_per_second
 
 const confetti_colors: List<Text> = ["#ec7a62", "#53aebb", "#e5b04b", "#86c067", "#9a6bb5"]
 
-pub data Exclamation { event: Event, tick: Int }
+// `middle` is where the word starts out.
+pub data Exclamation { event: Event, tick: Int, middle: Vector }
+
+pub fn Exclamation.new(event: Event, trial: Trial) -> Exclamation {
+  // The word stands off to the left, clear of whatever made the noise.
+  middle =
+    Vector((event.position.x - 90.0).clamp(60.0, 1220.0), min(event.position.y - 40.0, 700.0))
+  Exclamation { event, tick: trial.tick, middle }
+}
 
 table word(happening: Happening) -> Str {
   :threw               => "hup!"
@@ -35,10 +43,8 @@ pub fn draw(pen: Pen, exclamation: Exclamation, tick: Int) {
     draw_confetti(pen, position + Vector(52.0, -20.0), seconds)
   }
 
-  // The word stands off to the left, clear of whatever made the noise.
   is_loud = happening is :ended(_) | :met(:head)
-  middle =
-    Vector((position.x - 90.0).clamp(60.0, 1220.0), min(position.y - 40.0, 700.0) - 30.0 * seconds)
+  middle = exclamation.middle - Vector(0.0, 30.0 * seconds)
   size = (if is_loud { 40.0 } else { 24.0 }) * min(0.5 + 6.0 * seconds, 1.0)
   ink.faintly(pen, (if is_loud { 5.0 } else { 2.4 }) - 3.0 * seconds, () => {
     ink.placed(
