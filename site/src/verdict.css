@@ -33,8 +33,9 @@ p { margin: 4px 0 12px; font-size: 16px; }
 
 @keyframes stick { from { opacity: 0; scale: 1.15; } }
 
-@media (max-width: 760px), (max-height: 520px) {
-  .verdict { top: 8%; width: min(300px, 72%); padding: 8px 12px; }
+/* On a small sheet it's in the middle, to leave room for a pop on either side. */
+@media (max-width: 760px), (max-height: 600px) {
+  .verdict { top: 8%; left: 50%; width: min(300px, 72%); padding: 8px 12px; }
   h2 { font-size: 15px; }
   p { margin: 2px 0 6px; font-size: 13px; line-height: 1.25; }
   .grade { top: -22px; right: -10px; width: 44px; height: 42px; font-size: 21px; }

@@ -14,10 +14,18 @@ const confetti_colors: List<Text> = ["#ec7a62", "#53aebb", "#e5b04b", "#86c067",
 pub data Exclamation { event: Event, tick: Int, middle: Vector }
 
 pub fn Exclamation.new(event: Event, trial: Trial) -> Exclamation {
-  // The word stands off to the left, clear of whatever made the noise.
-  middle =
-    Vector((event.position.x - 90.0).clamp(60.0, 1220.0), min(event.position.y - 40.0, 700.0))
-  Exclamation { event, tick: trial.tick, middle }
+  Exclamation { event, tick: trial.tick, middle: word_place(event, trial) }
+}
+
+fn word_place(event: Event, trial: Trial) -> Vector {
+  // A pop goes on its balloon's outer side, clear of the briefing and the result.
+  if event.happening is :ended(:burst) and trial.rig.burst is some(side) {
+    return trial.rig.balloon(side).envelope
+      + Vector(if side == :near { -115.0 } else { 115.0 }, 30.0)
+  }
+
+  // Any other word stands off to the left, clear of whatever made the noise.
+  Vector((event.position.x - 90.0).clamp(60.0, 1220.0), min(event.position.y - 40.0, 700.0))
 }
 
 table word(happening: Happening) -> Str {
