@@ -19,11 +19,7 @@ pub fn draw(pen: Pen, ghosts: [Ghost]) {
     ink.faintly(pen, max(0.6 - 0.1 * F64(age), 0.15), () => draw_ghost(pen, ghost))
   }
 
-  for age, ghost in ghosts.reversed() {
-    if age < note_lines {
-      ink.faintly(pen, 1.0 - 0.09 * F64(age), () => draw_note(pen, ghost, age))
-    }
-  }
+  for caption in captions(ghosts) { caption.write(pen) }
 }
 
 // Each is sketched at a different moment of his tumble, so that like failures don't coincide.
@@ -52,17 +48,37 @@ fn draw_lob(pen: Pen, lob: Lob) {
   ink.placed(pen, end, turn: 0.5, scale: 0.8, () => ink.sketch(pen, apparatus.picture(lob.kind)))
 }
 
-fn draw_note(pen: Pen, ghost: Ghost, line: Int) {
-  body = pose(ghost).position()
-  half_width = lettering.width(ghost.note, note_size) / 2.0
-  middle =
-    Vector(max(min(body.x, 1250.0 - half_width), 290.0 + half_width), 622.0 + 22.0 * F64(line))
-  lettering.center(pen, ghost.note, middle, note_size, ink.pencil)
+// `middle` is on the baseline.
+data Caption { text: Text, middle: Vector, size: F64, opacity: F64 }
 
-  // The ghost wears its trial's number, which ties it to the note.
-  ink.faintly(
-    pen,
-    0.7,
-    () => lettering.center(pen, "({ghost.number})", body + Vector(0.0, -62.0), 15.0, ink.pencil),
-  )
+fn Caption.half_width(self) -> F64 { lettering.width(@text, @size) / 2.0 }
+
+// The notes of the newest ghosts, and the numbers that tie each of those ghosts to its note.
+fn captions(ghosts: [Ghost]) -> List<Caption> {
+  var placed = List<Caption>()
+  for age, ghost in ghosts.reversed() {
+    if age == note_lines { break }
+    (body, opacity) = (pose(ghost).position(), 1.0 - 0.09 * F64(age))
+    half_width = lettering.width(ghost.note, note_size) / 2.0
+    x = max(min(body.x, 1250.0 - half_width), 290.0 + half_width)
+    placed.push(Caption {
+      text: ghost.note,
+      middle: Vector(x, 622.0 + 22.0 * F64(age)),
+      size: note_size,
+      opacity,
+    })
+
+    placed.push(Caption {
+      text: "({ghost.number})",
+      middle: body + Vector(0.0, -62.0),
+      size: 15.0,
+      opacity: 0.7 * opacity,
+    })
+  }
+
+  placed
+}
+
+fn Caption.write(self, pen: Pen) {
+  ink.faintly(pen, @opacity, () => lettering.center(pen, @text, @middle, @size, ink.pencil))
 }

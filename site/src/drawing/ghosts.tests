@@ -1,6 +1,6 @@
 import json
-import test_tabs { BrowserTab, wait }
-import ../player { color_at, open_game, throw }
+import test_tabs { BrowserTab, TestColor, css, wait }
+import ../player { color_at, open_game, pixels_per_unit, throw }
 import ../rules/notebook { Dot, Leaf, Notebook, Tracing }
 
 with test_tabs
@@ -54,4 +54,45 @@ test "a failed trial's throw is penciled in where it flew" {
   tab.click("Start over")
   wait(200ms)
   expect count_darker(blank, shades(tab, summit)) >= 5
+}
+
+// Whether a color is the paper's, the pencil's or a blend of the two.
+fn is_penciled(color: TestColor) -> Bool {
+  shade = 251 - color.r
+  (247 - shade - color.g).abs() <= 5 and (234 - shade * 128 / 149 - color.b).abs() <= 5
+}
+
+// The captions of the open crossing that show some pencil, and have nothing on top of them.
+fn readable_captions(tab: BrowserTab) -> List<Text> {
+  book = json.decode<Notebook>(tab.stored(:local, "notebook") else "")
+  scale = pixels_per_unit(tab)
+  captions(book.leaf(book.bookmark).ghosts)
+    .filter(caption => {
+      var has_pencil = false
+      for step in -15..=15 {
+        at = (caption.middle + Vector(caption.half_width() * F64(step) / 15.0, -5.0)) * scale
+        front = tab.color_at(css("#scene"), at.x, at.y)
+        if front.a > 0 and not is_penciled(front) { return false }
+        has_pencil = has_pencil
+          or (if front.a > 0 { front } else { tab.color_at(css("#paper"), at.x, at.y) }).r < 190
+      }
+
+      has_pencil
+    })
+    .map(caption => caption.text)
+}
+
+test "after three crashes, all three notes and numbers can be read once he has landed" {
+  set_time_limit(5m)
+  tab = open_game()
+  for _ in 0..3 {
+    tab.click("Start over")
+    wait(1s)
+    throw(tab, 1090.0, 440.0)
+    wait(16s)
+  }
+
+  readable = readable_captions(tab)
+  expect readable.filter(text => text.starts_with("(")) == ["(3)", "(2)", "(1)"]
+  expect readable.count(text => text.contains("m/s")) == 3
 }
