@@ -1,7 +1,9 @@
 import json
-import test_tabs { BrowserTab, TestColor, css, wait }
+import test_tabs { BoundingBox, BrowserTab, TestColor, css, wait }
 import ../player { color_at, open_game, pixels_per_unit, throw }
+import ../rules/crossings { Crossing }
 import ../rules/notebook { Dot, Leaf, Notebook, Tracing }
+import ../rules/trial { Outcome }
 
 with test_tabs
 
@@ -62,11 +64,15 @@ fn is_penciled(color: TestColor) -> Bool {
   (247 - shade - color.g).abs() <= 5 and (234 - shade * 128 / 149 - color.b).abs() <= 5
 }
 
+fn saved_captions(tab: BrowserTab) -> List<Caption> {
+  book = json.decode<Notebook>(tab.stored(:local, "notebook") else "")
+  captions(book.leaf(book.bookmark).ghosts)
+}
+
 // The captions of the open crossing that show some pencil, and have nothing on top of them.
 fn readable_captions(tab: BrowserTab) -> List<Text> {
-  book = json.decode<Notebook>(tab.stored(:local, "notebook") else "")
   scale = pixels_per_unit(tab)
-  captions(book.leaf(book.bookmark).ghosts)
+  saved_captions(tab)
     .filter(caption => {
       var has_pencil = false
       for step in -15..=15 {
@@ -95,4 +101,82 @@ test "after three crashes, all three notes and numbers can be read once he has l
   readable = readable_captions(tab)
   expect readable.filter(text => text.starts_with("(")) == ["(3)", "(2)", "(1)"]
   expect readable.count(text => text.contains("m/s")) == 3
+}
+
+// Where a wheel can be when a trial ends.
+type RopeX = Int where 400 <= it <= 1080
+type RopeY = Int where 300 <= it <= 660
+data Fall { x: RopeX, y: RopeY, has_crashed: Bool = false }
+
+fn ghosts_of(falls: [Fall], first: Int = 1) -> List<Ghost> {
+  List.filled_by(falls.size, index => Ghost {
+    number: first + index,
+    note: "Trial {first + index}: 2.47 m/s. Overshot the conclusion.",
+    foot: Dot { x: falls[index].x, y: falls[index].y },
+    has_crashed: falls[index].has_crashed,
+    tracing: Tracing {},
+  })
+}
+
+fn box_of(caption: Caption, corner: Vector = Vector {}, scale: F64 = 1.0) -> BoundingBox {
+  start = corner + (caption.middle - Vector(caption.half_width(), 0.85 * caption.size)) * scale
+  size = Vector(2.0 * caption.half_width(), 1.15 * caption.size) * scale
+  BoundingBox { x: start.x, y: start.y, width: size.x, height: size.y }
+}
+
+test "wherever trials end, no note or number is on another, under him or off the sheet" (
+  earlier: List<Fall>,
+  last: Fall,
+  repeats: u8,
+  first: u16,
+) {
+  falls = earlier + List.filled(1 + Int(repeats) % 5, last)
+  boxes = captions(ghosts_of(falls, first: first)).map(caption => box_of(caption))
+  outcome = if last.has_crashed {
+    Outcome.crashed(200)
+  } else {
+    each(Outcome.burst, Outcome.stranded)
+  }
+
+  landed = Ending { ..Ending(outcome, Vector(F64(last.x), F64(last.y))), seconds: 10.0 }.position()
+  him = BoundingBox { x: landed.x - 40.0, y: landed.y - 60.0, width: 80.0, height: 110.0 }
+
+  expect boxes.size == 2 * min(falls.size, 5)
+  for box in boxes {
+    expect boxes.count(other => other.overlaps(box)) == 1 and not box.overlaps(him)
+    expect 0.0 < box.x < 1280.0 - box.width and 0.0 < box.y < 720.0 - box.height
+  }
+}
+
+test "after any fall, no rope, balloon, burner or result covers a note or a number" {
+  set_time_limit(5m)
+  (crossing, throws, target) = each(
+    (Crossing.first_principles, 1, Vector(465.0, 300.0)),
+    (Crossing.hot_air, 5, Vector(600.0, 700.0)),
+    (Crossing.publish, 2, Vector(600.0, 700.0)),
+  )
+  ghosts = ghosts_of([
+    Fall { x: 450, y: 340 },
+    Fall { x: 850, y: 420 },
+    Fall { x: 1030, y: 480, has_crashed: true },
+    Fall { x: 1030, y: 600, has_crashed: true },
+  ])
+
+  tab = open_game()
+  var book = Notebook {}
+  book.leaves[crossing.name] = Leaf { trials: 4, ghosts }
+  tab.store(:local, "notebook", json.encode(book))
+  tab.click("{crossing.number()}. {crossing.title}")
+  for _ in 0..throws { throw(tab, target.x, target.y) }
+  wait(10s)
+  expect readable_captions(tab).size == 10
+
+  for (width, height) in [(1280, 800), (1280, 620), (1280, 560), (844, 390), (568, 320)] {
+    tab.resize(width, height)
+    (paper, result) = (tab.bounding_box(css("#paper")), tab.bounding_box(css(".verdict")))
+    for caption in saved_captions(tab) {
+      box = box_of(caption, corner: Vector(paper.x, paper.y), scale: paper.width / 1280.0)
+      expect not box.overlaps(result)
+    }
+  }
 }
