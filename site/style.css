@@ -39,6 +39,7 @@ main {
   height: calc(var(--sheet-width) * 9 / 16);
   min-height: 0;
   aspect-ratio: 16 / 9;
+  container-type: size;
   border-radius: 3px 3px 12px 12px;
   background: var(--paper);
   box-shadow: 0 2px 0 #d9d2bb, 0 4px 0 #f1ebd8, 0 6px 0 #8c3b2e, 0 14px 28px #0007;

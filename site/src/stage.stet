@@ -67,7 +67,7 @@ fn show_scene(canvas: HTMLCanvasElement) {
 
 fn draw_scene(pen: Pen) {
   pen.clear_rect(0, 0, sheet.width, sheet.height + 4.0)
-  scene.draw(pen, game.trial, game.chosen, game.finale)
+  scene.draw(pen, game.trial, game.chosen, game.finale, game.leaf.ghosts)
   if game.tip is some(tip) { annotations.draw_tip(pen, game.trial, tip) }
   for noise in game.noises { exclamations.draw(pen, noise, game.trial.tick) }
   if aiming.arc is some(foreseen) and aiming.crosshair is some(target) {

@@ -13,6 +13,8 @@ import ./lettering
 const worrying_headroom = 70.0
 
 pub fn draw(pen: Pen, trial: Trial) {
+  // The sign hangs just where a crash leaves its ghost.
+  if trial.has_fallen() { return }
   draw_speed_limit(pen, trial.rig.balloon(:far))
   if trial.outcome is not none { return }
   for side in Side.all { draw_headroom(pen, trial.rig.balloon(side), side) }

@@ -11,8 +11,10 @@ const tumble_seconds = 0.9
 const leap_speed = 330.0
 const floating_speed = 85.0
 
-// The height of his middle once he's standing at the foot of the page.
+// Where his middle can be once he's standing at the foot of the page.
 const ground = 668.0
+const left_margin = 225.0
+const right_margin = 1225.0
 
 // Where his wheel was when the trial ended, how fast he was flung, and how long ago that was.
 pub data Ending { foot: Vector, fling: F64, seconds: F64 = 0.0 }
@@ -27,12 +29,15 @@ pub fn Ending.new(outcome: Outcome, foot: Vector) -> Ending {
   Ending { foot, fling }
 }
 
-// Where his middle is.
+// Where his middle is. He floats to the nearer margin, so that he doesn't stand on the ghosts' notes.
 pub fn Ending.position(self) -> Vector {
   tumbled = min(@seconds, tumble_seconds)
-  drop =
-    (sheet.gravity / 2.0 * tumbled - leap_speed) * tumbled + floating_speed * (@seconds - tumbled)
-  Vector(min(@foot.x + @fling * tumbled, sheet.width - 55.0), min(@foot.y - 64.0 + drop, ground))
+  x = min(@foot.x + @fling * tumbled, right_margin)
+  y = @foot.y - 64.0 + (sheet.gravity / 2.0 * tumbled - leap_speed) * tumbled
+  margin = if x - left_margin < right_margin - x { left_margin } else { right_margin }
+  floated = floating_speed * (@seconds - tumbled)
+  if y + floated >= ground { return Vector(margin, ground) }
+  Vector(x + (margin - x) * floated / (ground - y), y + floated)
 }
 
 // He turns one somersault, and then swings under his coat.

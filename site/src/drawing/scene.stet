@@ -1,6 +1,7 @@
 // All that moves in a trial, drawn from back to front.
 import browser
 import ../rules/equipment { Kind, Side }
+import ../rules/notebook { Ghost }
 import ../rules/trial { Trial }
 import ../rules/unicycle { gentle_speed, peg, speed_text }
 import ../rules/vector { Vector }
@@ -9,19 +10,24 @@ import ./annotations
 import ./apparatus
 import ./balloons
 import ./ending { Ending }
+import ./ghosts
 import ./ink { Pen }
 import ./lettering
 import ./professor { Riding }
 
 // `chosen` is the piece that he'll throw next.
-pub fn draw(pen: Pen, trial: Trial, chosen: Int?, finale: Ending?) {
+pub fn draw(pen: Pen, trial: Trial, chosen: Int?, finale: Ending?, failures: [Ghost]) {
   air.draw(pen, trial)
   annotations.draw(pen, trial)
   balloons.draw_rope(pen, trial)
   for side in Side.all { balloons.draw_back(pen, trial, side) }
   if finale is some(ended) and not trial.has_fallen() { ending.draw_arrival(pen, trial, ended) }
   for side in Side.all { balloons.draw_basket(pen, trial, side) }
-  if finale is some(ended) and trial.has_fallen() { ending.draw_fall(pen, ended) }
+  if finale is some(ended) and trial.has_fallen() {
+    ghosts.uncover_captions(pen, failures)
+    ending.draw_fall(pen, ended)
+  }
+
   if trial.outcome is none {
     draw_rider(pen, trial, chosen)
     draw_speed(pen, trial)
