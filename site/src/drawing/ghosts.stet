@@ -92,7 +92,8 @@ fn note(ghost: Ghost, line: Int, opacity: F64) -> Caption {
 // down.
 fn number(ghost: Ghost, others: [Caption], opacity: F64) -> Caption {
   body = pose(ghost).position()
-  middle = Vector(body.x, max(body.y - 62.0, highest_number))
+  (above, below) = (body.y - 62.0, body.y + 72.0)
+  middle = Vector(body.x, if above >= highest_number { above } else { max(below, highest_number) })
   var caption = Caption { text: "({ghost.number})", middle, size: 15.0, opacity }
   for other in others.sorted_by(placed => placed.middle.y) {
     if caption.crowds(other) { caption.middle.y = other.middle.y + line_height }
