@@ -130,7 +130,7 @@ test "an arc that ends before its piece comes down isn't green" {
 
   arc = forecast.forecast(Trial(setup), 0, Vector(470.0, 0.0))
   expect arc.landing is :flying(_) and promise(arc) == "a miss"
-  expect color_of(arc.outlook) == ink.red
+  expect arc.path.size == 20 * 180 and color_of(arc.outlook) == ink.red
 }
 
 // The first crossing at 1.5 s, if a piece was thrown at 1.0 s.

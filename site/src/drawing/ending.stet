@@ -29,7 +29,7 @@ pub fn Ending.new(outcome: Outcome, foot: Vector) -> Ending {
   Ending { foot, fling }
 }
 
-// Where his middle is. He floats to the nearer margin, so that he doesn't stand on the ghosts' notes.
+// Where his middle is. He floats to the nearer margin, clear of the ghosts' notes.
 pub fn Ending.position(self) -> Vector {
   tumbled = min(@seconds, tumble_seconds)
   x = min(@foot.x + @fling * tumbled, right_margin)

@@ -42,8 +42,6 @@ pub fn forecast(now: Trial, index: Int, target: Vector) -> Forecast {
   var preview = Preview(thrown(now, index, target))
   var path = List<Vector>()
   while path.size < longest_flight {
-    invariant identical(preview.start, launched) and preview.ticks == path.size
-
     point = position(preview.trial, index) else break
     path.push(point)
     preview.step()

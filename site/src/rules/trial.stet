@@ -218,6 +218,7 @@ pub fn Trial.step(edit self) {
   @unicycle.roll(@rope())
   spec moved = self
   for index in 0..@pieces.size {
+    invariant are_kept(old @pieces, @pieces, false)
     invariant identical(self, moved) or has_gained(old @pieces, @pieces)
 
     @scoop(index)
@@ -287,8 +288,6 @@ fn Trial.fly_all(edit self) {
   if not @pieces.any(piece => piece.place is :flying(_)) { return }
   var around = @surroundings()
   for index in 0..@pieces.size {
-    invariant are_kept(old @pieces, @pieces, @has_fallen())
-
     if @fly(index, around) { around = @surroundings() }
   }
 }
@@ -333,6 +332,8 @@ fn Trial.scoop(edit self, index: Int) {
   } else {
     identical(self, old self)
   }
+
+  claim are_kept(old @pieces, @pieces, false)
 
   :rope(spot) = @pieces[index].place else return
   if (spot - spot_at(@unicycle.along)).abs() > reach { return }
