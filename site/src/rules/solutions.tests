@@ -48,3 +48,17 @@ test "a rehearsal doesn't count a throw that he can't make" {
   expect rehearse(:first_principles, worked + [already_thrown, no_such_piece]).throws_made == 3
   expect rehearse(:first_principles, worked[..2] + [too_late]).throws_made == 2
 }
+
+// These figures were taken before there was a second volume.
+test "the first nine worked examples end just when, and just as fast as, they always have" {
+  endings = Crossing.all[..9].map(crossing => {
+    trial = replay(crossing, solution(crossing))
+    (trial.tick, trial.unicycle.speed.to_fixed(6))
+  })
+
+  expect endings == [
+    (3080, "41.853723"), (3158, "41.731462"), (3044, "42.520777"), (3645, "30.697252"),
+    (3163, "36.815302"), (3453, "35.715565"), (3964, "24.853577"), (3135, "9.066220"),
+    (2830, "36.987547"),
+  ]
+}
