@@ -11,6 +11,7 @@ table whereabouts(place: Place) -> Literal? {
   :basket(:far)  => "far basket"
   :rope(_)       => "on the rope"
   :lost          => "lost"
+  :melted        => "melted"
 }
 
 pub view Tray() {

@@ -61,5 +61,11 @@ pub fn picture(kind: Kind) -> List<Shape> {
       ),
       line("M-11 0Q-3 8 6 1M12 -18v.3"),
     ]
+    :ice => [
+      filled("#e9f8fd", "M-19 -8L-10 -16H20L11 -8Z"),
+      filled("#8fd0e8", "M11 -8L20 -16V6L11 15Z"),
+      filled("#c3e9f7", "M-19 -8H11V15H-15Q-19 15 -19 11Z"),
+      line("M-13 3L-7 -3M-11 9L-1 -1"),
+    ]
   }
 }

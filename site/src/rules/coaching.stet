@@ -14,5 +14,5 @@ pub fn tip(trial: Trial) -> Tip? {
 
   if trial.unicycle.along > 0.36 { return Tip.sink_near }
   ahead = trial.pieces.filter(piece => piece.place is :basket(:far) | :flying(_))
-  if ahead.sum(piece => Int(piece.kind.kilograms)) < 50 { Tip.sink_far } else { none }
+  if ahead.sum(piece => piece.kilograms()) < 50 { Tip.sink_far } else { none }
 }

@@ -4,7 +4,8 @@ import ./vector { Vector }
 
 pub type Kilograms = Int where 1 <= it <= 100
 
-// `sail` is how readily the air carries a thing along. One with a hook catches on the rope.
+// `kilograms` is what a thing weighs when it's supplied, and `sail` is how readily the air carries
+// it along. One with a hook catches on the rope.
 pub table Kind | kilograms: Kilograms | sail: F64 | has_hook: Bool {
   anvil        | 60                   | 0.25      | false
   safe         | 45                   | 0.3       | false
@@ -15,6 +16,7 @@ pub table Kind | kilograms: Kilograms | sail: F64 | has_hook: Bool {
   magnet       | 55                   | 0.3       | true
   kettle       | 20                   | 0.8       | true
   goose        | 15                   | 1.3       | true
+  ice          | 60                   | 0.25      | false
 }
 
 pub Kind is Json
@@ -29,6 +31,29 @@ pub type Spot = Int where 0 <= it <= 1000
 // eraser.
 pub data Flight { position: Vector, velocity: Vector, age: Int = 0, eraser_ticks: Int = 0 }
 
-pub type Place = held | flying(Flight) | basket(Side) | rope(Spot) | lost
+pub type Place = held | flying(Flight) | basket(Side) | rope(Spot) | lost | melted
 
-pub data Piece { kind: Kind, place: Place = :held }
+// Only ice melts, and it's gone just when it weighs nothing. If that's in the air, or after a miss,
+// its place is `lost`.
+pub data Piece { kind: Kind, place: Place = :held, kilograms_melted: Int = 0 }
+  where 0 <= kilograms_melted <= (if kind is :ice { kind.kilograms } else { 0 })
+    and (place is :lost or (place is :melted) == (kilograms_melted == kind.kilograms))
+
+// What it weighs now.
+pub fn Piece.kilograms(self) -> Int { @kind.kilograms - @kilograms_melted }
+
+// Whether it's ice, and some is left.
+pub fn Piece.can_melt(self) -> Bool { @kind is :ice and @kilograms() > 0 }
+
+// The piece once a kilogram more has melted.
+pub fn Piece.thawed(self) -> Piece {
+  proved require @can_melt()
+
+  place: Place = match @place {
+    _ if @kilograms() > 1 => @place
+    :flying(_) | :lost => :lost
+    else => :melted
+  }
+
+  Piece { ..self, place, kilograms_melted: @kilograms_melted + 1 }
+}

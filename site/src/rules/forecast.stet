@@ -82,7 +82,7 @@ fn worst_loss(now: Trial, preview: Preview) -> Kind? {
   var unthrown = Preview(now)
   unthrown.finish()
   spoiled = strays.filter(index => unthrown.has_landed_aboard(index))
-  now.pieces[try spoiled.max_by(index => now.pieces[index].kind.kilograms)].kind
+  now.pieces[try spoiled.max_by(index => now.pieces[index].kilograms())].kind
 }
 
 // A trial that's played on from `start` with no more throws. `fates` has where each piece first
@@ -171,8 +171,8 @@ spec fn is_worst_loss(now: Trial, launched: Trial, kind: Kind) -> Bool {
   any worst, named in now.pieces {
     named.kind == kind and is_spoiled(now, launched, worst) and every other, piece in now.pieces {
       not is_spoiled(now, launched, other)
-        or piece.kind.kilograms < kind.kilograms
-        or (piece.kind.kilograms == kind.kilograms and other >= worst)
+        or piece.kilograms() < named.kilograms()
+        or (piece.kilograms() == named.kilograms() and other >= worst)
     }
   }
 }

@@ -22,7 +22,10 @@ fn lost_count(trial: Trial) -> Int {
 pub fn grade(trial: Trial) -> Grade? {
   // Only an arrival is graded. It's a B, and a mark better each for grace and for a full set.
   claim if trial.outcome is some(:arrived(speed)) {
-    is_complete = every piece in trial.pieces { piece.place is :held | :basket(_) | :rope(_) }
+    is_complete = every piece in trial.pieces {
+      piece.place is :held | :basket(_) | :rope(_) | :melted
+    }
+
     result is some(earned)
       and (earned == :distinction) == (speed <= 90 and is_complete)
       and (earned == :pass) == (speed > 90 and not is_complete)
@@ -58,7 +61,7 @@ pub fn remark(number: Int, trial: Trial) -> Text {
 
 fn why_stranded(trial: Trial) -> Text {
   lost = trial.pieces.filter(piece => piece.place is :lost)
-  heaviest = lost.max_by(piece => piece.kind.kilograms) else return "hill remained uphill."
+  heaviest = lost.max_by(piece => piece.kilograms()) else return "hill remained uphill."
   "{heaviest.kind.name} mislaid."
 }
 

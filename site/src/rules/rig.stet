@@ -169,7 +169,7 @@ pub fn Rig.rope(self, pieces: [Piece], rider: F64?) -> Rope {
 
   for piece in pieces {
     if piece.place is :rope(spot) {
-      dents.push(Dent { along: F64(spot) / 1000.0, kilograms: piece.kind.kilograms })
+      dents.push(Dent { along: F64(spot) / 1000.0, kilograms: piece.kilograms() })
     }
   }
 
@@ -179,7 +179,7 @@ pub fn Rig.rope(self, pieces: [Piece], rider: F64?) -> Rope {
 
 spec fn dents_of(piece: Piece) -> [Dent] {
   :rope(spot) = piece.place else return []
-  [Dent { along: F64(spot) / 1000.0, kilograms: piece.kind.kilograms }]
+  [Dent { along: F64(spot) / 1000.0, kilograms: piece.kilograms() }]
 }
 
 pub fn Rope.span(self) -> F64 { @to.x - @from.x }

@@ -11,6 +11,9 @@ import ./weight
 // How long he waits at the peg with empty hands before he admits defeat.
 const patience_ticks = 3 * sheet.ticks_per_second
 
+// How long ice takes to lose a kilogram.
+const melting_ticks = sheet.ticks_per_second / 2
+
 // How near a hanging piece has to be for him to scoop it up, in thousandths of the rope.
 const reach = 12
 
@@ -43,6 +46,9 @@ pub type Trial {
   pub readonly unicycle: Unicycle = Unicycle {},
   pub readonly tick: Int = 0,
   pub readonly outcome: Outcome? = none,
+
+  // The tick of the first throw, from which any ice melts.
+  pub readonly first_throw: Int? = none,
   idle_ticks: Int = 0,
 
   // The wheel each time that the weather has come round since he last had anything to throw.
@@ -67,6 +73,7 @@ spec fn is_fair(outcome: Outcome, wheel: Unicycle) -> Bool {
 pub fn Trial.new(setup: Setup) -> Trial {
   // He starts at rest against the peg, with just the objects supplied.
   claim identical(result.pieces, setup.pieces) and result.outcome is none
+  claim result.first_throw is none
   claim result.unicycle == Unicycle { along: 0.25, speed: 0.0 }
 
   Trial {
@@ -119,7 +126,7 @@ pub fn Trial.throw(edit self, index: Int, target: Vector) {
   // That piece leaves his hands, and no other moves.
   claim @pieces.size == old @pieces.size
   claim if old @can_throw(index) {
-    @pieces[index].kind == old @pieces[index].kind
+    identical(@pieces[index], Piece { ..old @pieces[index], place: @pieces[index].place })
       and @pieces[index].place is :flying(lobbed)
       and identical(lobbed.position, old @hands())
   }
@@ -128,20 +135,28 @@ pub fn Trial.throw(edit self, index: Int, target: Vector) {
 
   // He gets the whole kick of that very throw, and the rest of the world is as it was.
   claim if old @can_throw(index) and @pieces[index].place is :flying(lobbed) {
-    kilograms = @pieces[index].kind.kilograms
+    kilograms = @pieces[index].kilograms()
     kick = unicycle.kick(lobbed.velocity.x, kilograms, weight.rolling_kilograms(@pieces))
     identical(@unicycle, Unicycle { ..old @unicycle, speed: old @unicycle.speed + kick })
   }
 
-  claim identical(self, Trial { ..old self, pieces: @pieces, unicycle: @unicycle, events: @events })
+  claim if old @can_throw(index) { @first_throw == (old @first_throw else @tick) }
+  claim identical(self, Trial {
+    ..old self,
+    pieces: @pieces,
+    unicycle: @unicycle,
+    first_throw: @first_throw,
+    events: @events,
+  })
 
   if not @can_throw(index) { return }
+  if @first_throw is none { @first_throw = @tick }
   position = @hands()
   velocity = flight.lob(position, target)
   @pieces[index].place = :flying(Flight { position, velocity })
   @unicycle.speed += unicycle.kick(
     velocity.x,
-    @pieces[index].kind.kilograms,
+    @pieces[index].kilograms(),
     weight.rolling_kilograms(@pieces),
   )
   @events.push(Event { happening: :threw, position })
@@ -208,6 +223,7 @@ pub fn Trial.step(edit self) {
 
   @tick += 1
   @rig.step(@pieces, @rider().map(spot_at), @weather, @tick)
+  @melt()
   @fly_all()
   if @outcome is not none {
     @rig.wind_down()
@@ -252,7 +268,7 @@ spec fn may_become(before: Piece, after: Piece, has_fallen: Bool) -> Bool {
   has_stayed = identical(after.place, before.place)
   is_his = after.place is :held or has_fallen
   after.kind == before.kind and match before.place {
-    :basket(_) | :lost => has_stayed
+    :basket(_) | :lost | :melted => has_stayed
     :held => is_his
     :rope(_) => has_stayed or is_his
     :flying(_) => after.place is not :rope(_) | :held or after.kind is :kettle | :magnet | :goose
@@ -265,6 +281,14 @@ pub fn Trial.take_events(edit self) -> List<Event> {
   claim identical(self, Trial { ..old self, events: [] }) and identical(result, old @events)
 
   replace(edit @events, [])
+}
+
+fn Trial.melt(edit self) {
+  start = @first_throw else return
+  if @outcome is not none or (@tick - start) % melting_ticks != 0 { return }
+  for index in 0..@pieces.size {
+    if @pieces[index].can_melt() { @pieces[index] = @pieces[index].thawed() }
+  }
 }
 
 fn Trial.surroundings(self) -> Surroundings {
@@ -327,7 +351,7 @@ fn Trial.scoop(edit self, index: Int) {
   // He has no brakes, so his speed falls only by the ratio of the old rolling weight to the new.
   spec carried = weight.rolling_kilograms(old @pieces)
   claim if has_gained(old @pieces, @pieces) {
-    share = F64(carried) / F64(carried + @pieces[index].kind.kilograms)
+    share = F64(carried) / F64(carried + @pieces[index].kilograms())
     identical(@unicycle, Unicycle { ..old @unicycle, speed: old @unicycle.speed * share })
   } else {
     identical(self, old self)
@@ -366,7 +390,7 @@ fn Trial.verdict(self, is_stranded: Bool) -> Outcome? {
 // that's almost level he can rock or rest just off the peg, and since the weather repeats, he
 // always would.
 fn Trial.wait(edit self) -> Bool {
-  if @pieces.any(piece => piece.place is :held | :flying(_)) {
+  if @pieces.any(may_yet_help) {
     @idle_ticks = 0
     @rounds.clear()
     return false
@@ -379,6 +403,15 @@ fn Trial.wait(edit self) -> Bool {
   }
 
   @idle_ticks >= patience_ticks
+}
+
+// Whether he can throw a piece, or it will shift the balance by itself.
+fn may_yet_help(piece: Piece) -> Bool {
+  match piece.place {
+    :held | :flying(_) => true
+    :basket(_) | :rope(_) => piece.kind is :ice
+    :lost | :melted => false
+  }
 }
 
 fn Trial.finish(edit self, outcome: Outcome) {

@@ -1,5 +1,6 @@
 import ./crossings { Crossing }
 import ./forecast { forecast }
+import ./remarks
 import ./solutions { replay, solution }
 
 fn holding(kinds: [Kind], weather: Weather = Weather {}) -> Trial {
@@ -410,4 +411,102 @@ test "whatever he throws, he stays on the rope's span and everything comes down"
     trial.step()
     expect trial.tick - last_throw < 20 * 180
   }
+}
+
+fn with_ice() -> Trial { holding([:ice, :microscope, :globe]) }
+
+fn run_to(edit trial: Trial, seconds: F64) {
+  while F64(trial.tick) < (seconds * 180.0).round() { trial.step() }
+}
+
+fn throw_at(edit trial: Trial, seconds: F64, index: Int, x: F64, y: F64) {
+  run_to(edit trial, seconds)
+  trial.throw(index, Vector(x, y))
+}
+
+fn run_out(edit trial: Trial) {
+  while trial.outcome is none { trial.step() }
+}
+
+fn loads(trial: Trial) -> (Int, Int) { (trial.kilograms_on(:near), trial.kilograms_on(:far)) }
+
+fn is_about(trial: Trial, seconds: F64) -> Bool { (trial.seconds() - seconds).abs() <= 0.1 }
+
+fn arrives_at(trial: Trial, centimeters: Int, mark: Str) -> Bool {
+  trial.outcome is some(:arrived(speed))
+    and (speed - centimeters).abs() <= 3
+    and remarks.grade(trial)?.mark == mark
+}
+
+test "ice keeps until the first throw" {
+  var trial = with_ice()
+  run_to(edit trial, 10.0)
+  expect trial.pieces[0].kilograms() == 60 and loads(trial) == (116, 39)
+}
+
+test "ice melts in a basket, counts at its present weight, and keeps once he has arrived" {
+  var trial = with_ice()
+  throw_at(edit trial, 1.5, 0, 1100.0, 430.0)
+  run_to(edit trial, 6.7)
+  expect trial.pieces[0].place == :basket(:far) and trial.pieces[0].kilograms() == 50
+  expect loads(trial).0 + loads(trial).1 == 145
+
+  throw_at(edit trial, 12.4, 1, 190.0, 420.0)
+  throw_at(edit trial, 13.4, 2, 190.0, 420.0)
+  run_out(edit trial)
+  expect is_about(trial, 16.9) and arrives_at(trial, 59, "A+") and trial.pieces[0].kilograms() == 30
+  run(edit trial, 10)
+  expect trial.pieces[0].kilograms() == 30
+}
+
+test "ice that melts away in his arms costs no mark" {
+  var trial = with_ice()
+  throw_at(edit trial, 1.5, 1, 1100.0, 430.0)
+  while trial.can_throw(0) { trial.step() }
+  expect trial.tick == 5670 and trial.pieces[0].place is :melted
+  throw_at(edit trial, 42.0, 2, 200.0, 340.0)
+  run_out(edit trial)
+  expect arrives_at(trial, 82, "A+")
+}
+
+test "ice that melts away in the air is a miss, and its arc ends there" {
+  var trial = with_ice()
+  throw_at(edit trial, 1.5, 1, 1100.0, 430.0)
+  run_to(edit trial, 31.2)
+  arc = forecast(trial, 0, Vector(1090.0, 400.0))
+  expect trial.pieces[0].kilograms() == 1 and arc.outlook is :misses and arc.path.size == 54
+
+  trial.throw(0, Vector(1090.0, 400.0))
+  while trial.pieces[0].place is :flying(_) { trial.step() }
+  expect trial.tick == 5670 and trial.pieces[0].place is :lost
+}
+
+test "ice that has missed melts too, and is still a miss" {
+  var trial = holding([:ice, :flask])
+  trial.rig = Rig(600.0, trial.pieces, 250, Weather {})
+  trial.throw(0, overboard)
+  run(edit trial, 31)
+  expect trial.outcome is none and trial.pieces[0].kilograms() == 0
+  expect trial.pieces[0].place is :lost
+}
+
+test "he isn't stranded until three seconds after the ice has gone" {
+  var trial = with_ice()
+  throw_at(edit trial, 1.5, 0, 200.0, 540.0)
+  throw_at(edit trial, 3.0, 1, 1100.0, 430.0)
+  throw_at(edit trial, 4.5, 2, 200.0, 500.0)
+  run_to(edit trial, 8.0)
+  expect trial.pieces.all(piece => piece.place is :basket(_)) and trial.unicycle.along == peg
+  run_out(edit trial)
+  expect is_about(trial, 34.5) and remarks.remark(1, trial) == "hill remained uphill."
+}
+
+test "ice that's down to 45 kg kicks him, dents the rope and sits in the loads as a safe does" {
+  var icy = holding([:ice, :flask]), plain = holding([:safe, :flask])
+  icy.pieces[0].kilograms_melted = 15
+  icy.rig = plain.rig
+  expect icy.rope() == plain.rope() and loads(icy) == loads(plain)
+  throw_to(edit icy, 0, :near)
+  throw_to(edit plain, 0, :near)
+  expect icy.unicycle == plain.unicycle and icy.unicycle.speed > 0.0
 }

@@ -1,6 +1,6 @@
 // Weight always counts wherever it rests. This file works in whole grams, so that the books
 // balance exactly.
-import ./equipment { Kilograms, Piece, Side, Spot }
+import ./equipment { Piece, Side, Spot }
 
 // This includes the unicycle. He often forgets lunch.
 pub const professor_kilograms = 40
@@ -11,7 +11,7 @@ const sinking = 2000
 const tipping = 750
 
 // The grams that one balloon bears of a weight on the rope, by the law of the lever.
-fn share(kilograms: Kilograms, resting_at: Spot?, side: Side) -> Int {
+fn share(kilograms: Int, resting_at: Spot?, side: Side) -> Int {
   spot = resting_at else return 0
   match side {
     :near => kilograms * (1000 - spot)
@@ -23,10 +23,10 @@ fn share(kilograms: Kilograms, resting_at: Spot?, side: Side) -> Int {
 // once he has fallen off.
 fn burden(piece: Piece, rider: Spot?, side: Side) -> Int {
   match piece.place {
-    :held => share(piece.kind.kilograms, rider, side)
-    :rope(spot) => share(piece.kind.kilograms, spot, side)
-    :basket(holder) => if holder == side { piece.kind.kilograms * 1000 } else { 0 }
-    :flying(_) | :lost => 0
+    :held => share(piece.kilograms(), rider, side)
+    :rope(spot) => share(piece.kilograms(), spot, side)
+    :basket(holder) => if holder == side { piece.kilograms() * 1000 } else { 0 }
+    :flying(_) | :lost | :melted => 0
   }
 }
 
@@ -46,11 +46,11 @@ pub fn depth(pieces: [Piece], rider: Spot?, side: Side) -> Int {
 // The professor, his unicycle and all that he's hugging.
 pub fn rolling_kilograms(pieces: [Piece]) -> Int {
   professor_kilograms
-    + pieces.sum(piece => if piece.place is :held { piece.kind.kilograms } else { 0 })
+    + pieces.sum(piece => if piece.place is :held { piece.kilograms() } else { 0 })
 }
 
 spec fn resting_grams(piece: Piece) -> Int {
-  if piece.place is :flying(_) | :lost { 0 } else { piece.kind.kilograms * 1000 }
+  if piece.place is :flying(_) | :lost { 0 } else { piece.kilograms() * 1000 }
 }
 
 // Between them, the balloons bear the professor and every piece that's at rest, and nothing else.
@@ -61,9 +61,9 @@ pub proof fn every_gram_counts(pieces: [Piece], rider: Spot) {
 // How far along the rope a piece presses down, times its weight.
 spec fn leverage(piece: Piece, rider: Spot) -> Int {
   match piece.place {
-    :held => piece.kind.kilograms * rider
-    :rope(spot) => piece.kind.kilograms * spot
-    :basket(:far) => piece.kind.kilograms * 1000
+    :held => piece.kilograms() * rider
+    :rope(spot) => piece.kilograms() * spot
+    :basket(:far) => piece.kilograms() * 1000
     else => 0
   }
 }
@@ -84,7 +84,7 @@ pub proof fn a_miss_lifts_both(
   require 0 <= index < pieces.size and pieces[index].place is :held
   require identical(
     after,
-    pieces[..index] + [Piece { kind: pieces[index].kind, place: :lost }] + pieces[index + 1..],
+    pieces[..index] + [Piece { ..pieces[index], place: :lost }] + pieces[index + 1..],
   )
   claim depth(after, rider, side) < depth(pieces, rider, side)
 }
