@@ -39,6 +39,7 @@ fn tones(happening: Happening) -> List<Tone> {
   match happening {
     :threw => [slide(220.0, 620.0, 0.18)]
     :scooped => tune([660.0, 880.0])
+    :sprang => [slide(110.0, 880.0, 0.2), slide(700.0, 350.0, 0.3, delay: 0.15)]
     :met(:bounce) => [slide(140.0, 460.0, 0.25)]
     :met(:basket(_)) => [slide(170.0, 50.0, 0.3), slide(520.0, 300.0, 0.07)]
     :met(:rope(_)) => [slide(210.0, 180.0, 0.6), slide(425.0, 365.0, 0.4)]

@@ -34,7 +34,7 @@ view Tag(index: Int, kind: Kind, away: Literal?) {
   >
     <Apparatus kind={kind}/>
     <span>
-      <b>{kind.name}</b> " "
+      <b>{kind.noun()}</b> " "
       <small>
         if away is some(place) { {place} } else { "{kind.kilograms} kg" }
       </small>

@@ -67,5 +67,11 @@ pub fn picture(kind: Kind) -> List<Shape> {
       filled("#c3e9f7", "M-19 -8H11V15H-15Q-19 15 -19 11Z"),
       line("M-13 3L-7 -3M-11 9L-1 -1"),
     ]
+    :jack_in_the_box => [
+      line("M15 3H21V-5H26"),
+      filled("#dd4a3c", "M-15 -11H15V15H-15Z"),
+      filled("#ffe58a", "M0 -7L9 2L0 11L-9 2Z"),
+      filled("#53aebb", "M-17 -16H17V-11H-17Z"),
+    ]
   }
 }

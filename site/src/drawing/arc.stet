@@ -13,7 +13,7 @@ const label_size = 19.0
 pub fn promise(arc: Forecast) -> Text {
   match arc.outlook {
     :hits_him => "mind his head!"
-    :loses(kind) => "{destination(arc.landing)}, but loses the {kind.name}"
+    :loses(kind) => "{destination(arc.landing)}, but loses the {kind.noun()}"
     :misses | :safe => destination(arc.landing)
   }
 }

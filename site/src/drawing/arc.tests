@@ -245,7 +245,7 @@ fn true_label(now: Trial, index: Int, target: Vector) -> Text {
 
   lost = play_out(now).0.keys().filter(other => not aboard.has(other))
   named = lost.min_by(other => (-now.pieces[other].kilograms(), other))
-  warning = named.map(other => ", but loses the {now.pieces[other].kind.name}") else ""
+  warning = named.map(other => ", but loses the {now.pieces[other].kind.noun()}") else ""
   "{destination(landing)}{warning}"
 }
 

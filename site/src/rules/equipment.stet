@@ -1,41 +1,67 @@
 // The laboratory's equipment, and the places where a piece of it can be.
 import json { Json }
+import ./sheet
 import ./vector { Vector }
 
 pub type Kilograms = Int where 1 <= it <= 100
 
 // `kilograms` is what a thing weighs when it's supplied, and `sail` is how readily the air carries
 // it along. One with a hook catches on the rope.
-pub table Kind | kilograms: Kilograms | sail: F64 | has_hook: Bool {
-  anvil        | 60                   | 0.25      | false
-  safe         | 45                   | 0.3       | false
-  microscope   | 30                   | 0.4       | false
-  globe        | 25                   | 0.7       | false
-  thesis       | 20                   | 0.9       | false
-  flask        | 10                   | 1.0       | false
-  magnet       | 55                   | 0.3       | true
-  kettle       | 20                   | 0.8       | true
-  goose        | 15                   | 1.3       | true
-  ice          | 60                   | 0.25      | false
+pub table Kind    | kilograms: Kilograms | sail: F64 | has_hook: Bool {
+  anvil           | 60                   | 0.25      | false
+  safe            | 45                   | 0.3       | false
+  microscope      | 30                   | 0.4       | false
+  globe           | 25                   | 0.7       | false
+  thesis          | 20                   | 0.9       | false
+  flask           | 10                   | 1.0       | false
+  magnet          | 55                   | 0.3       | true
+  kettle          | 20                   | 0.8       | true
+  goose           | 15                   | 1.3       | true
+  ice             | 60                   | 0.25      | false
+  jack_in_the_box | 45                   | 0.3       | false
 }
 
 pub Kind is Json
 
+pub fn Kind.noun(self) -> Text { @name.replace("_", "-") }
+
+// How long a jack-in-the-box sits in a basket before it springs.
+const spring_ticks = 4 * sheet.ticks_per_second
+
 // The professor sets out from the near side, which is on the left.
 pub type Side = near | far
+
+pub table opposite(side: Side) -> Side {
+  :near => :far
+  :far  => :near
+}
 
 // A point on the rope, in thousandths of the way from the near basket to the far one.
 pub type Spot = Int where 0 <= it <= 1000
 
-// `age` counts the ticks since the throw, and `eraser_ticks` those since it was clear of any
-// eraser.
-pub data Flight { position: Vector, velocity: Vector, age: Int = 0, eraser_ticks: Int = 0 }
+// `age` counts the ticks since the throw or the spring, and `eraser_ticks` those since it was clear
+// of any eraser.
+pub data Flight {
+  position: Vector,
+  velocity: Vector,
+  age: Int = 0,
+  eraser_ticks: Int = 0,
+  is_spring: Bool = false,
+}
 
 pub type Place = held | flying(Flight) | basket(Side) | rope(Spot) | lost | melted
 
 // Only ice melts, and it's gone just when it weighs nothing. If that's in the air, or after a miss,
 // its place is `lost`.
-pub data Piece { kind: Kind, place: Place = :held, kilograms_melted: Int = 0 }
+pub data Piece {
+  kind: Kind,
+  place: Place = :held,
+  kilograms_melted: Int = 0,
+
+  // These are for a jack-in-the-box. The countdown is in ticks, and runs once it's in a basket.
+  countdown: Int = spring_ticks,
+  sprang_from: Side? = none,
+}
   where 0 <= kilograms_melted <= (if kind is :ice { kind.kilograms } else { 0 })
     and (place is :lost or (place is :melted) == (kilograms_melted == kind.kilograms))
 
@@ -56,4 +82,9 @@ pub fn Piece.thawed(self) -> Piece {
   }
 
   Piece { ..self, place, kilograms_melted: @kilograms_melted + 1 }
+}
+
+// Whether it's a jack-in-the-box that has landed in a basket, and hasn't sprung.
+pub fn Piece.is_wound(self) -> Bool {
+  @kind is :jack_in_the_box and @place is :basket(_) and @sprang_from is none
 }

@@ -148,9 +148,9 @@ fn bounce_at(impact: F64) -> Contact? {
   if impact >= gentlest_bounce { Contact.bounce } else { none }
 }
 
-// A piece starts out beside his head, so it only counts once it has had time to come back.
+// A throw starts out beside his head, so it only counts once it has had time to come back.
 fn lands_on_head(edit flight: Flight, head: Vector) -> Bool {
-  flight.age > sheet.ticks_per_second / 2
+  (flight.is_spring or flight.age > sheet.ticks_per_second / 2)
     and flight.position.y < head.y
     and bounce_off(edit flight, head, head_radius) is not none
 }

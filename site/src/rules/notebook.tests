@@ -1,4 +1,6 @@
+import ./equipment { Piece }
 import ./solutions { follow, replay, solution }
+import ./trial { Setup }
 
 test "a tracing has the wheel's track, and a lob for each throw" {
   var trial = Trial(Crossing.one_magnet.setup()), tracing = Tracing {}
@@ -23,4 +25,16 @@ test "a page keeps its last thirty ghosts and its best grade, and leaves other p
   leaf = book.leaf(:kettles)
   expect leaf.ghosts.map(ghost => ghost.number) == List.filled_by(30, index => index + 7)
   expect leaf.best == Grade.distinction and book.leaf(:gusts) == Leaf {}
+}
+
+test "a tracing has both of a box's flights" {
+  var trial = Trial(Setup { pieces: [Piece { kind: :jack_in_the_box }] }), tracing = Tracing {}
+  trial.throw(0, Vector(210.0, 530.0))
+  while trial.outcome is none {
+    trial.step()
+    tracing.follow(trial)
+  }
+
+  expect tracing.lobs.map(lob => (lob.dots[0].x, lob.dots[lob.dots.size - 1].x))
+    is [(450..=480, 190..=260), (180..=230, 1020..=1100)]
 }

@@ -52,7 +52,7 @@ pub fn remark(number: Int, trial: Trial) -> Text {
     some(:crashed(speed)) =>
       "{speed_text(speed)}. {crash_remarks[number.floor_mod(crash_remarks.size)]}"
     some(:rolled_back) => "went the wrong way."
-    some(:bonked(kind)) => "{kind.name} returned."
+    some(:bonked(kind)) => "{kind.noun()} returned."
     some(:burst) => "binding confirmed sharp."
     some(:stranded) => why_stranded(trial)
     none => "abandoned for tea."
@@ -62,7 +62,7 @@ pub fn remark(number: Int, trial: Trial) -> Text {
 fn why_stranded(trial: Trial) -> Text {
   lost = trial.pieces.filter(piece => piece.place is :lost)
   heaviest = lost.max_by(piece => piece.kilograms()) else return "hill remained uphill."
-  "{heaviest.kind.name} mislaid."
+  "{heaviest.kind.noun()} mislaid."
 }
 
 pub fn advice(trial: Trial) -> Text {
@@ -74,7 +74,7 @@ pub fn advice(trial: Trial) -> Text {
       "For an A+, arrive at {speed_text(graceful_speed)} or less with all the equipment aboard."
     :arrived(_) if has_lost => "For an A+, do it again with all the equipment aboard."
     :arrived(_) if airborne is some(piece) =>
-      "The {piece.kind.name} was still in the air. For an A+, land everything before he arrives."
+      "The {piece.kind.noun()} was still in the air. For an A+, land everything before he arrives."
     :arrived(_) => "Not a ripple in the tea, and nothing lost."
     :crashed(_) => "He can only stop from {speed_text(unicycle.gentle_speed)}. Get more weight behind him, and sooner."
     :rolled_back => "Too much weight went behind him too soon. Let him roll further first."

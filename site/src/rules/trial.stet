@@ -1,5 +1,5 @@
 // One attempt at a crossing, from the peg to its outcome.
-import ./equipment { Flight, Kind, Piece, Place, Side }
+import ./equipment { Flight, Kind, Piece, Place, Side, opposite }
 import ./flight { Contact, Obstacle, Surroundings }
 import ./rig { Rig, Rope, spot_at }
 import ./sheet
@@ -35,7 +35,7 @@ pub type Outcome =
   | stranded
 
 // Something to see or hear.
-pub type Happening = threw | met(Contact) | scooped | ended(Outcome)
+pub type Happening = threw | met(Contact) | scooped | sprang | ended(Outcome)
 pub data Event { happening: Happening, position: Vector }
 
 pub type Trial {
@@ -242,7 +242,7 @@ pub fn Trial.step(edit self) {
 
   @unicycle.meet_peg()
   is_stranded = @wait()
-  if @verdict(is_stranded) is some(outcome) { @finish(outcome) }
+  if @verdict(is_stranded) is some(outcome) { @finish(outcome) } else { @count_down() }
 }
 
 fn rolled(take wheel: Unicycle, rope: Rope) -> Unicycle {
@@ -289,6 +289,25 @@ fn Trial.melt(edit self) {
   for index in 0..@pieces.size {
     if @pieces[index].can_melt() { @pieces[index] = @pieces[index].thawed() }
   }
+}
+
+// Whether a piece is a box that will spring, unless the trial ends first.
+pub fn Trial.is_waiting(self, piece: Piece) -> Bool { @outcome is none and piece.is_wound() }
+
+fn Trial.count_down(edit self) {
+  for index in 0..@pieces.size {
+    if not @pieces[index].is_wound() { continue }
+    if @pieces[index].countdown > 0 { @pieces[index].countdown -= 1 } else { @spring(index) }
+  }
+}
+
+fn Trial.spring(edit self, index: Int) {
+  :basket(side) = @pieces[index].place else return
+  position = @rig.balloon(side).rim
+  velocity = flight.lob(position, @rig.balloon(opposite(side)).rim)
+  @pieces[index].place = :flying(Flight { position, velocity, is_spring: true })
+  @pieces[index].sprang_from = side
+  @events.push(Event { happening: :sprang, position })
 }
 
 fn Trial.surroundings(self) -> Surroundings {
@@ -409,7 +428,7 @@ fn Trial.wait(edit self) -> Bool {
 fn may_yet_help(piece: Piece) -> Bool {
   match piece.place {
     :held | :flying(_) => true
-    :basket(_) | :rope(_) => piece.kind is :ice
+    :basket(_) | :rope(_) => piece.kind is :ice or piece.is_wound()
     :lost | :melted => false
   }
 }

@@ -510,3 +510,85 @@ test "ice that's down to 45 kg kicks him, dents the rope and sits in the loads a
   throw_to(edit plain, 0, :near)
   expect icy.unicycle == plain.unicycle and icy.unicycle.speed > 0.0
 }
+
+fn with_box(weather: Weather = Weather {}) -> Trial {
+  holding([:jack_in_the_box, :microscope], weather: weather)
+}
+
+// Runs the trial until a piece next takes off or lands.
+fn run_to_change(edit trial: Trial, index: Int) {
+  was_flying = trial.pieces[index].place is :flying(_)
+  while (trial.pieces[index].place is :flying(_)) == was_flying { trial.step() }
+}
+
+test "a box weighs on its basket for four seconds, springs to the other, and stays there" {
+  var trial = with_box()
+  throw_at(edit trial, 1.5, 0, 210.0, 530.0)
+  run_to_change(edit trial, 0)
+  landed = trial.tick
+  expect is_about(trial, 2.6) and trial.pieces[0].place == :basket(:near)
+  run_to(edit trial, 5.0)
+  expect loads(trial) == (97, 18)
+
+  run_to_change(edit trial, 0)
+  expect trial.tick - landed == 4 * 180 and trial.unicycle == Unicycle {}
+  expect trial.pieces[0].place is :flying(sprung)
+    and sprung.position == trial.rig.balloon(:near).rim
+  run_to(edit trial, 7.0)
+  expect loads(trial) == (52, 18)
+
+  run_to_change(edit trial, 0)
+  expect is_about(trial, 8.4)
+  for _ in 0..30 * 180 {
+    expect trial.pieces[0].place == :basket(:far)
+    trial.step()
+  }
+}
+
+test "a box that's thrown ahead springs back, and brakes him" {
+  var trial = with_box()
+  throw_at(edit trial, 1.5, 1, 1100.0, 450.0)
+  throw_at(edit trial, 2.5, 0, 1090.0, 450.0)
+  run_out(edit trial)
+  expect trial.pieces[0].place == :basket(:near) and arrives_at(trial, 34, "A+")
+}
+
+fn after_late_box(seconds: F64) -> Trial {
+  var trial = holding([:ice, :jack_in_the_box])
+  throw_at(edit trial, 1.5, 0, 1100.0, 430.0)
+  throw_at(edit trial, seconds, 1, 190.0, 420.0)
+  run_out(edit trial)
+  trial
+}
+
+test "a box that's waiting as he arrives is aboard, and never springs" {
+  var trial = after_late_box(11.5)
+  expect is_about(trial, 16.5) and arrives_at(trial, 61, "A+")
+  for _ in 0..10 * 180 {
+    expect trial.pieces[1].place == :basket(:near)
+    trial.step()
+  }
+}
+
+test "a box that's in mid-spring as he arrives costs a mark" {
+  trial = after_late_box(11.0)
+  expect arrives_at(trial, 85, "A") and trial.pieces[1].place is :flying(_)
+  expect remarks.advice(trial).starts_with("The jack-in-the-box was still in the air.")
+}
+
+test "he isn't stranded while a box is waiting to spring" {
+  var trial = holding([:jack_in_the_box])
+  throw_to(edit trial, 0, :near)
+  run(edit trial, 5)
+  expect trial.pieces[0].is_wound() and trial.unicycle.along == peg and trial.outcome is none
+}
+
+test "a spring can hit him as soon as it has left the basket" {
+  var trial =
+    Trial(Setup { pieces: [Piece { kind: :jack_in_the_box, place: :basket(:far), countdown: 0 }] })
+
+  trial.unicycle.along = 0.92
+  trial.rig = Rig(490.0, trial.pieces, 920, Weather {})
+  run_out(edit trial)
+  expect trial.seconds() < 0.5 and remarks.remark(1, trial) == "jack-in-the-box returned."
+}
