@@ -3,7 +3,7 @@ import random
 import test_tabs { BrowserTab, css, wait }
 import ../player { aim, color_at, open_game, reading, throw, tray }
 import ../rules/crossings { Crossing }
-import ../rules/equipment { Piece, Side }
+import ../rules/equipment { Kind, Piece, Side }
 import ../rules/remarks
 import ../rules/trial { Setup, Trial }
 import ../rules/weather { Weather }
@@ -129,8 +129,8 @@ test "an arc that ends before its piece comes down isn't green" {
   }
 
   arc = forecast.forecast(Trial(setup), 0, Vector(470.0, 0.0))
-  expect arc.landing is :flying(_) and promise(arc) == "a miss"
-  expect arc.path.size == 20 * 180 and color_of(arc.outlook) == ink.red
+  expect arc.lob.landing is :flying(_) and promise(arc) == "a miss"
+  expect arc.lob.path.size == 20 * 180 and color_of(arc.outlook) == ink.red
 }
 
 // The first crossing at 1.5 s, if a piece was thrown at 1.0 s.
@@ -211,8 +211,76 @@ test "the page draws that warning in amber, reads it out, explains it and allows
   expect tab.has_text(css("dialog"), "Amber")
 }
 
+// A trial that has been left alone for this many tenths of a second.
+fn after_waiting(kinds: [Kind], tenths: Int, weather: Weather = Weather {}) -> Trial {
+  var trial = Trial(Setup { pieces: kinds.map(kind => Piece { kind }), weather })
+  pass(edit trial, tenths)
+  trial
+}
+
+fn pass(edit trial: Trial, tenths: Int) {
+  for _ in 0..18 * tenths { trial.step() }
+}
+
+test "the arc follows a box through its spring, and the box goes just where the dots went" {
+  var trial = after_waiting([:jack_in_the_box, :microscope], 15)
+  target = Vector(210.0, 530.0)
+  expect marking(trial, 0, target) == (ink.green, "near basket, then far basket")
+
+  arc = forecast.forecast(trial, 0, target)
+  trial.throw(0, target)
+  var flown = List<Vector>()
+  for _ in 0..20 * 180 {
+    if trial.pieces[0].place is :flying(flight) { flown.push(flight.position) }
+    trial.step()
+  }
+
+  expect arc.spring is some(leg) and flown == arc.lob.path + leg.path
+}
+
+fn gusty_box(tenths: Int) -> Trial {
+  after_waiting([:jack_in_the_box, :microscope], tenths, weather: Crossing.gusts.setup().weather)
+}
+
+test "a box whose spring will miss has a red arc" {
+  expect marking(gusty_box(55), 0, Vector(200.0, 530.0)) == (ink.red, "near basket, then a miss")
+}
+
+test "the arc warns that a throw will spoil a waiting box's spring" {
+  var trial = gusty_box(30)
+  expect marking(trial, 0, Vector(200.0, 530.0)).0 == ink.green
+  trial.throw(0, Vector(200.0, 530.0))
+  pass(edit trial, 30)
+  expect trial.pieces[0].is_wound()
+  expect marking(trial, 1, Vector(1080.0, 450.0))
+    == (ink.amber, "far basket, but loses the jack-in-the-box")
+
+  is_let_go = each(true, false)
+  if is_let_go { trial.throw(1, Vector(1080.0, 450.0)) }
+  pass(edit trial, 60)
+  expect trial.pieces[0].place == if is_let_go { :lost } else { :basket(:far) }
+}
+
+test "a box that he'll arrive before has the plain label" {
+  var trial = after_waiting([:ice, :jack_in_the_box], 15)
+  trial.throw(0, Vector(1100.0, 430.0))
+  pass(edit trial, 100)
+  expect marking(trial, 1, Vector(190.0, 420.0)) == (ink.green, "near basket")
+}
+
+test "ice that will melt away in the air is a red miss, and ice that just gets there is green" {
+  (tenths, expected) = each((297, (ink.red, "a miss")), (280, (ink.green, "far basket")))
+  var trial = after_waiting([:ice, :microscope, :globe], 15)
+  trial.throw(1, Vector(1100.0, 430.0))
+  pass(edit trial, tenths)
+  expect marking(trial, 0, Vector(1090.0, 400.0)) == expected
+}
+
 test "even the longest label stays on the sheet, wherever the arc is" {
-  label = "he scoops it up, but loses the microscope"
+  label = each(
+    "he scoops it up, but loses the microscope",
+    "near basket, then near basket, but loses the microscope",
+  )
   middle = label_middle(label, Vector(each(-50.0, 120.0, 1160.0, 1330.0), each(-300.0, 500.0)))
   half = lettering.width(label, label_size) / 2.0
   expect half < middle.x < 1280.0 - half and 100.0 < middle.y < 700.0
@@ -261,8 +329,9 @@ test "whatever is in the air, the label says what really happens" {
 
       // Most targets are misses, so he takes the first of several that would land aboard.
       targets = List.filled_by(12, _ => Vector(F64(rng.below(1281)), F64(rng.below(500))))
-      target = targets.first_where(point => forecast.forecast(trial, index, point).landing != :lost)
-        else targets[0]
+      target = targets.first_where(
+        point => forecast.forecast(trial, index, point).lob.landing != :lost
+      ) else targets[0]
       label = promise(forecast.forecast(trial, index, target))
       expect label == true_label(trial, index, target)
       labels.push(label)

@@ -1,6 +1,6 @@
 // The aiming arc has no physics of its own. It makes the throw in a copy of the trial and watches
 // what happens, so it knows every gust and bounce, and where the baskets will have got to.
-import ./equipment { Kind, Place }
+import ./equipment { Kind, Piece, Place }
 import ./sheet
 import ./trial { Trial }
 import ./vector { Vector }
@@ -10,21 +10,29 @@ const longest_flight = 20 * sheet.ticks_per_second
 // What will come of a throw if nothing more is thrown. The first of these that applies is given.
 pub type Outlook = hits_him | misses | loses(Kind) | safe
 
-// `path` has the piece's position at each tick of its flight, and `after` is the trial as it ends.
-pub data Forecast { path: List<Vector>, landing: Place, after: Trial, outlook: Outlook }
+// One flight of a piece, which starts `delay` ticks after the throw. `path` has its position at
+// each tick, and `after` is the trial as it ends.
+pub data Leg { delay: Int, path: List<Vector>, landing: Place, after: Trial }
+
+// Only a jack-in-the-box has a `spring`, and only if the trial lasts that long.
+pub data Forecast { lob: Leg, spring: Leg?, outlook: Outlook }
 
 pub fn forecast(now: Trial, index: Int, target: Vector) -> Forecast {
   require now.can_throw(index)
   spec launched = thrown(now, index, target)
 
-  // Each point is where the piece really is at that tick, and the path goes on until it lands.
-  claim every tick in 0..result.path.size {
-    identical(position(later(launched, tick), index), some(result.path[tick]))
+  // The dots are true from the throw on, and again from the spring.
+  claim result.lob.delay == 0 and is_true(result.lob, launched, index)
+  claim if result.spring is some(leg) { is_true(leg, launched, index) }
+
+  // No flight is left out between them, and a piece that lands aboard does so where they end.
+  claim if result.spring is some(leg) {
+    every tick in result.lob.path.size..leg.delay { is_waiting(later(launched, tick), index) }
   }
 
-  claim identical(result.after, later(launched, result.path.size))
-  claim identical(result.landing, result.after.pieces[index].place)
-  claim result.landing is not :flying(_) or result.path.size == longest_flight
+  claim if lands_aboard(launched, index) {
+    identical(fate(launched, index, longest_flight), some((result.spring else result.lob).landing))
+  }
 
   // If the arc is green, the piece lands aboard, nothing hits him, and no other piece is the worse.
   claim if result.outlook is :safe {
@@ -40,14 +48,8 @@ pub fn forecast(now: Trial, index: Int, target: Vector) -> Forecast {
   claim if result.outlook is :loses(kind) { is_worst_loss(now, launched, kind) }
 
   var preview = Preview(thrown(now, index, target))
-  var path = List<Vector>()
-  while path.size < longest_flight {
-    point = position(preview.trial, index) else break
-    path.push(point)
-    preview.step()
-  }
-
-  after = copy preview.trial
+  lob = preview.follow(index)
+  spring = if preview.wait_for_spring(index) { preview.follow(index) } else { none }
   preview.finish()
   outlook: Outlook = if preview.trial.outcome is some(:bonked(_)) {
     :hits_him
@@ -59,13 +61,24 @@ pub fn forecast(now: Trial, index: Int, target: Vector) -> Forecast {
     :safe
   }
 
-  Forecast { path, landing: after.pieces[index].place, after, outlook }
+  Forecast { lob, spring, outlook }
+}
+
+// Each point is where the piece really is at that tick, and the path goes on until it lands.
+spec fn is_true(leg: Leg, launched: Trial, index: Int) -> Bool {
+  end = leg.delay + leg.path.size
+  identical(leg.after, later(launched, end))
+    and identical(some(leg.landing), leg.after.pieces.get(index)?.place)
+    and (leg.landing is not :flying(_) or end == longest_flight)
+    and every tick, point in leg.path {
+      identical(position(later(launched, leg.delay + tick), index), some(point))
+    }
 }
 
 fn worst_loss(now: Trial, preview: Preview) -> Kind? {
   proved require preview.is_final() and preview.start.pieces.size == now.pieces.size
-  proved require every index, piece in now.pieces {
-    piece.place is not :flying(_) or preview.start.pieces[index].place is :flying(_)
+  proved require every index in 0..now.pieces.size {
+    not is_in_air(now, index) or is_in_air(preview.start, index)
   }
 
   claim match result {
@@ -75,7 +88,10 @@ fn worst_loss(now: Trial, preview: Preview) -> Kind? {
 
   strays = List
     .filled_by(now.pieces.size, index => index)
-    .filter(index => now.pieces[index].place is :flying(_) and not preview.has_landed_aboard(index))
+    .filter(
+      index => resting_place(now, now.pieces[index]) is none
+        and not preview.has_landed_aboard(index)
+    )
 
   // This runs for every frame, so it only plays the trial again if there's something to explain.
   if strays.is_empty() { return none }
@@ -86,19 +102,18 @@ fn worst_loss(now: Trial, preview: Preview) -> Kind? {
 }
 
 // A trial that's played on from `start` with no more throws. `fates` has where each piece first
-// came down, since one that has landed can still be scooped up and dropped.
-type Preview { start: Trial, ticks: Int = 0, trial: Trial, fates: List<Place> }
+// came to rest, since one that has can still melt, or be scooped up and dropped.
+type Preview { start: Trial, ticks: Int = 0, trial: Trial, fates: List<Place?> }
   claim 0 <= @ticks <= longest_flight and identical(@trial, later(@start, @ticks))
   claim @fates.size == @start.pieces.size and @trial.pieces.size == @start.pieces.size
-  claim every index, place in @fates { identical(some(place), fate(@start, index, @ticks)) }
+  claim every index, place in @fates { identical(place, fate(@start, index, @ticks)) }
 
-  // Until the trial ends, nothing that has come down goes up again.
-  claim @trial.outcome is not none or every index, piece in @trial.pieces {
-    piece.place is not :flying(_) or @fates[index] is :flying(_)
-  }
+  // Until the trial ends, nothing that has come to rest goes up again.
+  claim @trial.outcome is not none
+    or every index, place in @fates { place is none or not is_in_air(@trial, index) }
 
 fn Preview.new(start: Trial) -> Preview {
-  Preview { start, trial: start, fates: start.pieces.map(piece => piece.place) }
+  Preview { start, trial: start, fates: start.pieces.map(piece => resting_place(start, piece)) }
 }
 
 fn Preview.step(edit self) {
@@ -108,15 +123,38 @@ fn Preview.step(edit self) {
   @trial.step()
   @ticks += 1
   for index, piece in @trial.pieces {
-    if @fates[index] is :flying(_) { @fates[index] = piece.place }
+    if @fates[index] is none { @fates[index] = resting_place(@trial, piece) }
   }
 }
 
-// Plays on until all has come down, or the time is up.
+// Plays on for as long as a piece flies.
+fn Preview.follow(edit self, index: Int) -> Leg {
+  delay = @ticks
+  var path = List<Vector>()
+  while @ticks < longest_flight {
+    point = position(@trial, index) else break
+    path.push(point)
+    @step()
+  }
+
+  Leg { delay, path, landing: @trial.pieces[index].place, after: @trial }
+}
+
+// If the piece is a waiting box, plays on until it has stopped waiting. Returns true if it sprang.
+fn Preview.wait_for_spring(edit self, index: Int) -> Bool {
+  while @ticks < longest_flight and @trial.is_waiting(@trial.pieces[index]) {
+    @step()
+    if @trial.pieces[index].place is :flying(_) { return true }
+  }
+
+  false
+}
+
+// Plays on until all has come to rest, or the time is up.
 fn Preview.finish(edit self) {
   claim identical(@start, old @start) and @is_final()
 
-  while @ticks < longest_flight and @fates.any(place => place is :flying(_)) { @step() }
+  while @ticks < longest_flight and @fates.any(place => place is none) { @step() }
   prove every index in 0..@fates.size {
     identical(fate(@start, index, longest_flight), fate(@start, index, @ticks))
   } by {
@@ -129,10 +167,15 @@ fn Preview.finish(edit self) {
 // Whether it shows all that the whole twenty seconds would.
 spec fn Preview.is_final(self) -> Bool {
   is_hit(@trial) == is_hit(later(@start, longest_flight))
-    and every index, place in @fates { identical(some(place), fate(@start, index, longest_flight)) }
+    and every index, place in @fates { identical(place, fate(@start, index, longest_flight)) }
 }
 
-fn Preview.has_landed_aboard(self, index: Int) -> Bool { @fates[index] is not :lost | :flying(_) }
+fn Preview.has_landed_aboard(self, index: Int) -> Bool { @fates[index] is not none | some(:lost) }
+
+// This is none for a piece that's in the air, or is waiting to spring.
+fn resting_place(trial: Trial, piece: Piece) -> Place? {
+  if piece.place is :flying(_) or trial.is_waiting(piece) { none } else { piece.place }
+}
 
 fn position(trial: Trial, index: Int) -> Vector? {
   if trial.pieces.get(index)?.place is some(:flying(flight)) { flight.position } else { none }
@@ -145,19 +188,31 @@ spec fn later(trial: Trial, ticks: Int) -> Trial {
   stepped(before) else before
 }
 
-// Where a piece first comes down. It's still flying if that takes more than this many ticks.
+// Whether a piece is a box in a basket that hasn't sprung, in a trial that hasn't ended.
+spec fn is_waiting(trial: Trial, index: Int) -> Bool {
+  trial.outcome is none
+    and trial.pieces.get(index) is some(piece)
+    and piece.kind is :jack_in_the_box
+    and piece.place is :basket(_)
+    and piece.sprang_from is none
+}
+
+// For every warning, a box that's waiting to spring counts as in the air.
+spec fn is_in_air(trial: Trial, index: Int) -> Bool {
+  trial.pieces.get(index)?.place is some(:flying(_)) or is_waiting(trial, index)
+}
+
+// Where a piece first stops being in the air, or none if that takes more than this many ticks.
 spec fn fate(trial: Trial, index: Int, ticks: Int) -> Place? {
-  if ticks <= 0 or fate(trial, index, ticks - 1) is some(:flying(_)) {
-    later(trial, ticks).pieces.get(index)?.place
-  } else {
-    fate(trial, index, ticks - 1)
-  }
+  if ticks > 0 and fate(trial, index, ticks - 1) is some(place) { return place }
+  then = later(trial, ticks)
+  if is_in_air(then, index) { none } else { then.pieces.get(index)?.place }
 }
 
 spec fn is_hit(trial: Trial) -> Bool { trial.outcome is some(:bonked(_)) }
 
 spec fn lands_aboard(trial: Trial, index: Int) -> Bool {
-  trial.pieces.get(index)?.place is some(:flying(_))
+  is_in_air(trial, index)
     and fate(trial, index, longest_flight) is some(:basket(_) | :rope(_) | :held)
 }
 
@@ -179,7 +234,7 @@ spec fn is_worst_loss(now: Trial, launched: Trial, kind: Kind) -> Bool {
 
 proof fn fate_is_final(trial: Trial, index: Int, from: Int, to: Int) {
   require 0 <= from <= to
-  claim if fate(trial, index, from) is not some(:flying(_)) {
+  claim if fate(trial, index, from) is not none {
     identical(fate(trial, index, to), fate(trial, index, from))
   }
 
@@ -187,7 +242,7 @@ proof fn fate_is_final(trial: Trial, index: Int, from: Int, to: Int) {
 }
 
 spec fn is_calm(trial: Trial) -> Bool {
-  trial.outcome is not none or every piece in trial.pieces { piece.place is not :flying(_) }
+  trial.outcome is not none or every index in 0..trial.pieces.size { not is_in_air(trial, index) }
 }
 
 // Once the trial has ended or the air is empty, nothing more can hit him.

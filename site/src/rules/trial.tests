@@ -327,7 +327,7 @@ test "nothing that's thrown at a balloon, a basket or an obstacle gets inside a 
 test "an anvil that comes down on the near balloon is clear of it within half a second" {
   var trial = Trial(Crossing.first_principles.setup())
   run(edit trial, 1)
-  dots = forecast(trial, 0, Vector(140.0, 360.0)).path
+  dots = forecast(trial, 0, Vector(140.0, 360.0)).lob.path
   trial.throw(0, Vector(140.0, 360.0))
 
   var path = List<Vector>(), close_ticks = List<Int>()
@@ -474,7 +474,7 @@ test "ice that melts away in the air is a miss, and its arc ends there" {
   throw_at(edit trial, 1.5, 1, 1100.0, 430.0)
   run_to(edit trial, 31.2)
   arc = forecast(trial, 0, Vector(1090.0, 400.0))
-  expect trial.pieces[0].kilograms() == 1 and arc.outlook is :misses and arc.path.size == 54
+  expect trial.pieces[0].kilograms() == 1 and arc.outlook is :misses and arc.lob.path.size == 54
 
   trial.throw(0, Vector(1090.0, 400.0))
   while trial.pieces[0].place is :flying(_) { trial.step() }
