@@ -43,12 +43,12 @@ test "the fullest crossing fits a phone either way up, a tablet and a small lapt
   }
 }
 
-// Whether the sheet, nine tabs, five tags and four buttons are all wholly in a window of this size,
+// Whether the sheet, nine tabs, five tags and five buttons are all wholly in a window of this size,
 // with none of them on another.
 fn fits(tab: BrowserTab, width: Int, height: Int) -> Bool {
   tab.resize(width, height)
   boxes = tab.bounding_boxes(css("button, #scene"))
-  boxes.size == 19 and boxes.all(box => {
+  boxes.size == 20 and boxes.all(box => {
     0.0 <= box.x <= F64(width) - box.width
       and 0.0 <= box.y <= F64(height) - box.height
       and boxes.count(other => other.overlaps(box)) == 1

@@ -16,6 +16,9 @@ button {
 button:hover { background: #ffffff40; }
 button[aria-pressed="true"] { background: var(--yellow); color: var(--ink); }
 
+.volume { align-content: center; padding: 0; border: 1px dashed #ffffff80; font-size: 11px; line-height: 1; }
+.volume b { font-size: 1.3em; }
+
 small {
   position: absolute;
   right: -3px;
@@ -34,11 +37,13 @@ small {
 }
 
 @media (max-width: 760px) {
-  button { width: min(38px, 8.8vw); min-width: 0; }
+  nav { gap: min(5px, 1vw); }
+  button { width: min(38px, 8.5vw); min-width: 0; }
 }
 
 @media (max-height: 520px) and (orientation: landscape) {
-  nav { flex-direction: column; gap: 4px; }
-  button { width: 34px; height: 9.4dvh; min-width: 0; min-height: 0; font-size: 16px; }
+  nav { flex-direction: column; gap: min(4px, 1dvh); }
+  button { width: 34px; height: 8.6dvh; min-width: 0; min-height: 0; font-size: 16px; }
+  .volume { font-size: 9px; }
   small { top: -3px; right: -8px; bottom: auto; }
 }

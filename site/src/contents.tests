@@ -1,4 +1,4 @@
-import test_tabs { TestColor, wait }
+import test_tabs { BrowserTab, TestColor, css, wait }
 import ./player { aim, color_at, open_game, reading, throw, tray }
 
 with test_tabs
@@ -42,4 +42,29 @@ test "a kettle that's aimed at the rope hangs there" {
   throw(tab, 640.0, 500.0)
   wait(1500ms)
   expect tray(tab)[2] == "kettle on the rope"
+}
+
+fn tabs(tab: BrowserTab) -> Text { tab.texts(css("nav .sr-only")).join(" ") }
+
+test "browsing the other volume leaves the trial alone, and the tabs follow the open crossing" {
+  tab = open_game()
+  throw(tab, 1090.0, 430.0)
+  tab.click("Volume II")
+  expect tabs(tab).starts_with("10 11") and tray(tab)[0] == "anvil in the air"
+  tab.click("10. Diminishing Returns")
+  tab.click("Volume I")
+  expect tabs(tab) == "1 2 3 4 5 6 7 8 9" and tray(tab)[0] == "ice 60 kg"
+  tab.reload()
+  expect tab.attribute("10. Diminishing Returns", "aria-pressed") == "true"
+}
+
+test "the second volume can be reached with keys alone" {
+  tab = open_game()
+  tab.press("shift+tab")
+  tab.press("enter")
+  expect tab.is_focused("Volume I")
+  while not tab.is_focused("11. Spring Term") { tab.press("shift+tab") }
+  tab.press("enter")
+  expect tray(tab) == ["jack-in-the-box 45 kg", "microscope 30 kg"]
+  expect tab.is_focused(css("#scene"))
 }

@@ -1,5 +1,5 @@
 import test_tabs { BrowserTab, becomes_true, css, wait }
-import ./player { color_at, cross_gently, knock_him_off, open_game, reading, throw, tray }
+import ./player { color_at, cross_gently, knock_him_off, open_game, reading, throw, tray, turn_to }
 
 with test_tabs
 
@@ -118,7 +118,7 @@ test "in the browser, each worked example arrives just as it did when it was pro
   shown = each(Crossing.all)
   tab = open_game()
   tab.resize(400, 700)
-  tab.click("{shown.number()}. {shown.title}")
+  turn_to(tab, shown)
   tab.click("Show me")
   proved = solutions.replay(shown, solutions.solution(shown))
   wait(1s * (proved.tick / 180 + 3))
@@ -131,7 +131,7 @@ test "a player who makes the worked throws with the tags and the pointer earns a
   played = each(Crossing.all)
   tab = open_game()
   tab.resize(400, 700)
-  tab.click("{played.number()}. {played.title}")
+  turn_to(tab, played)
   var tick = 0
   for worked in solutions.solution(played) {
     wait(1s * (worked.tick - tick) / 180)

@@ -1,11 +1,18 @@
 // What a player does and sees, in the sheet's own units.
 import test_tabs { BrowserTab, TestColor, css, open_tab, wait }
+import ./rules/crossings { Crossing }
 
 pub fn open_game() -> BrowserTab {
   tab = open_tab("/")
   tab.set_frame_rate(10)
   wait(200ms)
   tab
+}
+
+// Opens a crossing, from a notebook that's showing its first volume.
+pub fn turn_to(tab: BrowserTab, crossing: Crossing) {
+  if crossing.number() > 9 { tab.click("Volume II") }
+  tab.click(css(`nav [data-tip="` + crossing.title + `"]`))
 }
 
 pub fn pixels_per_unit(tab: BrowserTab) -> F64 { tab.bounding_box(css("#scene")).width / 1280.0 }

@@ -1,7 +1,13 @@
 // The sticky note that says how a trial went.
 import ./game { Report }
 import ./pictures { Handwriting }
+import ./rules/notebook { Honor }
 import ./stage
+
+table citation(honor: Honor) -> Str {
+  :tenure   => "All nine crossings are done. The professor has tenure!"
+  :emeritus => "All fifteen crossings are done. The professor is emeritus!"
+}
 
 pub view Verdict(report: Report) {
   live onward = if report.grade is none {
@@ -15,8 +21,8 @@ pub view Verdict(report: Report) {
     <div role="alert">
       <h2><Handwriting text={report.note}/></h2>
       <p>{report.advice}</p>
-      if report.grade is not none and game.book.first_unfinished() is none {
-        <p><b>"All nine crossings are done. The professor has tenure!"</b></p>
+      if report.grade is not none and game.book.honor() is some(honor) {
+        <p><b>{citation(honor)}</b></p>
       }
     </div>
     <div class="row">

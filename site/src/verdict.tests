@@ -43,17 +43,24 @@ test "nothing can be thrown after a fall, and Enter starts the next trial" {
   expect reading(tab, ".verdict h2") == "Trial 2: globe returned."
 }
 
-fn earn_tenure(tab: BrowserTab) {
-  leaves = Map.of(Crossing.all[1..], crossing => (Text(crossing.name), Leaf { best: Grade.pass }))
+// Finishes the first crossing, in a notebook where these others have been graded.
+fn cross_after(tab: BrowserTab, graded: [Crossing]) {
+  leaves = Map.of(graded, crossing => (Text(crossing.name), Leaf { best: Grade.pass }))
   tab.store(:local, "notebook", json.encode(Notebook { leaves }))
   cross_gently(tab)
 }
 
-test "finishing the last crossing that's left earns tenure" {
+test "finishing the last of the first nine earns tenure, and the last of all makes him emeritus" {
   set_time_limit(120s)
+  (graded, line) = each(
+    (Crossing.all[1..9], "All nine crossings are done. The professor has tenure!"),
+    (Crossing.all[1..], "All fifteen crossings are done. The professor is emeritus!"),
+    (Crossing.all[2..], ""),
+  )
   tab = open_game()
-  earn_tenure(tab)
-  expect tab.has_text(css(".verdict"), "The professor has tenure!")
+  tab.resize(400, 700)
+  cross_after(tab, graded)
+  expect reading(tab, ".grade") == "A+" and reading(tab, ".verdict b") == line
 }
 
 test "a Space that's still held from aiming doesn't dismiss the result" {
@@ -127,7 +134,7 @@ test "at any size, a result is wholly in view, and is on no writing, tab, tag or
   if each(Attempt.failure, Attempt.arrival) is :failure {
     knock_him_off(tab)
   } else {
-    earn_tenure(tab)
+    cross_after(tab, Crossing.all[1..])
   }
 
   for (width, height) in [

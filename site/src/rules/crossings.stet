@@ -6,16 +6,18 @@ import ./trial { Setup }
 import ./vector { Vector }
 import ./weather { Weather }
 
-pub table Crossing | title: Str {
-  first_principles | "First Principles"
-  stiff_breeze     | "A Stiff Breeze"
-  kettles          | "The Kettle Hypothesis"
-  gusts            | "Uncontrolled Variables"
-  errata           | "Errata"
-  hot_air          | "Mostly Hot Air"
-  one_magnet       | "Conservation of Magnet"
-  peer_review      | "Peer Review"
-  publish          | "Publish or Perish"
+pub table Crossing    | title: Str {
+  first_principles    | "First Principles"
+  stiff_breeze        | "A Stiff Breeze"
+  kettles             | "The Kettle Hypothesis"
+  gusts               | "Uncontrolled Variables"
+  errata              | "Errata"
+  hot_air             | "Mostly Hot Air"
+  one_magnet          | "Conservation of Magnet"
+  peer_review         | "Peer Review"
+  publish             | "Publish or Perish"
+  diminishing_returns | "Diminishing Returns"
+  spring_term         | "Spring Term"
 }
 
 pub Crossing is Json
@@ -23,16 +25,31 @@ pub Crossing is Json
 pub fn Crossing.number(self) -> Int { Int(self) + 1 }
 pub fn Crossing.next(self) -> Crossing? { Crossing.all.get(@number()) }
 
+pub table Volume | numeral: Str {
+  first          | "I"
+  second         | "II"
+}
+
+pub fn Crossing.volume(self) -> Volume {
+  if @number() <= 9 { :first } else { :second }
+}
+
+pub fn Volume.crossings(self) -> List<Crossing> {
+  Crossing.all.filter(crossing => crossing.volume() == self)
+}
+
 pub table briefing(crossing: Crossing) -> Str {
-  :first_principles => "Land the anvil in the far basket. Near the middle, lob the rest back into the near one."
-  :stiff_breeze     => "Light things blow about. Hold to slow time, and move your aim until the dots turn green."
-  :kettles          => "A handle catches on the rope and weighs it down. Scooping a kettle up again slows him."
-  :gusts            => "The wind keeps changing its mind, and there's no anvil. Choose your moment and your sums."
-  :errata           => "The eraser bounces things and the blot swallows them. Aim high to lob over the top."
-  :hot_air          => "Someone has left the burner on. Its updraft lifts light things most."
-  :one_magnet       => "One magnet has to do both jobs. Hang it on the rope ahead, and it can be thrown twice."
-  :peer_review      => "The reviewers are sitting on the rope. They count as weight, and can be thrown."
-  :publish          => "The binding is very close. Miss nothing."
+  :first_principles    => "Land the anvil in the far basket. Near the middle, lob the rest back into the near one."
+  :stiff_breeze        => "Light things blow about. Hold to slow time, and move your aim until the dots turn green."
+  :kettles             => "A handle catches on the rope and weighs it down. Scooping a kettle up again slows him."
+  :gusts               => "The wind keeps changing its mind, and there's no anvil. Choose your moment and your sums."
+  :errata              => "The eraser bounces things and the blot swallows them. Aim high to lob over the top."
+  :hot_air             => "Someone has left the burner on. Its updraft lifts light things most."
+  :one_magnet          => "One magnet has to do both jobs. Hang it on the rope ahead, and it can be thrown twice."
+  :peer_review         => "The reviewers are sitting on the rope. They count as weight, and can be thrown."
+  :publish             => "The binding is very close. Miss nothing."
+  :diminishing_returns => "The ice melts from your first throw on, so its pull keeps fading. Don't brake too soon."
+  :spring_term         => "After four seconds the box springs to the other basket. What pulls him on can brake him too."
 }
 
 pub fn Crossing.setup(self) -> Setup {
@@ -70,6 +87,8 @@ pub fn Crossing.setup(self) -> Setup {
       weather: Weather { breeze: -60.0, gusts: 170.0, burner_x: 860.0 },
       obstacles: [obstacle(:blot, 370.0, 175.0, 32.0)],
     }
+    :diminishing_returns => Setup { pieces: held([:ice, :microscope, :globe]) }
+    :spring_term => Setup { pieces: held([:jack_in_the_box, :microscope]) }
   }
 }
 

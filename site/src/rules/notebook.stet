@@ -1,6 +1,6 @@
 // What's kept of past trials: the best grades, and a ghost of each failure.
 import json { Json }
-import ./crossings { Crossing }
+import ./crossings { Crossing, Volume }
 import ./equipment { Kind }
 import ./remarks { Grade }
 import ./trial { Trial }
@@ -100,6 +100,21 @@ pub fn Notebook.leaf(self, crossing: Crossing) -> Leaf { @leaves.get(crossing.na
 
 pub fn Notebook.first_unfinished(self) -> Crossing? {
   Crossing.all.first_where(crossing => @leaf(crossing).best is none)
+}
+
+pub type Honor = tenure | emeritus
+
+pub fn Notebook.honor(self) -> Honor? {
+  // Grades on the first nine crossings earn tenure, and on all of them make him emeritus.
+  spec has_all = every crossing: Crossing { @leaf(crossing).best is not none }
+  spec has_nine = every crossing: Crossing {
+    Int(crossing) >= 9 or @leaf(crossing).best is not none
+  }
+
+  claim (result is some(:emeritus)) == has_all and (result is not none) == has_nine
+
+  unfinished = @first_unfinished() else return Honor.emeritus
+  if unfinished.volume() == Volume.first { none } else { Honor.tenure }
 }
 
 // Returns the trial's number.

@@ -36,6 +36,8 @@ pub fn solution(crossing: Crossing) -> List<Throw> {
       at(1.5, 0, 1038, 380), at(2.3, 3, 1060, 390), at(6.8, 1, 175, 390), at(8.4, 2, 183, 380),
       at(9.6, 4, 333, 380),
     ]
+    :diminishing_returns => [at(1.5, 0, 1085, 420), at(12.3, 1, 205, 410), at(13.4, 2, 215, 400)]
+    :spring_term => [at(1.5, 1, 1075, 440), at(2.7, 0, 1060, 430)]
   }
 }
 

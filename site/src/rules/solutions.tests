@@ -37,7 +37,14 @@ test "every crossing starts uphill, and stays so until he throws something" {
 
 test "every crossing ends in a crash if he gets rolling and lobs nothing backward" {
   crossing = each(Crossing.all)
-  opening = solution(crossing).filter(throw => throw.tick < 3 * 180)
+
+  // A box that's thrown ahead would lob itself backward, so he starts it from the near basket.
+  opening = if crossing is :spring_term {
+    [at(1.5, 0, 210, 530)]
+  } else {
+    solution(crossing).filter(throw => throw.tick < 3 * 180)
+  }
+
   expect replay(crossing, opening).outcome is some(:crashed(_))
 }
 

@@ -413,7 +413,7 @@ test "whatever he throws, he stays on the rope's span and everything comes down"
   }
 }
 
-fn with_ice() -> Trial { holding([:ice, :microscope, :globe]) }
+fn with_ice() -> Trial { Trial(Crossing.diminishing_returns.setup()) }
 
 fn run_to(edit trial: Trial, seconds: F64) {
   while F64(trial.tick) < (seconds * 180.0).round() { trial.step() }
@@ -511,9 +511,7 @@ test "ice that's down to 45 kg kicks him, dents the rope and sits in the loads a
   expect icy.unicycle == plain.unicycle and icy.unicycle.speed > 0.0
 }
 
-fn with_box(weather: Weather = Weather {}) -> Trial {
-  holding([:jack_in_the_box, :microscope], weather: weather)
-}
+fn with_box() -> Trial { Trial(Crossing.spring_term.setup()) }
 
 // Runs the trial until a piece next takes off or lands.
 fn run_to_change(edit trial: Trial, index: Int) {
