@@ -50,7 +50,7 @@ test "browsing the other volume leaves the trial alone, and the tabs follow the 
   tab = open_game()
   throw(tab, 1090.0, 430.0)
   tab.click("Volume II")
-  expect tabs(tab).starts_with("10 11") and tray(tab)[0] == "anvil in the air"
+  expect tabs(tab) == "10 11 12 13 14 15" and tray(tab)[0] == "anvil in the air"
   tab.click("10. Diminishing Returns")
   tab.click("Volume I")
   expect tabs(tab) == "1 2 3 4 5 6 7 8 9" and tray(tab)[0] == "ice 60 kg"

@@ -18,6 +18,10 @@ pub table Crossing    | title: Str {
   publish             | "Publish or Perish"
   diminishing_returns | "Diminishing Returns"
   spring_term         | "Spring Term"
+  reverse_engineering | "Reverse Engineering"
+  resubmission        | "Revise and Resubmit"
+  deadline            | "The Last Minute"
+  thin_ice            | "On Thin Ice"
 }
 
 pub Crossing is Json
@@ -50,6 +54,10 @@ pub table briefing(crossing: Crossing) -> Str {
   :publish             => "The binding is very close. Miss nothing."
   :diminishing_returns => "The ice melts from your first throw on, so its pull keeps fading. Don't brake too soon."
   :spring_term         => "After four seconds the box springs to the other basket. What pulls him on can brake him too."
+  :reverse_engineering => "The blot swallows a box that springs home. To get ahead, start by throwing backward."
+  :resubmission        => "The box will spring home and stall him. Scoop up a reviewer, and send it on ahead."
+  :deadline            => "A box behind him is a brake for only four seconds. Leave it so late that he's there first."
+  :thin_ice            => "Let the box do the pulling. Hug the ice until it's the right size for a brake, and no longer."
 }
 
 pub fn Crossing.setup(self) -> Setup {
@@ -89,6 +97,27 @@ pub fn Crossing.setup(self) -> Setup {
     }
     :diminishing_returns => Setup { pieces: held([:ice, :microscope, :globe]) }
     :spring_term => Setup { pieces: held([:jack_in_the_box, :microscope]) }
+    :reverse_engineering => Setup {
+      pieces: held([:jack_in_the_box, :globe, :thesis]),
+      weather: Weather { breeze: 40.0, gusts: 20.0 },
+      obstacles: [obstacle(:blot, 460.0, 235.0, 38.0)],
+    }
+    :resubmission => Setup {
+      pieces: held([:jack_in_the_box, :globe]) + [goose(420), goose(490)],
+      weather: Weather { gusts: 50.0 },
+      obstacles: [obstacle(:eraser, 830.0, 230.0, 36.0)],
+    }
+    :deadline => Setup {
+      pieces: held([:ice, :jack_in_the_box, :thesis]),
+      level: 480.0,
+      weather: Weather { breeze: -50.0, gusts: 60.0 },
+      obstacles: [obstacle(:blot, 620.0, 220.0, 32.0)],
+    }
+    :thin_ice => Setup {
+      pieces: held([:ice, :jack_in_the_box, :kettle]) + [goose(640)],
+      level: 450.0,
+      weather: Weather { gusts: 170.0, burner_x: 860.0 },
+    }
   }
 }
 

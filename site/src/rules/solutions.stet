@@ -38,6 +38,14 @@ pub fn solution(crossing: Crossing) -> List<Throw> {
     ]
     :diminishing_returns => [at(1.5, 0, 1085, 420), at(12.3, 1, 205, 410), at(13.4, 2, 215, 400)]
     :spring_term => [at(1.5, 1, 1075, 440), at(2.7, 0, 1060, 430)]
+    :reverse_engineering => [at(1.5, 0, 190, 530), at(17.4, 2, 170, 450), at(18.8, 1, 185, 430)]
+    :resubmission => [
+      at(1.5, 1, 1045, 440), at(2.7, 0, 1060, 430), at(7.7, 2, 1055, 510), at(13.8, 3, 190, 450),
+    ]
+    :deadline => [at(2.0, 0, 1080, 410), at(13.8, 2, 215, 400), at(14.8, 1, 225, 380)]
+    :thin_ice => [
+      at(1.5, 1, 185, 500), at(16.7, 2, 215, 360), at(18.3, 0, 185, 330), at(19.4, 3, 115, 320),
+    ]
   }
 }
 

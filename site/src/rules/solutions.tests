@@ -1,3 +1,5 @@
+import ./crossings { Volume }
+import ./equipment { Kind, Side }
 import ./weather { cycle_ticks }
 
 fn shifted(crossing: Crossing, ticks: Int, x: F64) -> List<Throw> {
@@ -38,14 +40,20 @@ test "every crossing starts uphill, and stays so until he throws something" {
 test "every crossing ends in a crash if he gets rolling and lobs nothing backward" {
   crossing = each(Crossing.all)
 
-  // A box that's thrown ahead would lob itself backward, so he starts it from the near basket.
-  opening = if crossing is :spring_term {
-    [at(1.5, 0, 210, 530)]
-  } else {
-    solution(crossing).filter(throw => throw.tick < 3 * 180)
+  // A box that's thrown ahead would lob itself backward, so he gets rolling without that.
+  opening: List<Throw> = match crossing {
+    :spring_term => [at(1.5, 0, 210, 530)]
+    :resubmission => solution(crossing)[..1]
+    else => solution(crossing).filter(throw => throw.tick < 3 * 180)
   }
 
-  expect replay(crossing, opening).outcome is some(:crashed(_))
+  // On the last crossing he's already too fast when the melting lifts a balloon into the binding.
+  trial = replay(crossing, opening)
+  if crossing is :thin_ice {
+    expect trial.outcome is some(:burst) and trial.unicycle.centimeters_per_second() > 120
+  } else {
+    expect trial.outcome is some(:crashed(_))
+  }
 }
 
 test "a rehearsal doesn't count a throw that he can't make" {
@@ -68,4 +76,102 @@ test "the first nine worked examples end just when, and just as fast as, they al
     (3163, "36.815302"), (3453, "35.715565"), (3964, "24.853577"), (3135, "9.066220"),
     (2830, "36.987547"),
   ]
+}
+
+// The targets on one level, this far below a basket's rim, from which a piece first lands in it.
+fn ways_into(trial: Trial, index: Int, side: Side, below: F64) -> List<Vector> {
+  rim = trial.rig.balloon(side).rim
+  List.filled_by(41, step => rim + Vector(12.0 * F64(step - 20), below)).filter(target => {
+    var thrown = copy trial
+    thrown.throw(index, target)
+    while thrown.pieces[index].place is :flying(_) { thrown.step() }
+    thrown.pieces[index].place == :basket(side)
+  })
+}
+
+// How a player reads the recipe. `quarter` says which of the targets that would do is taken, from
+// the leftmost to the rightmost.
+data Style { below: F64 = 0.0, quarter: Int = 2, keeps_geese: Bool = false }
+
+fn lob_into(edit trial: Trial, index: Int, side: Side, style: Style) {
+  for raised in [0.0, 100.0, 200.0] {
+    targets = ways_into(trial, index, side, style.below - raised)
+    if not targets.is_empty() {
+      return trial.throw(index, targets[(targets.size - 1) * style.quarter / 4])
+    }
+  }
+
+  // Nothing lands in a basket whose balloon is about to burst.
+  trial.throw(index, trial.rig.balloon(side).rim)
+}
+
+// The heaviest piece goes into the far basket at 1.5 s. Once he's `from` of the way along, the rest
+// go into the near one, a second apart.
+fn old_recipe(crossing: Crossing, from: F64, style: Style) -> Trial {
+  var trial = Trial(crossing.setup())
+  while trial.tick < 270 { trial.step() }
+  heaviest = List
+    .filled_by(trial.pieces.size, index => index)
+    .max_by(index => trial.pieces[index].kilograms())
+  lob_into(edit trial, heaviest else panic("no pieces"), :far, style)
+
+  var due: Int? = none
+  while trial.outcome is none and trial.seconds() < 90.0 {
+    if due is none and trial.unicycle.along >= from { due = trial.tick }
+    next = trial.pieces.find_where(
+      piece => piece.place is :held and not (style.keeps_geese and piece.kind is :goose)
+    )
+    if due is some(tick) and trial.tick >= tick and next is some(index) {
+      lob_into(edit trial, index, :near, style)
+      due = trial.tick + 180
+    }
+
+    trial.step()
+  }
+
+  trial
+}
+
+test "the old recipe arrives on the first crossing" {
+  expect old_recipe(:first_principles, each(0.4, 0.45), Style {}).outcome is some(:arrived(_))
+}
+
+test "the old recipe arrives nowhere in the second volume, however it's aimed" {
+  set_time_limit(120s)
+  (crossing, from) = (each(Volume.second.crossings()), each(0.35, 0.4, 0.45))
+  keeps_geese = each(false, true)
+  for below in [20.0, -20.0, -70.0] {
+    for quarter in [0, 2, 4] {
+      expect old_recipe(crossing, from, Style { below, quarter, keeps_geese }).outcome
+        is not some(:arrived(_))
+    }
+  }
+}
+
+// For each worked throw, whether it goes forward, and how far along he is as he makes it.
+fn moves(crossing: Crossing) -> List<(Bool, F64)> {
+  var trial = Trial(crossing.setup()), made = List<(Bool, F64)>()
+  throws = solution(crossing)
+  for throw in throws {
+    while trial.tick < throw.tick { follow(edit trial, throws) }
+    made.push((throw.target.x > trial.hands().x, trial.unicycle.along))
+  }
+
+  made
+}
+
+test "one example starts backward, one throws forward late, and one brakes only after the middle" {
+  expect moves(:reverse_engineering)[0].0 == false
+  expect moves(:resubmission).any(((is_forward, along)) => is_forward and along > 0.4)
+  brakes = moves(:diminishing_returns).filter(((is_forward, _)) => not is_forward)
+  expect brakes.size == 2 and brakes.all(((_, along)) => along > 0.5)
+}
+
+test "there are six new crossings, and the last two have both new pieces" {
+  both = Volume.second.crossings().map(crossing => {
+    kinds = crossing.setup().pieces.map(piece => piece.kind)
+    kinds.has(Kind.ice) and kinds.has(Kind.jack_in_the_box)
+  })
+
+  expect both == [false, false, false, false, true, true]
 }
