@@ -8,6 +8,7 @@ import ./drawing/arc
 import ./drawing/exclamations
 import ./drawing/ink { Pen }
 import ./drawing/paper
+import ./drawing/pieces
 import ./drawing/scene
 import ./game
 import ./pictures { Handwriting }
@@ -130,6 +131,9 @@ view Readings() {
     <p id="wind">
       if @wind < 0.0 { "Head{air.wind_text(@wind)}" } else { "Tail{air.wind_text(@wind)}" }
     </p>
+    if game.trial.pieces.first_where(piece => game.trial.is_waiting(piece)) is some(box) {
+      <p id="countdown">"The box springs in {pieces.seconds_left(box)} s"</p>
+    }
     <p id="aim" aria-live="polite">
       if aiming.arc is some(foreseen) { "Aim: {arc.promise(foreseen)}" }
     </p>

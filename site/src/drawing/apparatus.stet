@@ -75,3 +75,16 @@ pub fn picture(kind: Kind) -> List<Shape> {
     ]
   }
 }
+
+// The jack-in-the-box, once Jack is out.
+pub fn sprung_box() -> List<Shape> {
+  [
+    line("M0 -11L6 -14L-6 -17L6 -20L0 -23M15 3H21V-5H26"),
+    filled("#9a6bb5", "M-7 -33L0 -46L7 -33Z"),
+    filled("#f7cfae", circle(0.0, -29.0, 7.5)),
+    line("M-3 -31v.3M3 -31v.3M-3 -27Q0 -24 3 -27"),
+    filled("#53aebb", "M-15 -11L-27 -36L-31 -34L-19 -9Z"),
+    filled("#dd4a3c", "M-15 -11H15V15H-15Z"),
+    filled("#ffe58a", "M0 -7L9 2L0 11L-9 2Z"),
+  ]
+}

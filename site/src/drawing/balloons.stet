@@ -1,13 +1,14 @@
 // The balloons, their baskets and the rope.
 import browser
 import ../rules/equipment { Side }
-import ../rules/rig { Balloon }
+import ../rules/rig { Balloon, basket_depth }
 import ../rules/trial { Trial }
 import ../rules/unicycle { peg }
 import ../rules/vector { Vector }
 import ./apparatus
 import ./ink { Pen, Shape, filled, line }
 import ./lettering
+import ./pieces
 
 table cloth(side: Side) -> Literal {
   :near => "#ec7a62"
@@ -55,12 +56,28 @@ pub fn draw_back(pen: Pen, trial: Trial, side: Side) {
   })
 
   draw_hangers(pen, balloon)
-  for index, piece in trial.pieces.filter(piece => piece.place == :basket(side)) {
-    offset = Vector(F64(index % 3 * 28 - 28 + index / 3 * 14), F64(-12 - index / 3 * 22))
-    ink.placed(pen, balloon.rim + offset, turn: 0.25 * (F64(index) * 2.0 - 1.0).sin(), () => {
-      ink.paint(pen, apparatus.picture(piece.kind))
-    })
-  }
+  draw_contents(pen, trial, side)
+}
+
+// Where a basket's first, second or later piece lies, from the middle of its rim.
+fn berth(index: Int) -> Vector { Vector(F64(index % 3 * 28 - 28 + index / 3 * 14), F64(-12 - index / 3 * 22)) }
+
+fn draw_contents(pen: Pen, trial: Trial, side: Side) {
+  contents = trial.pieces.filter(piece => piece.place == :basket(side))
+  ink.placed(pen, trial.rig.balloon(side).rim, () => {
+    for index, piece in contents {
+      turn = 0.25 * (F64(index) * 2.0 - 1.0).sin()
+      ink.placed(pen, berth(index), turn: turn, () => pieces.draw(pen, piece))
+    }
+
+    // A countdown goes on top of everything, and water comes out through the wicker.
+    for index, piece in contents {
+      if trial.is_waiting(piece) { pieces.draw_countdown(pen, piece, berth(index)) }
+      if piece.can_melt() and trial.is_melting() {
+        pieces.draw_drips(pen, Vector(berth(index).x, basket_depth), trial.seconds())
+      }
+    }
+  })
 }
 
 fn draw_hangers(pen: Pen, balloon: Balloon) {

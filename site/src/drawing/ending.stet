@@ -3,8 +3,8 @@ import browser
 import ../rules/sheet
 import ../rules/trial { Outcome, Trial }
 import ../rules/vector { Vector }
-import ./apparatus
 import ./ink { Pen, Shape, filled, line }
+import ./pieces
 import ./professor
 
 const tumble_seconds = 0.9
@@ -97,7 +97,7 @@ pub fn draw_arrival(pen: Pen, trial: Trial, ending: Ending) {
     ink.placed(
       pen,
       seat + Vector(28.0, -44.0 - 28.0 * F64(index)),
-      () => ink.paint(pen, apparatus.picture(piece.kind)),
+      () => pieces.draw(pen, piece),
     )
   }
 }

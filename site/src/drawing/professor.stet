@@ -1,9 +1,9 @@
 // The professor. His shapes have their origin where his tire touches the rope.
 import browser
-import ../rules/equipment { Kind }
+import ../rules/equipment { Piece }
 import ../rules/vector { Vector }
-import ./apparatus
 import ./ink { Pen, Shape, circle, filled, line }
+import ./pieces
 
 pub type Mood = calm | alarmed | delighted
 
@@ -83,7 +83,7 @@ pub fn sprawled(mood: Mood) -> List<Shape> {
 }
 
 // `distance` is how far he has rolled. The stack is listed from the bottom up.
-pub data Riding { stack: List<Kind>, mood: Mood, speed: F64, distance: F64, seconds: F64 }
+pub data Riding { stack: List<Piece>, mood: Mood, speed: F64, distance: F64, seconds: F64, is_melting: Bool }
 
 pub fn draw_riding(pen: Pen, riding: Riding) {
   flail = if riding.mood is :alarmed {
@@ -110,9 +110,17 @@ fn arm(hand_y: F64) -> List<Shape> {
 fn draw_stack(pen: Pen, riding: Riding) {
   lean = 0.04 * (riding.seconds * 2.6).sin() - (riding.speed / 1400.0).clamp(-0.1, 0.1)
   var center = Vector(29.0, -77.0)
-  for index, kind in riding.stack {
+  var wet = List<Vector>()
+  for index, piece in riding.stack {
     turn = lean * F64(index)
-    ink.placed(pen, center, turn: turn, scale: 0.95, () => ink.paint(pen, apparatus.picture(kind)))
-    center += Vector((turn + lean).sin(), -turn.cos()) * 29.0
+
+    // The pile settles as any ice in it shrinks.
+    settling = Vector(0.0, 14.5 * (1.0 - pieces.size(piece)))
+    center += settling
+    ink.placed(pen, center, turn: turn, scale: 0.95, () => pieces.draw(pen, piece))
+    if piece.can_melt() and riding.is_melting { wet.push(center + Vector(0.0, 14.5) - settling) }
+    center += Vector((turn + lean).sin(), -turn.cos()) * 29.0 + settling
   }
+
+  for source in wet { pieces.draw_drips(pen, source, riding.seconds) }
 }

@@ -1,18 +1,18 @@
 // All that moves in a trial, drawn from back to front.
 import browser
-import ../rules/equipment { Kind, Side }
+import ../rules/equipment { Piece, Side }
 import ../rules/notebook { Ghost }
 import ../rules/trial { Trial }
 import ../rules/unicycle { gentle_speed, peg, speed_text }
 import ../rules/vector { Vector }
 import ./air
 import ./annotations
-import ./apparatus
 import ./balloons
 import ./ending { Ending }
 import ./ghosts
 import ./ink { Pen }
 import ./lettering
+import ./pieces
 import ./professor { Riding }
 
 // `chosen` is the piece that he'll throw next.
@@ -39,15 +39,15 @@ pub fn draw(pen: Pen, trial: Trial, chosen: Int?, finale: Ending?, failures: [Gh
 fn is_too_fast(trial: Trial) -> Bool { trial.unicycle.centimeters_per_second() > gentle_speed }
 
 // The chosen piece is in his hands, and the rest are piled on it.
-fn stack(trial: Trial, chosen: Int?) -> List<Kind> {
-  var kinds = List<Kind>()
+fn stack(trial: Trial, chosen: Int?) -> List<Piece> {
+  var pile = List<Piece>()
   for index, piece in trial.pieces {
     if piece.place is :held {
-      kinds.insert(if chosen == index { 0 } else { kinds.size }, piece.kind)
+      pile.insert(if chosen == index { 0 } else { pile.size }, piece)
     }
   }
 
-  kinds
+  pile
 }
 
 fn draw_rider(pen: Pen, trial: Trial, chosen: Int?) {
@@ -57,6 +57,7 @@ fn draw_rider(pen: Pen, trial: Trial, chosen: Int?) {
     speed: trial.unicycle.speed,
     distance: (trial.unicycle.along - peg) * trial.rope().span(),
     seconds: trial.seconds(),
+    is_melting: trial.is_melting(),
   }
 
   lean = 0.025 * (riding.seconds * 3.1).sin() - (riding.speed / 1100.0).clamp(-0.15, 0.15)
@@ -79,11 +80,9 @@ fn draw_flying(pen: Pen, trial: Trial) {
   for piece in trial.pieces {
     :flying(flight) = piece.place else continue
     turn = F64(flight.age) / F64(20 + piece.kind.kilograms)
-    ink.placed(
-      pen,
-      flight.position,
-      turn: turn,
-      () => ink.paint(pen, apparatus.picture(piece.kind)),
-    )
+    ink.placed(pen, flight.position, turn: turn, () => pieces.draw(pen, piece))
+    if piece.can_melt() and trial.is_melting() {
+      pieces.draw_drips(pen, flight.position + Vector(0.0, 15.0 * pieces.size(piece)), trial.seconds())
+    }
   }
 }

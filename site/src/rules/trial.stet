@@ -283,6 +283,8 @@ pub fn Trial.take_events(edit self) -> List<Event> {
   replace(edit @events, [])
 }
 
+pub fn Trial.is_melting(self) -> Bool { @first_throw is not none and @outcome is none }
+
 fn Trial.melt(edit self) {
   start = @first_throw else return
   if @outcome is not none or (@tick - start) % melting_ticks != 0 { return }
