@@ -16,7 +16,7 @@ button {
 button:hover { background: #ffffff40; }
 button[aria-pressed="true"] { background: var(--yellow); color: var(--ink); }
 
-.volume { align-content: center; padding: 0; border: 1px dashed #ffffff80; font-size: 11px; line-height: 1; }
+.volume { align-content: center; gap: 0; padding: 0; border: 1px dashed #ffffff80; font-size: 11px; line-height: 1; }
 .volume b { font-size: 1.3em; }
 
 small {

@@ -26,6 +26,12 @@ pub view Help(on.close) {
       <Point kind={:kettle}>
         "Kettles, magnets and geese catch on the rope, and weigh on it until he scoops them up."
       </Point>
+      <Point kind={:ice}>
+        "Ice loses 1 kg each half second after your first throw, wherever it is. Letting it melt away costs no mark, unless it's in the air."
+      </Point>
+      <Point kind={:jack_in_the_box}>
+        "Four seconds after the jack-in-the-box lands in a basket, it springs at the other one, just once. Hollow dots show where it will go."
+      </Point>
       <Point kind={:thesis}>
         "Reach the far basket at {speed_text(gentle_speed)} or less. For an A+, make that {speed_text(graceful_speed)}, with nothing lost or still in the air."
       </Point>

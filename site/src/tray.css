@@ -21,11 +21,16 @@ button[aria-pressed="true"] { background: var(--yellow); translate: 0 -4px; rota
 button:disabled { opacity: 0.5; box-shadow: none; }
 b, small { display: block; color: inherit; font-size: 14px; }
 
+/* A long name takes the tag's whole width, and its picture goes underneath. */
+.long { --apparatus-width: 1.5em; display: grid; grid-template-columns: auto 1fr; align-content: center; gap: 0 4px; font-size: 14px; }
+.long span { display: contents; }
+.long b { grid-area: 1 / 1 / 2 / 3; }
+
 /* Five tags and the toolbar have to share one line under a small sheet. */
 @media (max-width: 1080px), (max-height: 760px) {
   .tray { justify-content: center; gap: 4px; --apparatus-width: 32px; }
   button { width: 112px; min-height: 0; padding: 5px 4px; }
-  b, small { font-size: 12.5px; }
+  b, small, .long { font-size: 12.5px; }
 }
 
 /* Beside the sheet, they have to share its height instead. */
