@@ -53,11 +53,11 @@ pub table briefing(crossing: Crossing) -> Str {
   :peer_review         => "The reviewers are sitting on the rope. They count as weight, and can be thrown."
   :publish             => "The binding is very close. Miss nothing."
   :diminishing_returns => "The ice melts from your first throw on, so its pull keeps fading. Don't brake too soon."
-  :spring_term         => "After four seconds the box springs to the other basket. What pulls him on can brake him too."
-  :reverse_engineering => "The blot swallows a box that springs home. To get ahead, start by throwing backward."
+  :spring_term         => "In four seconds the box springs to the other basket. What pulls him on can brake him."
+  :reverse_engineering => "The blot lies in wait for a box that springs home. To get ahead, first throw backward."
   :resubmission        => "The box will spring home and stall him. Scoop up a reviewer, and send it on ahead."
-  :deadline            => "A box behind him is a brake for only four seconds. Leave it so late that he's there first."
-  :thin_ice            => "Let the box do the pulling. Hug the ice until it's the right size for a brake, and no longer."
+  :deadline            => "A box behind him brakes for only four seconds. Throw it late, so he arrives first."
+  :thin_ice            => "Let the box do the pulling, and hug the ice until it's the right size for a brake."
 }
 
 pub fn Crossing.setup(self) -> Setup {
@@ -100,7 +100,7 @@ pub fn Crossing.setup(self) -> Setup {
     :reverse_engineering => Setup {
       pieces: held([:jack_in_the_box, :globe, :thesis]),
       weather: Weather { breeze: 40.0, gusts: 20.0 },
-      obstacles: [obstacle(:blot, 460.0, 235.0, 38.0)],
+      obstacles: [obstacle(:blot, 440.0, 240.0, 38.0)],
     }
     :resubmission => Setup {
       pieces: held([:jack_in_the_box, :globe]) + [goose(420), goose(490)],
