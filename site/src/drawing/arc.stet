@@ -56,7 +56,7 @@ pub fn draw(pen: Pen, arc: Forecast, target: Vector) {
     () => ink.stroke(pen, circle(0.0, 0.0, 9.0) + "M-16 0H-5M5 0H16M0 -16V-5M0 5V16"),
   )
 
-  top = arc.lob.path.min_by(point => point.y) else return
+  top = (arc.lob.path + (arc.spring?.path else [])).min_by(point => point.y) else return
   label = promise(arc)
   lettering.center(pen, label, label_middle(label, top), label_size, color)
 }

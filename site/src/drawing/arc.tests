@@ -1,7 +1,7 @@
 // These compare the canvas's own pixels with a throw that's really made, and not with a forecast.
 import random
 import test_tabs { BrowserTab, css, wait }
-import ../player { aim, color_at, open_game, reading, throw, tray }
+import ../player { aim, color_at, open_game, reading, throw, tray, turn_to }
 import ../rules/crossings { Crossing }
 import ../rules/equipment { Kind, Piece, Side }
 import ../rules/remarks
@@ -28,7 +28,7 @@ fn line_up(shot: Shot) -> BrowserTab {
 
   // With two pixels to a unit, even a thin line has some of its own color.
   tab.resize(1366, 900, pixel_ratio: 2.0)
-  tab.click("{shot.crossing.number()}. {shot.crossing.title}")
+  turn_to(tab, shot.crossing)
   tab.click(css(".tray button:nth-child({shot.index + 1})"))
   aim(tab, shot.target.x, shot.target.y)
   wait(1s)
@@ -238,6 +238,27 @@ test "the arc follows a box through its spring, and the box goes just where the 
   expect arc.spring is some(leg) and flown == arc.lob.path + leg.path
 }
 
+test "the page draws a spring in hollow dots, and outlines both baskets" {
+  set_time_limit(120s)
+  shot = Shot { crossing: :spring_term, index: 0, target: Vector(210.0, 530.0) }
+  tab = line_up(shot)
+  expect reading(tab, "#aim") == "Aim: near basket, then far basket"
+  (lob, landed) = real_flight(shot)
+  expect ink_at(tab, lob[96]) == Ink.green and is_outlined(tab, landed.rig.balloon(:near).rim)
+
+  var trial = copy landed, spring = List<Vector>()
+  while trial.pieces[0].place != :basket(:far) {
+    if trial.pieces[0].place is :flying(flight) { spring.push(flight.position) }
+    trial.step()
+  }
+
+  expect spring.size > 300 and is_outlined(tab, trial.rig.balloon(:far).rim)
+  for tick in 96..spring.size by 8 {
+    expect ink_at(tab, spring[tick]) is none
+    expect ink_at(tab, spring[tick] + Vector(0.0, 4.5)) == Ink.green
+  }
+}
+
 fn gusty_box(tenths: Int) -> Trial {
   after_waiting([:jack_in_the_box, :microscope], tenths, weather: Crossing.gusts.setup().weather)
 }
@@ -286,35 +307,58 @@ test "even the longest label stays on the sheet, wherever the arc is" {
   expect half < middle.x < 1280.0 - half and 100.0 < middle.y < 700.0
 }
 
-// Plays twenty seconds. Returns the pieces that were in the air and came down aboard, and whether
-// anything hit him.
-fn play_out(take trial: Trial) -> (Map<Int, Place>, Bool) {
-  var is_flying = trial.pieces.map(piece => piece.place is :flying(_))
-  var aboard = Map<Int, Place>()
+// Plays twenty seconds. Returns where each piece that was in the air or waiting to spring came down
+// each time, and whether anything hit him. A piece that hasn't finished by then counts as lost.
+fn play_out(take trial: Trial) -> (Map<Int, List<Place>>, Bool) {
+  var stops = Map<Int, List<Place>>()
+  for index, piece in trial.pieces {
+    if piece.place is :flying(_) { stops[index] = [] }
+    if piece.is_wound() { stops[index] = [piece.place] }
+  }
+
+  var was_flying = trial.pieces.map(piece => piece.place is :flying(_))
   for _ in 0..20 * 180 {
     trial.step()
     for index, piece in trial.pieces {
-      if not is_flying[index] or piece.place is :flying(_) { continue }
-      is_flying[index] = false
-      if piece.place is not :lost { aboard[index] = piece.place }
+      is_followed = piece.kind is :jack_in_the_box or stops.get(index)?.size == 0
+      if was_flying[index] and piece.place is not :flying(_) and is_followed {
+        if edit stops.get(index) is some(places) { places.push(piece.place) }
+      }
+
+      was_flying[index] = piece.place is :flying(_)
     }
   }
 
-  (aboard, trial.take_events().any(event => event.happening is :met(:head)))
+  for index in stops.keys() {
+    piece = trial.pieces[index]
+    is_unfinished = piece.place is :flying(_) or (piece.is_wound() and trial.outcome is none)
+    if stops.get(index)?.size == 0 or (piece.kind is :jack_in_the_box and is_unfinished) {
+      stops.get_or_insert(index, []).push(:lost)
+    }
+  }
+
+  (stops, trial.take_events().any(event => event.happening is :met(:head)))
+}
+
+fn ends_aboard(stops: Map<Int, List<Place>>, index: Int) -> Bool {
+  stops.get(index)?.last() is some(place) and place is not :lost
 }
 
 // The label that an arc should have, found by playing on both with its throw and without it.
 fn true_label(now: Trial, index: Int, target: Vector) -> Text {
   var thrown = copy now
   thrown.throw(index, target)
-  (aboard, is_hit) = play_out(thrown)
+  (stops, is_hit) = play_out(thrown)
   if is_hit { return "mind his head!" }
-  landing = aboard.get(index) else return "a miss"
+  landings = (stops.get(index) else []).map(place => Text(destination(place))).join(", then ")
+  if not ends_aboard(stops, index) { return landings }
 
-  lost = play_out(now).0.keys().filter(other => not aboard.has(other))
+  unthrown = play_out(now).0
+  lost =
+    unthrown.keys().filter(other => ends_aboard(unthrown, other) and not ends_aboard(stops, other))
   named = lost.min_by(other => (-now.pieces[other].kilograms(), other))
   warning = named.map(other => ", but loses the {now.pieces[other].kind.noun()}") else ""
-  "{destination(landing)}{warning}"
+  "{landings}{warning}"
 }
 
 test "whatever is in the air, the label says what really happens" {
@@ -343,4 +387,47 @@ test "whatever is in the air, the label says what really happens" {
   for words in ["head", "miss", "but loses"] {
     expect labels.count(label => label.contains(words)) >= 10
   }
+}
+
+test "with ice melting and a box waiting, the label says what really happens" {
+  set_time_limit(5m)
+  var rng = random.new(2), labels = List<Text>()
+  for round in 0..360 {
+    var trial = Trial(Crossing.all[9 + round % 6].setup())
+    for _ in 0..7 {
+      for _ in 0..rng.below(if rng.chance(0.15) { 30 * 180 } else { 400 }) { trial.step() }
+      index = rng.below(trial.pieces.size)
+      if not trial.can_throw(index) { continue }
+
+      rim = trial.rig.balloon(Side.all[rng.below(2)]).rim
+      target = rim + Vector(F64(rng.between(-60, 60)), F64(rng.between(-60, 10)))
+      label = promise(forecast.forecast(trial, index, target))
+      expect label == true_label(trial, index, target)
+      labels.push(label)
+      trial.throw(index, target)
+    }
+  }
+
+  for words in ["then near", "then far", "then a miss", "loses the jack-in-the-box"] {
+    expect labels.count(label => label.contains(words)) >= 10
+  }
+}
+
+test "the arc names the heavier of two lost pieces by what the ice weighs now" {
+  (melted, name) = each((0, "ice"), (20, "safe"))
+  var trial = Trial(Setup {
+    pieces: [
+      Piece { kind: :ice, kilograms_melted: melted },
+      Piece { kind: :safe },
+      Piece { kind: :anvil },
+    ],
+    level: 540.0,
+  })
+
+  for index in 0..2 { trial.throw(index, Vector(920.0, 140.0)) }
+  pass(edit trial, 4)
+  expect marking(trial, 2, Vector(200.0, 470.0)).1 == "near basket, but loses the {name}"
+  expect settled(trial).pieces[..2].all(piece => piece.place is :basket(_))
+  trial.throw(2, Vector(200.0, 470.0))
+  expect settled(trial).pieces[..2].all(piece => piece.place is :lost)
 }
