@@ -1,6 +1,6 @@
 // What the professor writes about a trial, and the mark that it earns.
 import json { Json }
-import ./trial { Trial }
+import ./trial { Outcome, Trial }
 import ./unicycle { speed_text }
 
 // An arrival at this many centimeters a second or fewer earns a better mark.
@@ -67,7 +67,9 @@ fn why_stranded(trial: Trial) -> Text {
 
 pub fn advice(trial: Trial) -> Text {
   outcome = trial.outcome else return ""
-  has_lost = trial.pieces.any(piece => piece.place is :lost)
+  if advice_on_box(trial, outcome) is some(words) { return words }
+  if advice_on_ice(trial, outcome) is some(words) { return words }
+  has_lost = has_missed(trial)
   airborne = trial.pieces.first_where(piece => piece.place is :flying(_))
   match outcome {
     :arrived(speed) if speed > graceful_speed =>
@@ -83,4 +85,43 @@ pub fn advice(trial: Trial) -> Text {
     :burst => "A balloon rises as weight leaves it, even for the other side. Keep some on each."
     :stranded => "There's nothing left to throw, and it's still uphill. Keep more weight ahead of him until the middle."
   }
+}
+
+// After a spring, the weight isn't where it was thrown, so the usual advice would mislead.
+fn advice_on_box(trial: Trial, outcome: Outcome) -> Text? {
+  box = try trial.pieces.first_where(piece => piece.sprang_from is not none)
+  match (outcome, try box.sprang_from) {
+    (:bonked(:jack_in_the_box), _) =>
+      "The box sprang at him. See where the hollow dots go before you let go."
+    (:crashed(_), :near) => "He can only stop from {speed_text(unicycle.gentle_speed)}. The box didn't stay behind him, so get weight there that will."
+    (:rolled_back | :stranded, :far) =>
+      "The box didn't stay ahead of him. Get more weight there before it springs."
+    else => none
+  }
+}
+
+fn advice_on_ice(trial: Trial, outcome: Outcome) -> Text? {
+  if not has_thawed(trial) { return none }
+  ice = try trial.pieces.first_where(piece => piece.kind is :ice)
+  match (outcome, ice.place) {
+    (:crashed(_), :basket(:near)) => "He can only stop from {speed_text(unicycle.gentle_speed)}. Ice brakes less as it melts, so get more weight behind him."
+    (:rolled_back, :basket(:far)) =>
+      "Ice pulls less as it melts. Let him roll further before any weight goes behind him."
+    (:stranded, _) =>
+      "The ice is gone, and it's still uphill. Keep more weight ahead of him, of a kind that lasts."
+    (:burst, _) if has_missed(trial) =>
+      "Melting and misses both lighten the balloons. Keep the equipment aboard, and don't dawdle."
+    (:burst, _) =>
+      "A balloon rises as ice melts, or as weight leaves it. Keep some on each, and don't dawdle."
+    else => none
+  }
+}
+
+fn has_missed(trial: Trial) -> Bool { trial.pieces.any(piece => piece.place is :lost) }
+
+// Whether some ice has melted, leaving out any that's lying where it missed.
+fn has_thawed(trial: Trial) -> Bool {
+  trial.pieces.any(
+    piece => piece.kilograms_melted > 0 and not (piece.place is :lost and piece.can_melt())
+  )
 }

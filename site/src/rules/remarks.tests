@@ -69,3 +69,38 @@ test "the advice to keep the equipment aboard is given only when some has been l
     }
   }
 }
+
+fn advice_after(crossing: Crossing, throws: [Throw]) -> Text { advice(replay(crossing, throws)) }
+
+test "the advice allows for a box that has sprung" {
+  expect advice_after(:spring_term, [at(15, 0, 210.0, 530.0)])
+    == "He can only stop from 1.20 m/s. The box didn't stay behind him, so get weight there that will."
+  expect advice_after(:resubmission, [at(29, 0, 1080.0, 450.0)])
+    == "The box didn't stay ahead of him. Get more weight there before it springs."
+  expect advice_after(:resubmission, [at(243, 1, 1090.0, 450.0), at(627, 0, 1080.0, 510.0)])
+    == "The box sprang at him. See where the hollow dots go before you let go."
+}
+
+test "the advice allows for ice that has melted" {
+  ice_across = at(15, 0, 1100.0, 430.0)
+  expect advice_after(:diminishing_returns, [at(15, 1, 210.0, 550.0), at(28, 2, 1080.0, 420.0)])
+    .starts_with("The ice is gone, and it's still uphill.")
+  expect advice_after(:diminishing_returns, [
+    ice_across,
+    at(80, 2, 180.0, 450.0),
+    at(99, 1, 180.0, 440.0),
+  ]).starts_with("Ice pulls less as it melts.")
+  expect advice_after(:diminishing_returns, [
+    at(15, 2, 1100.0, 430.0), at(29, 0, 210.0, 520.0), at(44, 1, 1080.0, 410.0),
+  ]).contains("Ice brakes less as it melts")
+  expect advice_after(:thin_ice, [at(26, 1, 1090.0, 390.0)])
+    .starts_with("A balloon rises as ice melts")
+  expect advice_after(:deadline, [at(15, 1, 1100.0, 420.0)]).starts_with("Melting and misses both")
+}
+
+test "neither piece is blamed for a failure that it had no part in" {
+  expect advice_after(:deadline, [at(15, 0, 1100.0, 420.0)]).ends_with("behind him, and sooner.")
+  expect advice_after(:thin_ice, [at(15, 0, 700.0, 700.0)]).starts_with("Every miss lightens")
+  expect advice_after(:spring_term, [at(0, 0, 465.0, 300.0)])
+    .starts_with("What goes up comes down.")
+}
