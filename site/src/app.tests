@@ -1,5 +1,6 @@
 import test_tabs { BrowserTab, TestColor, css, open_blank_tab }
 import ./player { color_at, open_game }
+import ./rules/crossings { Crossing }
 
 with test_tabs
 
@@ -43,12 +44,12 @@ test "the fullest crossing fits a phone either way up, a tablet and a small lapt
   }
 }
 
-// Whether the sheet, nine tabs, five tags and five buttons are all wholly in a window of this size,
+// Whether the sheet, the tabs, the tags and five buttons are all wholly in a window of this size,
 // with none of them on another.
-fn fits(tab: BrowserTab, width: Int, height: Int) -> Bool {
+fn fits(tab: BrowserTab, width: Int, height: Int, tabs: Int = 9, tags: Int = 5) -> Bool {
   tab.resize(width, height)
   boxes = tab.bounding_boxes(css("button, #scene"))
-  boxes.size == 20 and boxes.all(box => {
+  boxes.size == 1 + tabs + tags + 5 and boxes.all(box => {
     0.0 <= box.x <= F64(width) - box.width
       and 0.0 <= box.y <= F64(height) - box.height
       and boxes.count(other => other.overlaps(box)) == 1
@@ -77,5 +78,22 @@ test "everything is in view at any size, with a mouse or a finger, and the sheet
       sheet = tab.bounding_box(css("#scene"))
       expect (sheet.width / sheet.height - 16.0 / 9.0).abs() < 0.01 and sheet.width >= 200.0
     }
+  }
+}
+
+test "in the smallest windows, every crossing is two taps away at most, and wholly in view" {
+  set_time_limit(5m)
+  (width, height) = each((480, 280), (320, 520))
+  tab = open_blank_tab()
+  tab.add_touch_screen()
+  tab.visit("/")
+  tab.resize(width, height)
+  for crossing in Crossing.all {
+    if crossing.number() == 10 { tab.tap("Volume II") }
+    label = "{crossing.number()}. {crossing.title}"
+    tab.tap(label)
+    tabs = if crossing.number() <= 9 { 9 } else { 6 }
+    expect tab.attribute(label, "aria-pressed") == "true"
+    expect fits(tab, width, height, tabs: tabs, tags: crossing.setup().pieces.size)
   }
 }

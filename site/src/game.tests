@@ -1,5 +1,9 @@
+import json
 import test_tabs { BrowserTab, becomes_true, css, wait }
-import ./player { color_at, cross_gently, knock_him_off, open_game, reading, throw, tray, turn_to }
+import ./player {
+  color_at, cross_gently, knock_him_off, make_worked_throws, open_game, reading, throw, tray,
+  turn_to,
+}
 
 with test_tabs
 
@@ -132,14 +136,7 @@ test "a player who makes the worked throws with the tags and the pointer earns a
   tab = open_game()
   tab.resize(400, 700)
   turn_to(tab, played)
-  var tick = 0
-  for worked in solutions.solution(played) {
-    wait(1s * (worked.tick - tick) / 180)
-    tick = worked.tick
-    tab.click(css(".tray button:nth-child({worked.index + 1})"))
-    throw(tab, worked.target.x, worked.target.y)
-  }
-
+  make_worked_throws(tab, played)
   expect becomes_true(60s, () => tab.count(css(".verdict")) == 1)
   expect reading(tab, ".grade") == "A+"
 }
@@ -154,4 +151,57 @@ test "a worked example ignores the player's throws, and stopping it leaves no gh
   expect notes(tab).is_empty()
   throw(tab, 800.0, 600.0)
   expect tray(tab)[0] == "anvil in the air"
+}
+
+// The game wrote this before it had a second volume. Only the kettle's dots have been thinned.
+const old_notebook = `{"bookmark":"publish","leaves":{"kettles":{"trials":2,"best":"distinction",`
+  + `"ghosts":[{"number":1,"note":"Trial 1: kettle returned.","foot":{"x":457,"y":492},`
+  + `"has_crashed":false,"tracing":{"track":[],"lobs":[{"index":1,"kind":"kettle","dots":[`
+  + `{"x":463,"y":453},{"x":476,"y":160},{"x":455,"y":354}]}]}}]},`
+  + `"first_principles":{"trials":1,"best":"distinction","ghosts":[]},`
+  + `"stiff_breeze":{"trials":1,"best":"distinction","ghosts":[]},`
+  + `"gusts":{"trials":1,"best":"distinction","ghosts":[]},`
+  + `"errata":{"trials":1,"best":"distinction","ghosts":[]},`
+  + `"hot_air":{"trials":1,"best":"distinction","ghosts":[]},`
+  + `"one_magnet":{"trials":1,"best":"distinction","ghosts":[]},`
+  + `"peer_review":{"trials":1,"best":"distinction","ghosts":[]},`
+  + `"publish":{"trials":1,"best":"distinction","ghosts":[]}}}`
+
+test "an old notebook keeps its grades and ghosts, and leads on from tenure to crossing 10" {
+  set_time_limit(5m)
+  tab = open_game()
+  tab.resize(400, 700)
+  tab.store(:local, "notebook", old_notebook)
+  tab.reload()
+  expect tab.texts(css("nav small")) == List.filled(9, Text("A+"))
+  turn_to(tab, :kettles)
+  expect notes(tab) == ["Trial 1: kettle returned."]
+  tab.click("Volume II")
+  expect tab.count(css("nav small")) == 0
+  tab.click("Volume I")
+
+  turn_to(tab, :publish)
+  make_worked_throws(tab, :publish)
+  expect becomes_true(20s, () => tab.count(css(".verdict")) == 1)
+  expect tab.has_text(css(".verdict"), "The professor has tenure!")
+  tab.click("Next crossing")
+  for _ in 0..2 {
+    expect tab.attribute("10. Diminishing Returns", "aria-pressed") == "true"
+    expect tray(tab)[0] == "ice 60 kg" and notes(tab).is_empty()
+    tab.reload()
+  }
+}
+
+test "a ghost in the second volume is saved with both of its box's flights" {
+  set_time_limit(120s)
+  tab = open_game()
+  tab.resize(400, 700)
+  turn_to(tab, :spring_term)
+  throw(tab, 210.0, 530.0)
+  wait(8s)
+  tab.reload()
+  expect notes(tab) == ["Trial 1: abandoned for tea."]
+  kept = json.decode<Notebook>(tab.stored(:local, "notebook") else "")
+  expect kept.leaf(:spring_term).ghosts[0].tracing.lobs.map(lob => lob.kind)
+    == [:jack_in_the_box, :jack_in_the_box]
 }

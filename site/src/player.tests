@@ -1,6 +1,7 @@
 // What a player does and sees, in the sheet's own units.
 import test_tabs { BrowserTab, TestColor, css, open_tab, wait }
 import ./rules/crossings { Crossing }
+import ./rules/solutions
 
 pub fn open_game() -> BrowserTab {
   tab = open_tab("/")
@@ -48,6 +49,17 @@ pub fn make_gentle_throws(tab: BrowserTab) {
   throw(tab, 190.0, 460.0)
   wait(1400ms)
   throw(tab, 190.0, 450.0)
+}
+
+// Makes a worked example's throws with the tags and the pointer, straight after it has opened.
+pub fn make_worked_throws(tab: BrowserTab, crossing: Crossing) {
+  var tick = 0
+  for worked in solutions.solution(crossing) {
+    wait(1s * (worked.tick - tick) / 180)
+    tick = worked.tick
+    tab.click(css(".tray button:nth-child({worked.index + 1})"))
+    throw(tab, worked.target.x, worked.target.y)
+  }
 }
 
 pub fn knock_him_off(tab: BrowserTab) {

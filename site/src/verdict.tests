@@ -2,6 +2,7 @@ import json
 import test_tabs { BoundingBox, BrowserTab, becomes_true, css, wait }
 import ./player {
   cross_gently, knock_him_off, make_gentle_throws, open_game, pixels_per_unit, reading, throw, tray,
+  turn_to,
 }
 import ./rules/crossings { Crossing }
 import ./rules/notebook { Leaf, Notebook }
@@ -127,14 +128,22 @@ test "after a crash, the result cuts no word of the heading or the briefing" {
   expect written_lines(tab) == [true, true]
 }
 
+type Ending = knock | crash | tenure | emeritus
+
 test "at any size, a result is wholly in view, and is on no writing, tab, tag or button" {
   set_time_limit(5m)
   tab = open_game()
   tab.resize(400, 700)
-  if each(Attempt.failure, Attempt.arrival) is :failure {
-    knock_him_off(tab)
-  } else {
-    cross_after(tab, Crossing.all[1..])
+  match each(Ending.knock, Ending.crash, Ending.tenure, Ending.emeritus) {
+    :knock => knock_him_off(tab)
+    :tenure => cross_after(tab, Crossing.all[1..9])
+    :emeritus => cross_after(tab, Crossing.all[1..])
+    :crash => {
+      // This has the longest advice.
+      turn_to(tab, :spring_term)
+      throw(tab, 210.0, 530.0)
+      expect becomes_true(40s, () => tab.has_text(css("main"), "didn't stay behind him"))
+    }
   }
 
   for (width, height) in [
