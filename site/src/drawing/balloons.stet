@@ -60,7 +60,9 @@ pub fn draw_back(pen: Pen, trial: Trial, side: Side) {
 }
 
 // Where a basket's first, second or later piece lies, from the middle of its rim.
-fn berth(index: Int) -> Vector { Vector(F64(index % 3 * 28 - 28 + index / 3 * 14), F64(-12 - index / 3 * 22)) }
+fn berth(index: Int) -> Vector {
+  Vector(F64(index % 3 * 28 - 28 + index / 3 * 14), F64(-12 - index / 3 * 22))
+}
 
 fn draw_contents(pen: Pen, trial: Trial, side: Side) {
   contents = trial.pieces.filter(piece => piece.place == :basket(side))

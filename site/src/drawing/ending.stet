@@ -94,10 +94,6 @@ pub fn draw_arrival(pen: Pen, trial: Trial, ending: Ending) {
   jump = Vector(0.0, -9.0 * (ending.seconds * 6.3).sin().abs())
   ink.placed(pen, seat + jump, () => ink.paint(pen, professor.sprawled(:delighted)))
   for index, piece in trial.pieces.filter(piece => piece.place is :held) {
-    ink.placed(
-      pen,
-      seat + Vector(28.0, -44.0 - 28.0 * F64(index)),
-      () => pieces.draw(pen, piece),
-    )
+    ink.placed(pen, seat + Vector(28.0, -44.0 - 28.0 * F64(index)), () => pieces.draw(pen, piece))
   }
 }

@@ -31,7 +31,7 @@ fn word_place(event: Event, trial: Trial) -> Vector {
 table word(happening: Happening) -> Str {
   :threw               => "hup!"
   :scooped             => "got it!"
-  :sprang => "sproing!"
+  :sprang              => "sproing!"
   :met(:bounce)        => "boing!"
   :met(:basket(_))     => "thud!"
   :met(:rope(_))       => "twang!"

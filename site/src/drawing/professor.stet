@@ -83,7 +83,14 @@ pub fn sprawled(mood: Mood) -> List<Shape> {
 }
 
 // `distance` is how far he has rolled. The stack is listed from the bottom up.
-pub data Riding { stack: List<Piece>, mood: Mood, speed: F64, distance: F64, seconds: F64, is_melting: Bool }
+pub data Riding {
+  stack: List<Piece>,
+  mood: Mood,
+  speed: F64,
+  distance: F64,
+  seconds: F64,
+  is_melting: Bool,
+}
 
 pub fn draw_riding(pen: Pen, riding: Riding) {
   flail = if riding.mood is :alarmed {

@@ -82,7 +82,11 @@ fn draw_flying(pen: Pen, trial: Trial) {
     turn = F64(flight.age) / F64(20 + piece.kind.kilograms)
     ink.placed(pen, flight.position, turn: turn, () => pieces.draw(pen, piece))
     if piece.can_melt() and trial.is_melting() {
-      pieces.draw_drips(pen, flight.position + Vector(0.0, 15.0 * pieces.size(piece)), trial.seconds())
+      pieces.draw_drips(
+        pen,
+        flight.position + Vector(0.0, 15.0 * pieces.size(piece)),
+        trial.seconds(),
+      )
     }
   }
 }
