@@ -66,7 +66,12 @@ pub data Piece {
     and (place is :lost or (place is :melted) == (kilograms_melted == kind.kilograms))
 
 // What it weighs now.
-pub fn Piece.kilograms(self) -> Int { @kind.kilograms - @kilograms_melted }
+pub fn Piece.kilograms(self) -> Int {
+  claim if @kind is :ice { result == 60 - @kilograms_melted } else { result == @kind.kilograms }
+  claim result >= 0 and (result > 0 or @place is :melted | :lost)
+
+  @kind.kilograms - @kilograms_melted
+}
 
 // Whether it's ice, and some is left.
 pub fn Piece.can_melt(self) -> Bool { @kind is :ice and @kilograms() > 0 }

@@ -41,6 +41,11 @@ pub fn forecast(now: Trial, index: Int, target: Vector) -> Forecast {
       and every other in 0..now.pieces.size { not is_spoiled(now, launched, other) }
   }
 
+  // Nor is it lost later on. Only a thing with a hook can be, if he picks it up and then falls.
+  claim if result.outlook is :safe and now.pieces[index].kind is not :kettle | :magnet | :goose {
+    later(launched, longest_flight).pieces.get(index)?.place is some(:basket(_) | :melted)
+  }
+
   // Otherwise it gives the first warning that's true.
   spec will_be_hit = is_hit(later(launched, longest_flight))
   claim (result.outlook is :hits_him) == will_be_hit
@@ -50,6 +55,8 @@ pub fn forecast(now: Trial, index: Int, target: Vector) -> Forecast {
   var preview = Preview(thrown(now, index, target))
   lob = preview.follow(index)
   spring = if preview.wait_for_spring(index) { preview.follow(index) } else { none }
+  proof fate_is_final(launched, index, preview.ticks, longest_flight)
+  proof stays_aboard(launched, index, longest_flight)
   preview.finish()
   outlook: Outlook = if preview.trial.outcome is some(:bonked(_)) {
     :hits_him
@@ -119,6 +126,11 @@ fn Preview.new(start: Trial) -> Preview {
 fn Preview.step(edit self) {
   proved require @ticks < longest_flight
   claim @ticks == old @ticks + 1 and identical(@start, old @start)
+  claim every index, piece in old @trial.pieces {
+    not piece.is_wound()
+      or @trial.pieces[index].place is :flying(_)
+      or identical(@trial.pieces[index].place, piece.place)
+  }
 
   @trial.step()
   @ticks += 1
@@ -127,8 +139,19 @@ fn Preview.step(edit self) {
   }
 }
 
+// Whether a piece is still in the air, or has stayed where it came to rest.
+spec fn Preview.is_current(self, index: Int) -> Bool {
+  0 <= index < @fates.size and identical(@fates[index], resting_place(@trial, @trial.pieces[index]))
+}
+
 // Plays on for as long as a piece flies.
 fn Preview.follow(edit self, index: Int) -> Leg {
+  proved require @is_current(index)
+  claim identical(@start, old @start) and @is_current(index)
+  claim result.delay == old @ticks and @ticks == result.delay + result.path.size
+  claim is_true(result, @start, index) and identical(result.landing, @trial.pieces[index].place)
+  claim old @trial.pieces[index].sprang_from is none or @trial.pieces[index].sprang_from is not none
+
   delay = @ticks
   var path = List<Vector>()
   while @ticks < longest_flight {
@@ -142,7 +165,19 @@ fn Preview.follow(edit self, index: Int) -> Leg {
 
 // If the piece is a waiting box, plays on until it has stopped waiting. Returns true if it sprang.
 fn Preview.wait_for_spring(edit self, index: Int) -> Bool {
+  proved require @is_current(index)
+  claim identical(@start, old @start) and @is_current(index)
+  claim every tick in old @ticks..@ticks { is_waiting(later(@start, tick), index) }
+  claim if result {
+    @trial.pieces[index].sprang_from is not none
+  } else {
+    identical(@trial.pieces[index].place, old @trial.pieces[index].place)
+      and (@ticks == longest_flight or not is_waiting(@trial, index))
+  }
+
   while @ticks < longest_flight and @trial.is_waiting(@trial.pieces[index]) {
+    invariant identical(@trial.pieces[index].place, old @trial.pieces[index].place)
+
     @step()
     if @trial.pieces[index].place is :flying(_) { return true }
   }
@@ -170,7 +205,9 @@ spec fn Preview.is_final(self) -> Bool {
     and every index, place in @fates { identical(place, fate(@start, index, longest_flight)) }
 }
 
-fn Preview.has_landed_aboard(self, index: Int) -> Bool { @fates[index] is not none | some(:lost) }
+fn Preview.has_landed_aboard(self, index: Int) -> Bool {
+  @fates[index] is some(:basket(_) | :rope(_) | :held)
+}
 
 // This is none for a piece that's in the air, or is waiting to spring.
 fn resting_place(trial: Trial, piece: Piece) -> Place? {
@@ -239,6 +276,24 @@ proof fn fate_is_final(trial: Trial, index: Int, from: Int, to: Int) {
   }
 
   if from < to { fate_is_final(trial, index, from, to - 1) }
+}
+
+// A thrown piece with no hook that has come to rest aboard stays in its basket, or melts there.
+proof fn stays_aboard(trial: Trial, index: Int, ticks: Int) {
+  require ticks >= 0 and trial.pieces.get(index)?.place is some(:flying(_))
+
+  spec kind = trial.pieces[index].kind
+  spec then = later(trial, ticks)
+  claim then.pieces.size == trial.pieces.size and then.pieces[index].kind == kind
+  claim if kind is not :kettle | :magnet | :goose {
+    match fate(trial, index, ticks) {
+      none => is_in_air(then, index)
+      some(:lost) => true
+      else => then.pieces[index].place is :basket(_) | :melted and not is_in_air(then, index)
+    }
+  }
+
+  if ticks > 0 { stays_aboard(trial, index, ticks - 1) }
 }
 
 spec fn is_calm(trial: Trial) -> Bool {

@@ -1,6 +1,7 @@
 // A worked solution for each crossing. The tests replay them, and so does the page for a player
 // who's stuck.
 import ./crossings { Crossing }
+import ./remarks { Grade }
 import ./sheet
 import ./trial { Outcome, Trial }
 import ./vector { Vector }
@@ -70,20 +71,21 @@ pub fn replay(crossing: Crossing, throws: [Throw]) -> Trial {
 }
 
 // `throws_made` leaves out any throw that came after the end, or of a piece that he didn't hold.
-data Rehearsal { throws: List<Throw>, throws_made: Int, outcome: Outcome? }
+data Rehearsal { throws: List<Throw>, throws_made: Int, outcome: Outcome?, grade: Grade? }
 
 fn rehearse(crossing: Crossing, throws: [Throw]) -> Rehearsal {
   var trial = replay(crossing, throws)
   throws_made = trial.take_events().count(event => event.happening is :threw)
-  Rehearsal { throws, throws_made, outcome: trial.outcome }
+  Rehearsal { throws, throws_made, outcome: trial.outcome, grade: remarks.grade(trial) }
 }
 
 // The compiler plays each solution through, so a build can't have a crossing that's impossible.
 const rehearsals = Crossing.all.map(crossing => rehearse(crossing, solution(crossing)))
 
-// Every crossing can be finished gently with the objects supplied.
+// Every crossing can be finished gently with the objects supplied, and for an A+.
 claim rehearsals.size == Crossing.all.size
 claim every played in rehearsals { played.outcome is some(:arrived(_)) }
+claim every played in rehearsals { played.grade is some(:distinction) }
 
 // A player could make each of those throws. He holds the piece, the target is on the sheet, and
 // there are three quarters of a second in which to choose and aim.

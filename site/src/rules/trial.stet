@@ -167,8 +167,30 @@ pub fn Trial.step(edit self) {
   // An outcome is final.
   claim if old @outcome is some(outcome) { @outcome == outcome }
 
-  // Pieces keep their number and kind. One in a basket stays there, and a lost one stays lost.
+  // Pieces keep their number and kind. A lost one stays lost, and only a box leaves a basket, once.
   claim are_kept(old @pieces, @pieces, @has_fallen())
+
+  // Only ice changes weight. It loses a kilogram each half second from the first throw to the end.
+  spec is_thaw =
+    old @outcome is none and old @first_throw is some(start) and (old @tick + 1 - start) % 90 == 0
+  claim @tick == old @tick + 1 and @first_throw == old @first_throw
+  claim every index, before in old @pieces {
+    loss = if is_thaw and before.kind is :ice and before.kilograms() > 0 { 1 } else { 0 }
+    @pieces[index].kilograms() == before.kilograms() - loss
+  }
+
+  // A box's countdown runs from its landing, and it springs when that's over, unless the trial is.
+  claim every index, before in old @pieces {
+    if is_unsprung(before) {
+      is_over = old @outcome is not none or @outcome is some(:bonked(_))
+      identical(@pieces[index], if is_over { before } else { unwound(before, @rig) })
+    } else {
+      @pieces[index].countdown == before.countdown
+        or (before.place is :flying(_)
+          and is_unsprung(@pieces[index])
+          and @pieces[index].countdown == before.countdown - 1)
+    }
+  }
 
   // Only something in the air can hit him.
   claim if old @outcome is none and @outcome is some(:bonked(_)) {
@@ -181,44 +203,22 @@ pub fn Trial.step(edit self) {
   }
 
   // He never rides on or arrives with either balloon on the spikes, and only such a balloon bursts.
-  claim if old @outcome is none {
-    match @outcome {
-      some(:burst) => @rig.burst is some(side) and @rig.is_on_spikes(side)
-      some(:bonked(_)) => true
-      else => not @rig.is_on_spikes(:near) and not @rig.is_on_spikes(:far)
-    }
-  }
+  claim if old @outcome is none { is_spiked_fairly(self) }
 
   // He has no brakes, even as he arrives. Unless he scoops something up, he just rolls on the rope
   // as all its weights have dented it. Only the peg stops him, and only from a gentle speed.
   claim if old @outcome is none
       and @outcome is none | some(:arrived(_))
       and not has_gained(old @pieces, @pieces) {
-    wheel = rolled(old @unicycle, @rig.rope(@pieces, old @unicycle.along))
-    if wheel.along <= 0.25 {
-      wheel.centimeters_per_second() <= 120
-        and identical(@unicycle, Unicycle { ..wheel, speed: 0.0 })
-    } else {
-      identical(@unicycle, wheel)
-    }
+    is_unbraked(old @unicycle, @unicycle, @rig.rope(@pieces, old @unicycle.along))
   }
 
   // Reaching the far basket ends the trial.
   claim if @unicycle.along >= 1.0 { @outcome is not none }
 
-  // He's stranded only with nothing held or in the air. That's after three unbroken seconds at the
-  // peg, or when the weather comes round and finds him just as it did before.
+  // He's stranded just when he has nothing to wait for, and has waited long enough.
   claim if old @outcome is none and @outcome is none | some(:stranded) {
-    has_nothing = every piece in @pieces { piece.place is :basket(_) | :rope(_) | :lost }
-    waited = if @unicycle.along <= 0.25 and has_nothing { old @idle_ticks + 1 } else { 0 }
-    is_new_round = @tick % (12 * 180) == 0
-    is_in_rut = has_nothing
-      and is_new_round
-      and any wheel in old @rounds { wheel.is_like(@unicycle) }
-    noted: [Unicycle] = if is_new_round and not is_in_rut { [@unicycle] } else { [] }
-    @idle_ticks == waited
-      and (@outcome is some(:stranded)) == (waited >= 3 * 180 or is_in_rut)
-      and if has_nothing { identical(@rounds, old @rounds + noted) } else { @rounds.is_empty() }
+    has_waited(old @idle_ticks, old @rounds, self)
   }
 
   @tick += 1
@@ -230,11 +230,41 @@ pub fn Trial.step(edit self) {
     return
   }
 
+  @count_down()
+  spec ready = self
+  prove are_kept(old @pieces, @pieces, false)
+  @ride()
+  prove has_gained(old @pieces, @pieces) or not has_gained(ready.pieces, @pieces)
+}
+
+// The professor's part of a tick, once the balloons and the equipment have had theirs.
+fn Trial.ride(edit self) {
+  proved require @outcome is none
+  claim have_moved(old @pieces, @pieces, @has_fallen())
+  claim every index, piece in old @pieces {
+    piece.place is :held | :rope(_) or identical(@pieces[index], piece)
+  }
+
+  claim @tick == old @tick and @first_throw == old @first_throw
+  claim identical(@rig.heights(), (old @rig).heights())
+  claim every side: Side { identical(@rig.balloon(side), (old @rig).balloon(side)) }
+  claim @outcome is not some(:bonked(_)) and (not (@unicycle.along >= 1.0) or @outcome is not none)
+  claim is_spiked_fairly(self)
+  claim if @outcome is none | some(:arrived(_)) and not has_gained(old @pieces, @pieces) {
+    is_unbraked(old @unicycle, @unicycle, @rig.rope(@pieces, old @unicycle.along))
+  }
+
+  claim if @outcome is none | some(:stranded) { has_waited(old @idle_ticks, old @rounds, self) }
+
   @rig.prick()
   @unicycle.roll(@rope())
   spec moved = self
   for index in 0..@pieces.size {
-    invariant are_kept(old @pieces, @pieces, false)
+    invariant have_moved(old @pieces, @pieces, false)
+    invariant every other, piece in old @pieces {
+      piece.place is :rope(_) or identical(@pieces[other], piece)
+    }
+
     invariant identical(self, moved) or has_gained(old @pieces, @pieces)
 
     @scoop(index)
@@ -242,7 +272,48 @@ pub fn Trial.step(edit self) {
 
   @unicycle.meet_peg()
   is_stranded = @wait()
-  if @verdict(is_stranded) is some(outcome) { @finish(outcome) } else { @count_down() }
+  if @verdict(is_stranded) is some(outcome) { @finish(outcome) }
+}
+
+spec fn is_spiked_fairly(now: Trial) -> Bool {
+  match now.outcome {
+    some(:burst) => now.rig.burst is some(side) and now.rig.is_on_spikes(side)
+    some(:bonked(_)) => true
+    else => not now.rig.is_on_spikes(:near) and not now.rig.is_on_spikes(:far)
+  }
+}
+
+spec fn is_unbraked(before: Unicycle, after: Unicycle, rope: Rope) -> Bool {
+  wheel = rolled(before, rope)
+  if wheel.along <= 0.25 {
+    wheel.centimeters_per_second() <= 120 and identical(after, Unicycle { ..wheel, speed: 0.0 })
+  } else {
+    identical(after, wheel)
+  }
+}
+
+// He's stranded only with nothing held or in the air, no ice aboard and no box waiting. That's
+// after three unbroken seconds at the peg, or when the weather comes round and finds him just as it
+// did before. `idle_ticks` and `rounds` are as they were a tick ago.
+spec fn has_waited(idle_ticks: Int, rounds: [Unicycle], now: Trial) -> Bool {
+  has_nothing = every piece in now.pieces {
+    piece.place is :lost | :melted
+      or (piece.place is :basket(_) | :rope(_)
+        and piece.kind is not :ice
+        and not is_unsprung(piece))
+  }
+
+  waited = if now.unicycle.along <= 0.25 and has_nothing { idle_ticks + 1 } else { 0 }
+  is_new_round = now.tick % (12 * 180) == 0
+  is_in_rut = has_nothing and is_new_round and any wheel in rounds { wheel.is_like(now.unicycle) }
+  noted: [Unicycle] = if is_new_round and not is_in_rut { [now.unicycle] } else { [] }
+  now.idle_ticks == waited
+    and (now.outcome is some(:stranded)) == (waited >= 3 * 180 or is_in_rut)
+    and if has_nothing { identical(now.rounds, rounds + noted) } else { now.rounds.is_empty() }
+}
+
+spec fn is_unsprung(piece: Piece) -> Bool {
+  piece.kind is :jack_in_the_box and piece.place is :basket(_) and piece.sprang_from is none
 }
 
 fn rolled(take wheel: Unicycle, rope: Rope) -> Unicycle {
@@ -262,17 +333,58 @@ spec fn are_kept(before: [Piece], after: [Piece], has_fallen: Bool) -> Bool {
     and every index, piece in before { may_become(piece, after[index], has_fallen) }
 }
 
-// What one tick can do to a piece. He drops nothing unless he falls, a hanging piece stays put
-// until he has it, and only three kinds of thing can catch on the rope.
+// What one tick can do to a piece. Ice that's aboard may melt away, and a box may spring if it
+// hasn't before. Anything else has only moved.
 spec fn may_become(before: Piece, after: Piece, has_fallen: Bool) -> Bool {
+  has_melted =
+    before.kind is :ice and after.place is :melted and before.place is not :flying(_) | :lost
+  has_sprung = before.kind is :jack_in_the_box
+    and before.sprang_from is none
+    and after.sprang_from is not none
+    and before.place is :basket(_) | :flying(_)
+    and after.place is :flying(_)
+  after.kind == before.kind
+    and (has_sprung or after.sprang_from == before.sprang_from)
+    and (has_melted or has_sprung or may_move(before, after, has_fallen))
+}
+
+// Whether nothing about the pieces has changed but their places.
+spec fn have_moved(before: [Piece], after: [Piece], has_fallen: Bool) -> Bool {
+  after.size == before.size and every index, piece in before {
+    may_move(piece, after[index], has_fallen)
+      and after[index].kind == piece.kind
+      and after[index].kilograms_melted == piece.kilograms_melted
+      and after[index].countdown == piece.countdown
+      and after[index].sprang_from == piece.sprang_from
+  }
+}
+
+// He drops nothing unless he falls, a hanging piece stays put until he has it, and only three kinds
+// of thing can catch on the rope.
+spec fn may_move(before: Piece, after: Piece, has_fallen: Bool) -> Bool {
   has_stayed = identical(after.place, before.place)
   is_his = after.place is :held or has_fallen
-  after.kind == before.kind and match before.place {
+  match before.place {
     :basket(_) | :lost | :melted => has_stayed
     :held => is_his
     :rope(_) => has_stayed or is_his
-    :flying(_) => after.place is not :rope(_) | :held or after.kind is :kettle | :magnet | :goose
+    :flying(_) =>
+      after.place is :flying(_) | :basket(_) | :lost or after.kind is :kettle | :magnet | :goose
   }
+}
+
+// A waiting box, one tick on. It springs from the middle of its rim at the middle of the other.
+spec fn unwound(box: Piece, rig: Rig) -> Piece {
+  if box.countdown > 0 { return Piece { ..box, countdown: box.countdown - 1 } }
+  (side, other) = if box.place is :basket(:near) {
+    (Side.near, Side.far)
+  } else {
+    (Side.far, Side.near)
+  }
+
+  position = rig.balloon(side).rim
+  velocity = flight.lob(position, rig.balloon(other).rim)
+  Piece { ..box, place: :flying(Flight { position, velocity, is_spring: true }), sprang_from: side }
 }
 
 // Hands over all that has happened since the last call.
@@ -286,6 +398,13 @@ pub fn Trial.take_events(edit self) -> List<Event> {
 pub fn Trial.is_melting(self) -> Bool { @first_throw is not none and @outcome is none }
 
 fn Trial.melt(edit self) {
+  spec is_thaw =
+    old @outcome is none and old @first_throw is some(start) and (old @tick - start) % 90 == 0
+  claim identical(self, Trial { ..old self, pieces: @pieces }) and @pieces.size == old @pieces.size
+  claim every index, piece in old @pieces {
+    identical(@pieces[index], if is_thaw and piece.can_melt() { piece.thawed() } else { piece })
+  }
+
   start = @first_throw else return
   if @outcome is not none or (@tick - start) % melting_ticks != 0 { return }
   for index in 0..@pieces.size {
@@ -297,6 +416,11 @@ fn Trial.melt(edit self) {
 pub fn Trial.is_waiting(self, piece: Piece) -> Bool { @outcome is none and piece.is_wound() }
 
 fn Trial.count_down(edit self) {
+  claim identical(self, Trial { ..old self, pieces: @pieces, events: @events })
+  claim @pieces.size == old @pieces.size and every index, piece in old @pieces {
+    identical(@pieces[index], if piece.is_wound() { unwound(piece, @rig) } else { piece })
+  }
+
   for index in 0..@pieces.size {
     if not @pieces[index].is_wound() { continue }
     if @pieces[index].countdown > 0 { @pieces[index].countdown -= 1 } else { @spring(index) }
@@ -326,7 +450,7 @@ fn Trial.surroundings(self) -> Surroundings {
 // An aiming arc takes hundreds of ticks for each frame, so the pieces share their surroundings
 // until one of them meets something.
 fn Trial.fly_all(edit self) {
-  claim are_kept(old @pieces, @pieces, @has_fallen())
+  claim have_moved(old @pieces, @pieces, @has_fallen())
   claim @outcome == old @outcome or (old @outcome is none and @outcome is some(:bonked(_)))
   claim @outcome == old @outcome or any piece in old @pieces { piece.place is :flying(_) }
 
@@ -339,7 +463,7 @@ fn Trial.fly_all(edit self) {
 
 // Returns true if the piece has met something.
 fn Trial.fly(edit self, index: Int, around: Surroundings) -> Bool {
-  claim are_kept(old @pieces, @pieces, @has_fallen())
+  claim have_moved(old @pieces, @pieces, @has_fallen())
   claim @outcome == old @outcome or (old @outcome is none and @outcome is some(:bonked(_)))
 
   kind = @pieces[index].kind
@@ -378,7 +502,7 @@ fn Trial.scoop(edit self, index: Int) {
     identical(self, old self)
   }
 
-  claim are_kept(old @pieces, @pieces, false)
+  claim have_moved(old @pieces, @pieces, false)
 
   :rope(spot) = @pieces[index].place else return
   if (spot - spot_at(@unicycle.along)).abs() > reach { return }
@@ -443,7 +567,10 @@ fn Trial.finish(edit self, outcome: Outcome) {
     identical(@pieces, old @pieces)
   }
 
-  claim are_kept(old @pieces, @pieces, @has_fallen())
+  claim have_moved(old @pieces, @pieces, @has_fallen())
+  claim every index, piece in old @pieces {
+    piece.place is :held or identical(@pieces[index], piece)
+  }
 
   if @outcome is not none { return }
   position = @hands()
