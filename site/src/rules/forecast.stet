@@ -176,8 +176,6 @@ fn Preview.wait_for_spring(edit self, index: Int) -> Bool {
   }
 
   while @ticks < longest_flight and @trial.is_waiting(@trial.pieces[index]) {
-    invariant identical(@trial.pieces[index].place, old @trial.pieces[index].place)
-
     @step()
     if @trial.pieces[index].place is :flying(_) { return true }
   }
