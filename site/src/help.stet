@@ -21,7 +21,7 @@ pub view Help(on.close) {
         "The dots allow for the wind. Each throw kicks him the other way, and each miss lifts the balloons toward the spikes."
       </Point>
       <Point kind={:flask}>
-        "Green dots land aboard, and red ones mean a miss or a knock on the head. Amber ones land aboard too, but cost you something that's already in the air."
+        "Green dots land aboard, and red ones mean a miss or a knock on the head. Amber ones land aboard too, but cost you something that's in the air or waiting to spring."
       </Point>
       <Point kind={:kettle}>
         "Kettles, magnets and geese catch on the rope, and weigh on it until he scoops them up."
@@ -37,7 +37,9 @@ pub view Help(on.close) {
       </Point>
     </ul>
     <shortcuts.Sheet commands={commands.all} class="wide-only"/>
-    <button class="primary" on.click={on.close()}>"Back to the experiment"</button>
+    <div class="closing">
+      <button class="primary" on.click={on.close()}>"Back to the experiment"</button>
+    </div>
   </dialog.Dialog>
 }
 
