@@ -192,6 +192,10 @@ pub fn Trial.step(edit self) {
     }
   }
 
+  claim every index, before in old @pieces {
+    before.countdown <= 0 or @pieces[index].sprang_from == before.sprang_from
+  }
+
   // Only something in the air can hit him.
   claim if old @outcome is none and @outcome is some(:bonked(_)) {
     any piece in old @pieces { piece.place is :flying(_) }
