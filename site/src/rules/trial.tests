@@ -434,7 +434,7 @@ fn is_about(trial: Trial, seconds: F64) -> Bool { (trial.seconds() - seconds).ab
 
 fn arrives_at(trial: Trial, centimeters: Int, mark: Str) -> Bool {
   trial.outcome is some(:arrived(speed))
-    and (speed - centimeters).abs() <= 3
+    and (speed - centimeters).abs() <= 2
     and remarks.grade(trial)?.mark == mark
 }
 
@@ -517,6 +517,48 @@ fn with_box() -> Trial { Trial(Crossing.spring_term.setup()) }
 fn run_to_change(edit trial: Trial, index: Int) {
   was_flying = trial.pieces[index].place is :flying(_)
   while (trial.pieces[index].place is :flying(_)) == was_flying { trial.step() }
+}
+
+test "a sliver of ice barely stirs the basket that it lands in" {
+  var trial = with_ice()
+  throw_at(edit trial, 1.5, 2, 200.0, 530.0)
+  throw_at(edit trial, 26.0, 0, 1090.0, 380.0)
+  run_to_change(edit trial, 0)
+  expect is_about(trial, 27.3) and trial.pieces[0].place == :basket(:far)
+  expect trial.pieces[0].kilograms() == 9
+
+  landed = trial.rig.balloon(:far).rim
+  for _ in 0..180 {
+    trial.step()
+    shift = trial.rig.balloon(:far).rim - landed
+    expect shift.y <= 1.0 and shift.x <= 3.0
+  }
+}
+
+// Plays the last crossing, and brakes with the kettle, the ice and the goose at these times.
+fn on_thin_ice(kettle: F64, ice: F64, goose: F64) -> Trial {
+  var trial = Trial(Crossing.thin_ice.setup())
+  throw_at(edit trial, 1.5, 1, 185.0, 500.0)
+  throw_at(edit trial, kettle, 2, 215.0, 360.0)
+  throw_at(edit trial, ice, 0, 185.0, 330.0)
+  throw_at(edit trial, goose, 3, 115.0, 320.0)
+  run_out(edit trial)
+  trial
+}
+
+test "ice that he has hugged down to size brakes him, and bursts no balloon" {
+  trial = on_thin_ice(16.8, 18.9, 20.1)
+  expect is_about(trial, 22.8) and arrives_at(trial, 99, "A")
+}
+
+test "half-melted ice doesn't brake him enough for a mark that he hasn't earned" {
+  trial = on_thin_ice(16.9, 18.9, 19.9)
+  expect is_about(trial, 22.8) and arrives_at(trial, 93, "A")
+}
+
+test "half-melted ice doesn't save a balloon that's bound for the spikes" {
+  trial = on_thin_ice(16.6, 18.5, 20.3)
+  expect is_about(trial, 22.4) and trial.outcome == Outcome.burst
 }
 
 test "a box weighs on its basket for four seconds, springs to the other, and stays there" {
