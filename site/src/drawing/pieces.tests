@@ -73,6 +73,21 @@ test "ice in his arms drips only once something has been thrown" {
   expect is_dripping(tab, under_ice)
 }
 
+test "ice in the air tumbles by what it weighs at each moment" {
+  set_time_limit(5m)
+  tab = show(:thin_ice)
+  wait(18s)
+  tab.resize(1366, 900, pixel_ratio: 2.0)
+  wait(1s)
+  ice = example_at(:thin_ice, 19).pieces[0]
+  :flying(flight) = ice.place else panic("the ice isn't in the air")
+
+  // It was thrown at 18.3 s, and has flown for 35 ticks at 27 kg, 90 at 26 kg and one at 25 kg.
+  turn = 35.0 / 47.0 + 90.0 / 46.0 + 1.0 / 45.0
+  dark_side = flight.position + Vector(turn.cos(), turn.sin()) * (15.5 * size(ice))
+  expect scan(tab, dark_side, Vector {}, 1) == [(143, 208, 232)]
+}
+
 test "a waiting box counts down from four, and has no countdown once it has sprung" {
   set_time_limit(5m)
   tab = show(:reverse_engineering)
