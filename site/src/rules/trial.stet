@@ -470,6 +470,15 @@ fn Trial.fly(edit self, index: Int, around: Surroundings) -> Bool {
   claim have_moved(old @pieces, @pieces, @has_fallen())
   claim @outcome == old @outcome or (old @outcome is none and @outcome is some(:bonked(_)))
 
+  // A basket takes the momentum of what lands in it, and nothing else in the air moves the rig.
+  claim if old @pieces[index].place is :flying(falling) and @pieces[index].place is :basket(side) {
+    air = @weather.air(@tick, falling.position)
+    velocity = flown(falling, @pieces[index].kind, air, around).velocity
+    identical(@rig, jolted(old @rig, side, velocity * F64(@pieces[index].kilograms())))
+  } else {
+    identical(@rig, old @rig)
+  }
+
   kind = @pieces[index].kind
   :flying(before) = @pieces[index].place else return false
   var moved = copy before
@@ -482,6 +491,17 @@ fn Trial.fly(edit self, index: Int, around: Surroundings) -> Bool {
   if met is :basket(side) { @rig.jolt(side, moved.velocity * F64(kind.kilograms)) }
   if met is :head { @finish(:bonked(kind)) }
   true
+}
+
+fn flown(take moving: Flight, kind: Kind, air: Vector, around: Surroundings) -> Flight {
+  flight.glide(edit moving, kind, air)
+  _ = flight.collide(edit moving, kind, around)
+  moving
+}
+
+fn jolted(take contraption: Rig, side: Side, momentum: Vector) -> Rig {
+  contraption.jolt(side, momentum)
+  contraption
 }
 
 fn place_after(moved: Flight, contact: Contact?) -> Place {

@@ -511,6 +511,62 @@ test "ice that's down to 45 kg kicks him, dents the rope and sits in the loads a
   expect icy.unicycle == plain.unicycle and icy.unicycle.speed > 0.0
 }
 
+fn ice_of(kilograms: Int) -> Piece { Piece { kind: :ice, kilograms_melted: 60 - kilograms } }
+
+// The air is still, since how a piece catches the wind isn't a matter of its weight.
+test "ice plays just as any other piece of its present weight does, wherever it's thrown" (
+  wait_ticks: u8,
+  side: Side,
+  across: i8,
+  up: u8,
+) {
+  set_time_limit(120s)
+  other = Piece { kind: each(Kind.anvil, :safe, :microscope, :globe, :thesis, :flask) }
+  rest = [Piece { kind: :anvil, place: :basket(:far) }, Piece { kind: :flask }]
+  var icy = Trial(Setup { pieces: [ice_of(other.kilograms())] + rest })
+  var plain = Trial(Setup { pieces: [other] + rest })
+  for tick in 0..4 * 180 {
+    if tick == Int(wait_ticks) {
+      target = plain.rig.balloon(side).rim + Vector(F64(across), -F64(up))
+      plain.throw(0, target)
+      icy.throw(0, target)
+
+      // This keeps the ice from melting any further.
+      icy.first_throw = none
+    }
+
+    plain.step()
+    icy.step()
+    expect icy.rig == plain.rig and icy.rope() == plain.rope() and icy.unicycle == plain.unicycle
+    expect icy.pieces[0].place == plain.pieces[0].place
+  }
+}
+
+// Drops a piece on a slant into a basket, and returns the trial as it lands. Any ice loses a
+// kilogram after `thaw_ticks`.
+fn dropped(piece: Piece, side: Side, thaw_ticks: Int) -> Trial {
+  var trial = holding([:flask])
+  position = trial.rig.balloon(side).rim - Vector(20.0, 30.0)
+  trial.pieces.push(Piece {
+    ..piece,
+    place: :flying(Flight { position, velocity: Vector(150.0, 300.0) }),
+  })
+
+  trial.first_throw = thaw_ticks - 90
+  while trial.pieces[1].place is :flying(_) { trial.step() }
+  trial
+}
+
+test "ice jolts by what it weighs as it lands, even if it melts on that very tick" {
+  (side, other) = (each(Side.all), Piece { kind: each(Kind.all) })
+  if other.kilograms() == 60 { return }
+  plain = dropped(other, side, 1)
+  for thaw_ticks in 1..=plain.tick {
+    icy = dropped(ice_of(other.kilograms() + 1), side, thaw_ticks)
+    expect icy.pieces[1].place == :basket(side) and icy.rig == plain.rig
+  }
+}
+
 fn with_box() -> Trial { Trial(Crossing.spring_term.setup()) }
 
 // Runs the trial until a piece next takes off or lands.
