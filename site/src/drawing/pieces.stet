@@ -10,9 +10,7 @@ import ./lettering
 const water: Literal = "#3b9fd1"
 
 // The share of its full size at which a piece is drawn. Even the last of the ice can be seen.
-pub fn size(piece: Piece) -> F64 {
-  1.0 - 0.7 * F64(piece.kilograms_melted) / F64(piece.kind.kilograms)
-}
+pub fn size(piece: Piece) -> F64 { 1.0 - 0.7 * piece.share_melted() }
 
 pub fn draw(pen: Pen, piece: Piece) {
   shapes = if piece.sprang_from is none {

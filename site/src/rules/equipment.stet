@@ -5,25 +5,40 @@ import ./vector { Vector }
 
 pub type Kilograms = Int where 1 <= it <= 100
 
-// `kilograms` is what a thing weighs when it's supplied, and `sail` is how readily the air carries
-// it along. One with a hook catches on the rope.
-pub table Kind    | kilograms: Kilograms | sail: F64 | has_hook: Bool {
-  anvil           | 60                   | 0.25      | false
-  safe            | 45                   | 0.3       | false
-  microscope      | 30                   | 0.4       | false
-  globe           | 25                   | 0.7       | false
-  thesis          | 20                   | 0.9       | false
-  flask           | 10                   | 1.0       | false
-  magnet          | 55                   | 0.3       | true
-  kettle          | 20                   | 0.8       | true
-  goose           | 15                   | 1.3       | true
-  ice             | 60                   | 0.25      | false
-  jack_in_the_box | 45                   | 0.3       | false
+// `sail` is how readily the air carries a thing along. One with a hook catches on the rope.
+pub table Kind    | sail: F64 | has_hook: Bool {
+  anvil           | 0.25      | false
+  safe            | 0.3       | false
+  microscope      | 0.4       | false
+  globe           | 0.7       | false
+  thesis          | 0.9       | false
+  flask           | 1.0       | false
+  magnet          | 0.3       | true
+  kettle          | 0.8       | true
+  goose           | 1.3       | true
+  ice             | 0.25      | false
+  jack_in_the_box | 0.3       | false
 }
 
 pub Kind is Json
 
 pub fn Kind.noun(self) -> Text { @name.replace("_", "-") }
+
+// What a thing weighs when it's supplied. Ice doesn't keep that weight, so this is private, and all
+// other code has to ask the piece what it weighs now.
+table supplied_kilograms(kind: Kind) -> Kilograms {
+  :anvil           => 60
+  :safe            => 45
+  :microscope      => 30
+  :globe           => 25
+  :thesis          => 20
+  :flask           => 10
+  :magnet          => 55
+  :kettle          => 20
+  :goose           => 15
+  :ice             => 60
+  :jack_in_the_box => 45
+}
 
 // How long a jack-in-the-box sits in a basket before it springs.
 const spring_ticks = 4 * sheet.ticks_per_second
@@ -62,16 +77,24 @@ pub data Piece {
   countdown: Int = spring_ticks,
   sprang_from: Side? = none,
 }
-  where 0 <= kilograms_melted <= (if kind is :ice { kind.kilograms } else { 0 })
-    and (place is :lost or (place is :melted) == (kilograms_melted == kind.kilograms))
+  where 0 <= kilograms_melted <= (if kind is :ice { supplied_kilograms(kind) } else { 0 })
+    and (place is :lost or (place is :melted) == (kilograms_melted == supplied_kilograms(kind)))
 
 // What it weighs now.
 pub fn Piece.kilograms(self) -> Int {
-  claim if @kind is :ice { result == 60 - @kilograms_melted } else { result == @kind.kilograms }
+  claim if @kind is :ice {
+    result == 60 - @kilograms_melted
+  } else {
+    result == supplied_kilograms(@kind)
+  }
+
   claim result >= 0 and (result > 0 or @place is :melted | :lost)
 
-  @kind.kilograms - @kilograms_melted
+  supplied_kilograms(@kind) - @kilograms_melted
 }
+
+// How much of it has melted, from 0 to 1.
+pub fn Piece.share_melted(self) -> F64 { F64(@kilograms_melted) / F64(supplied_kilograms(@kind)) }
 
 // Whether it's ice, and some is left.
 pub fn Piece.can_melt(self) -> Bool { @kind is :ice and @kilograms() > 0 }

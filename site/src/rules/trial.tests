@@ -263,7 +263,7 @@ test "a pickup shares his momentum among all that he holds, even if it's of two 
   pieces = hung.map(kind => Piece { kind, place: :rope(700) })
     + [Piece { kind: :flask }, Piece { kind: :anvil, place: :basket(:far) }]
   var trial = Trial(Setup { pieces })
-  gained = F64(hung.sum(kind => Int(kind.kilograms)))
+  gained = F64(hung.sum(kind => Piece { kind }.kilograms()))
   expect (share_kept_at_pickup(edit trial) - 50.0 / (50.0 + gained)).abs() < 1e-12
 }
 
