@@ -44,6 +44,9 @@ fn is_dripping(tab: BrowserTab, source: Vector) -> Bool {
 test "ice in a basket shrinks and drips, and stops dripping once he has arrived" {
   set_time_limit(5m)
   tab = show(:diminishing_returns)
+
+  // With two pixels to a unit, the ice's outlines don't blur into what's counted.
+  tab.resize(1366, 900, pixel_ratio: 2.0)
   var widths = List<Int>()
   for (pause, seconds) in [(4s, 4), (11s, 15)] {
     wait(pause)

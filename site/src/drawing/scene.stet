@@ -79,8 +79,7 @@ fn draw_speed(pen: Pen, trial: Trial) {
 fn draw_flying(pen: Pen, trial: Trial) {
   for piece in trial.pieces {
     :flying(flight) = piece.place else continue
-    turn = F64(flight.age) / F64(20 + piece.kind.kilograms)
-    ink.placed(pen, flight.position, turn: turn, () => pieces.draw(pen, piece))
+    ink.placed(pen, flight.position, turn: flight.turn, () => pieces.draw(pen, piece))
     if piece.can_melt() and trial.is_melting() {
       pieces.draw_drips(
         pen,

@@ -54,11 +54,12 @@ pub table opposite(side: Side) -> Side {
 // A point on the rope, in thousandths of the way from the near basket to the far one.
 pub type Spot = Int where 0 <= it <= 1000
 
-// `age` counts the ticks since the throw or the spring, and `eraser_ticks` those since it was clear
-// of any eraser.
+// `turn` is how far it has tumbled, in radians. `age` counts the ticks since the throw or the
+// spring, and `eraser_ticks` those since it was clear of any eraser.
 pub data Flight {
   position: Vector,
   velocity: Vector,
+  turn: F64 = 0.0,
   age: Int = 0,
   eraser_ticks: Int = 0,
   is_spring: Bool = false,

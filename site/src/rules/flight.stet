@@ -54,6 +54,9 @@ pub fn glide(edit flight: Flight, kind: Kind, air: Vector) {
   flight.age += 1
 }
 
+// Turns a piece by one tick's worth. The lighter it is just now, the faster it goes round.
+pub fn tumble(edit flight: Flight, kilograms: Int) { flight.turn += 1.0 / F64(20 + kilograms) }
+
 // Finds what a piece has run into. If that's something springy, the piece bounces off it.
 pub fn collide(edit flight: Flight, kind: Kind, around: Surroundings) -> Contact? {
   claim if result is some(:rope(_)) { kind is :kettle | :magnet | :goose }

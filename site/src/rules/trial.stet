@@ -479,16 +479,17 @@ fn Trial.fly(edit self, index: Int, around: Surroundings) -> Bool {
     identical(@rig, old @rig)
   }
 
-  kind = @pieces[index].kind
+  (kind, kilograms) = (@pieces[index].kind, @pieces[index].kilograms())
   :flying(before) = @pieces[index].place else return false
   var moved = copy before
   flight.glide(edit moved, kind, @weather.air(@tick, before.position))
   contact = flight.collide(edit moved, kind, around)
+  flight.tumble(edit moved, kilograms)
   @pieces[index].place = place_after(moved, contact)
 
   met = contact else return false
   @events.push(Event { happening: :met(met), position: moved.position })
-  if met is :basket(side) { @rig.jolt(side, moved.velocity * F64(kind.kilograms)) }
+  if met is :basket(side) { @rig.jolt(side, moved.velocity * F64(kilograms)) }
   if met is :head { @finish(:bonked(kind)) }
   true
 }
