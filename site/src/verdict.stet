@@ -5,7 +5,7 @@ import ./rules/notebook { Honor }
 import ./stage
 
 table citation(honor: Honor) -> Str {
-  :tenure   => "All nine crossings are done. The professor has tenure!"
+  :tenure   => "Volume I is done. The professor has tenure!"
   :emeritus => "All fifteen crossings are done. The professor is emeritus!"
 }
 

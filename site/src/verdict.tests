@@ -1,8 +1,8 @@
 import json
 import test_tabs { BoundingBox, BrowserTab, becomes_true, css, wait }
 import ./player {
-  cross_gently, knock_him_off, make_gentle_throws, open_game, pixels_per_unit, reading, throw, tray,
-  turn_to,
+  cross_gently, knock_him_off, make_gentle_throws, make_worked_throws, open_game, pixels_per_unit,
+  reading, throw, tray, turn_to,
 }
 import ./rules/crossings { Crossing }
 import ./rules/notebook { Leaf, Notebook }
@@ -44,17 +44,21 @@ test "nothing can be thrown after a fall, and Enter starts the next trial" {
   expect reading(tab, ".verdict h2") == "Trial 2: globe returned."
 }
 
-// Finishes the first crossing, in a notebook where these others have been graded.
-fn cross_after(tab: BrowserTab, graded: [Crossing]) {
+fn store_grades(tab: BrowserTab, graded: [Crossing]) {
   leaves = Map.of(graded, crossing => (Text(crossing.name), Leaf { best: Grade.pass }))
   tab.store(:local, "notebook", json.encode(Notebook { leaves }))
+}
+
+// Finishes the first crossing, in a notebook where these others have been graded.
+fn cross_after(tab: BrowserTab, graded: [Crossing]) {
+  store_grades(tab, graded)
   cross_gently(tab)
 }
 
 test "finishing the last of the first nine earns tenure, and the last of all makes him emeritus" {
   set_time_limit(120s)
   (graded, line) = each(
-    (Crossing.all[1..9], "All nine crossings are done. The professor has tenure!"),
+    (Crossing.all[1..9], "Volume I is done. The professor has tenure!"),
     (Crossing.all[1..], "All fifteen crossings are done. The professor is emeritus!"),
     (Crossing.all[2..], ""),
   )
@@ -62,6 +66,21 @@ test "finishing the last of the first nine earns tenure, and the last of all mak
   tab.resize(400, 700)
   cross_after(tab, graded)
   expect reading(tab, ".grade") == "A+" and reading(tab, ".verdict b") == line
+}
+
+test "taken in order, the ninth crossing finishes Volume I, and the fifteenth finishes them all" {
+  set_time_limit(5m)
+  (last, line) = each(
+    (Crossing.publish, "Volume I is done. The professor has tenure!"),
+    (Crossing.thin_ice, "All fifteen crossings are done. The professor is emeritus!"),
+  )
+  tab = open_game()
+  tab.resize(400, 700)
+  store_grades(tab, Crossing.all[..last.number() - 1])
+  turn_to(tab, last)
+  make_worked_throws(tab, last)
+  expect becomes_true(20s, () => tab.count(css(".verdict")) == 1)
+  expect reading(tab, ".verdict b") == line
 }
 
 test "a Space that's still held from aiming doesn't dismiss the result" {
