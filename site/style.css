@@ -67,9 +67,13 @@ main > header, main > footer {
 main > footer { margin-top: 8px; }
 h1 { min-width: 0; color: var(--paper); font-size: 28px; }
 
-.tools { display: flex; flex: none; gap: 6px; }
-.tools button { border: none; background: #ffffff21; color: var(--paper); box-shadow: none; }
+/* The toolbar is tight, since any wider it would wrap the tags and shrink the sheet. */
+.tools { display: flex; flex: none; gap: 4px; }
+.tools button:not(.icon) { padding-inline: 8px; }
+.tools button { border: none; background: #ffffff21; color: var(--paper); box-shadow: none; font-size: 14px; }
 .tools button:hover { background: #ffffff40; }
+.skip { display: flex; flex: auto; }
+.skip :disabled { pointer-events: none; }
 main > :is(header, footer) :focus-visible { outline: 2px solid var(--yellow); outline-offset: 2px; }
 
 .caption {
@@ -132,6 +136,6 @@ dialog { background: var(--paper); color: var(--ink); }
   h1 { position: absolute; clip-path: inset(50%); }
   .stage { width: 100%; height: auto; }
   main > footer { flex-direction: column; margin: 0; }
-  .tools { flex-wrap: wrap; gap: 4px; }
+  .tools { flex-wrap: wrap; }
   .tools button { flex: auto; min-height: 0; height: min(30px, 8.5dvh); padding-block: 0; font-size: 13px; }
 }

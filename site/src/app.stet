@@ -62,5 +62,10 @@ view Tools() {
       <Icon name={if sound.is_on { icons.volume_2 } else { icons.volume_x }}/>
     </button>
     <button on.click={commands.run(:open_help)}>"Help"</button>
+    // Skip keeps its place when it's not offered, so a second press can't land on another button.
+    // That press falls through to the span, which leaves the focus where it is.
+    <span class="skip" on.mousedown.prevent={}>
+      <button disabled={not commands.is_skip_offered} on.click={commands.run(:skip)}>"Skip"</button>
+    </span>
   </div>
 }

@@ -1,5 +1,5 @@
-import test_tabs { BrowserTab, TestColor, css, open_blank_tab }
-import ./player { color_at, open_game }
+import test_tabs { BrowserTab, TestColor, css, open_blank_tab, wait }
+import ./player { color_at, make_worked_throws, open_game, turn_to }
 import ./rules/crossings { Crossing }
 
 with test_tabs
@@ -44,12 +44,12 @@ test "the fullest crossing fits a phone either way up, a tablet and a small lapt
   }
 }
 
-// Whether the sheet, the tabs, the tags and five buttons are all wholly in a window of this size,
+// Whether the sheet, the tabs, the tags and six buttons are all wholly in a window of this size,
 // with none of them on another.
 fn fits(tab: BrowserTab, width: Int, height: Int, tabs: Int = 9, tags: Int = 5) -> Bool {
   tab.resize(width, height)
   boxes = tab.bounding_boxes(css("button, #scene"))
-  boxes.size == 1 + tabs + tags + 5 and boxes.all(box => {
+  boxes.size == 1 + tabs + tags + 6 and boxes.all(box => {
     0.0 <= box.x <= F64(width) - box.width
       and 0.0 <= box.y <= F64(height) - box.height
       and boxes.count(other => other.overlaps(box)) == 1
@@ -96,4 +96,31 @@ test "in the smallest windows, every crossing is two taps away at most, and whol
     expect tab.attribute(label, "aria-pressed") == "true"
     expect fits(tab, width, height, tabs: tabs, tags: crossing.setup().pieces.size)
   }
+}
+
+test "Skip comes and goes without moving anything, and the result puts no button where it was" {
+  set_time_limit(5m)
+  (width, height) = each((320, 520), (390, 800), (480, 280), (930, 661), (1280, 800))
+  tab = open_blank_tab()
+  tab.add_touch_screen()
+  tab.visit("/")
+  tab.set_frame_rate(10)
+  tab.resize(width, height)
+  turn_to(tab, :spring_term)
+  places = css("#scene, .tray, nav button, .tools button")
+  (before, skip) = (tab.bounding_boxes(places), tab.bounding_box("Skip"))
+  make_worked_throws(tab, :spring_term)
+  expect tab.is_enabled("Skip") and tab.bounding_boxes(places) == before
+  tab.tap("Skip")
+  expect tab.is_disabled("Skip") and tab.bounding_boxes(places) == before
+  wait(1500ms)
+  expect tab.is_visible("Next crossing")
+  expect not tab.bounding_boxes(css("button:enabled")).any(box => box.overlaps(skip))
+}
+
+test "five tags and the toolbar share one line in a small laptop's window" {
+  tab = open_game()
+  tab.click("4. Uncontrolled Variables")
+  tab.resize(900, 560)
+  expect tab.bounding_box(css(".tray")).height < 50.0
 }

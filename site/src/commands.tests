@@ -1,5 +1,5 @@
-import test_tabs { css, role, wait }
-import ./player { open_game, reading, throw, tray }
+import test_tabs { BrowserTab, css, role, wait }
+import ./player { make_worked_throws, open_game, open_small, reading, throw, tray }
 
 with test_tabs
 
@@ -39,4 +39,171 @@ test "a hidden tab pauses the game" {
   tab.show()
   wait(200ms)
   expect tray(tab)[0] == "anvil in the air"
+}
+
+// Lobs everything ahead on the first crossing, and waits until 4.0 s. He'll crash at 9.7 s.
+fn throw_all_ahead(tab: BrowserTab) {
+  for (pause, y) in [(1500ms, 430.0), (1s, 450.0), (1s, 450.0)] {
+    wait(pause)
+    throw(tab, 1075.0, y)
+  }
+
+  wait(500ms)
+}
+
+// The result of a trial that has only just ended, which has to wait for his arrival or fall.
+fn result_after_ending(tab: BrowserTab) -> Text {
+  expect tab.is_disabled("Skip")
+  wait(1s)
+  expect tab.count(css(".verdict")) == 0
+  wait(200ms)
+  reading(tab, ".verdict h2")
+}
+
+test "S does nothing while he holds something, and skips to his arrival once he doesn't" {
+  set_time_limit(120s)
+  tab = open_small(:first_principles)
+  wait(1500ms)
+  throw(tab, 1075.0, 430.0)
+  wait(6300ms)
+  throw(tab, 175.0, 460.0)
+  tab.focus("Help")
+  before = tab.screen()
+  tab.press("s")
+  expect tab.is_disabled("Skip") and tab.screen() == before and tab.is_focused("Help")
+
+  wait(1400ms)
+  throw(tab, 175.0, 440.0)
+  wait(300ms)
+  expect tab.is_enabled("Skip") and tray(tab)[2] == "globe in the air"
+  tab.press("s")
+  expect tray(tab)[2] == "globe near basket"
+  expect result_after_ending(tab) == "Trial 1: arrived at 0.84 m/s."
+  expect reading(tab, ".grade") == "A+" and reading(tab, "nav small") == "A+"
+}
+
+type Press = mouse | finger | shortcut | enter | space
+
+test "a second press of Skip does nothing, and the next trial runs at the usual pace" {
+  set_time_limit(5m)
+  tab = open_small(:first_principles)
+  throw_all_ahead(tab)
+  press = each(Press.all)
+  if press is :enter | :space { tab.focus("Skip") }
+  for _ in 0..2 {
+    match press {
+      :mouse => {
+        tab.point_at(css(".skip"), 20.0, 15.0)
+        tab.pointer_down()
+        tab.pointer_up()
+      }
+      :finger => tab.tap(css(".skip"))
+      :shortcut => tab.press("s")
+      :enter | :space => tab.press(press.name)
+    }
+  }
+
+  expect result_after_ending(tab) == "Trial 1: 3.24 m/s. Invent brakes."
+  tab.press("s")
+  wait(3s)
+  expect tab.is_disabled("Skip") and tab.is_focused("Try again")
+  tab.click("Try again")
+  expect tab.is_disabled("Skip")
+  throw_all_ahead(tab)
+  wait(5500ms)
+  expect tab.is_enabled("Skip")
+  expect reading(tab, "#notes li") == "Trial 1: 3.24 m/s. Invent brakes."
+}
+
+test "Skip is offered while the box waits, and its spring still happens" {
+  set_time_limit(120s)
+  tab = open_small(:spring_term)
+  make_worked_throws(tab, :spring_term)
+  wait(2300ms)
+  expect tray(tab)[0] == "jack-in-the-box far basket"
+  tab.click("Skip")
+  expect tray(tab)[0] == "jack-in-the-box near basket"
+  expect result_after_ending(tab) == "Trial 1: arrived at 0.34 m/s."
+  expect reading(tab, ".grade") == "A+"
+}
+
+test "Skip is offered while the ice melts, and the notebook gets just what watching gives it" {
+  set_time_limit(5m)
+  notebooks = [true, false].map(is_skipped => {
+    tab = open_small(:diminishing_returns)
+    for (pause, x, y) in [(1500ms, 1085.0, 420.0), (6s, 195.0, 480.0), (1s, 195.0, 480.0)] {
+      wait(pause)
+      throw(tab, x, y)
+    }
+
+    wait(1500ms)
+    if is_skipped { tab.click("Skip") } else { wait(22_600ms) }
+    expect tray(tab)[0] == "ice melted"
+    expect result_after_ending(tab) == "Trial 1: binding confirmed sharp."
+    notebook = tab.stored(:local, "notebook") else panic("nothing was saved")
+    tab.store(:local, "notebook", none)
+    tab.close()
+    notebook
+  })
+
+  expect notebooks[0] == notebooks[1]
+}
+
+test "Skip waits out his dithering on the twelfth crossing" {
+  set_time_limit(5m)
+  (late, note, grade) =
+    each((0s, "Trial 1: hill remained uphill.", ""), (1s, "Trial 1: arrived at 0.69 m/s.", "A+"))
+  tab = open_small(:reverse_engineering)
+  for (pause, x, y) in [
+    (1500ms, 190.0, 530.0),
+    (10_500ms + late, 175.0, 480.0),
+    (1s, 175.0, 480.0),
+  ] {
+    wait(pause)
+    throw(tab, x, y)
+  }
+
+  wait(2s - late)
+  tab.click("Skip")
+  expect result_after_ending(tab) == note and reading(tab, ".grade") == grade
+}
+
+test "Help lists S, which does nothing while it's open" {
+  set_time_limit(120s)
+  tab = open_small(:first_principles)
+  throw_all_ahead(tab)
+  tab.resize(1280, 800)
+  tab.click("Help")
+  expect reading(tab, "dialog dl").contains("Skip ahead, once his arms are empty S")
+  expect tab.attribute(css(".skip button"), "disabled") is not none
+  tab.press("s")
+  tab.press("escape")
+  tab.resize(400, 700)
+  wait(5600ms)
+  expect tab.is_enabled("Skip")
+  wait(200ms)
+  expect tab.is_disabled("Skip")
+}
+
+test "a worked example can't be skipped" {
+  set_time_limit(120s)
+  tab = open_small(:spring_term)
+  tab.click("Show me")
+  wait(5s)
+  tab.press("s")
+  expect tab.is_disabled("Skip") and tray(tab)[0] == "jack-in-the-box far basket"
+  wait(15_400ms)
+  expect result_after_ending(tab) == "Example: arrived at 0.34 m/s."
+}
+
+test "a skip that ends in a pickup leaves him ready to throw with the keys, even after a double click" {
+  set_time_limit(120s)
+  tab = open_small(:one_magnet)
+  wait(1500ms)
+  throw(tab, 835.0, 479.0)
+  tab.double_click(css(".skip"))
+  expect reading(tab, ".tray [aria-pressed=true]") == "magnet 55 kg" and tab.is_disabled("Skip")
+  expect tab.is_focused(css("#scene")) and reading(tab, "#notes li") == ""
+  tab.press("space")
+  expect tray(tab) == ["magnet in the air"] and tab.is_enabled("Skip")
 }

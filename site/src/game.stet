@@ -7,6 +7,7 @@ import ./rules/crossings { Crossing }
 import ./rules/notebook { Notebook, Tracing }
 import ./rules/remarks { Grade }
 import ./rules/sheet
+import ./rules/skipping
 import ./rules/solutions { Throw }
 import ./rules/trial { Outcome, Trial }
 import ./rules/vector { Vector }
@@ -98,8 +99,21 @@ pub fn step() {
   solutions.follow(edit @trial, @script)
   if @cue is some(throw) { @chosen = throw.index }
   @tracing.follow(@trial)
-  refill_hands()
   if edit @finale is some(ended) { ended.seconds += sheet.tick_seconds }
+  catch_up()
+}
+
+pub live can_skip = not @is_example and skipping.can_skip(@trial)
+
+pub fn skip() {
+  if not @can_skip { return }
+  skipping.skip(edit @trial, edit @tracing)
+  catch_up()
+}
+
+// Responds to what has happened on the trial's latest tick.
+fn catch_up() {
+  refill_hands()
   oldest = @trial.tick - exclamations.lifetime_ticks
   @noises.retain(noise => noise.tick > oldest)
   for event in @trial.take_events() {

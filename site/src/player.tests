@@ -16,6 +16,13 @@ pub fn turn_to(tab: BrowserTab, crossing: Crossing) {
   tab.click(css(`nav [data-tip="` + crossing.title + `"]`))
 }
 
+pub fn open_small(crossing: Crossing) -> BrowserTab {
+  tab = open_game()
+  tab.resize(400, 700)
+  turn_to(tab, crossing)
+  tab
+}
+
 pub fn pixels_per_unit(tab: BrowserTab) -> F64 { tab.bounding_box(css("#scene")).width / 1280.0 }
 
 pub fn color_at(tab: BrowserTab, canvas: Str, x: F64, y: F64) -> TestColor {

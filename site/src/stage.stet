@@ -52,8 +52,8 @@ fn draw_paper(pen: Pen) {
   if game.shown_report is none { paper.draw_heading(pen, game.crossing) }
 }
 
-// The game moves on just before it's drawn, and at no other time. So a throw is always made in the
-// very state whose arc is on the screen.
+// Apart from a skip, which starts with nothing to aim, the game only moves on just before it's
+// drawn. So a throw is always made in the very state whose arc is on the screen.
 fn show_scene(canvas: HTMLCanvasElement) {
   pen = canvas.get_context("2d") else return
   var last_frame = await Window.next_frame()

@@ -1,15 +1,7 @@
 import test_tabs { BoundingBox, BrowserTab, css, role, wait }
-import ./player { aim, open_game, reading, throw, tray, turn_to }
-import ./rules/crossings { Crossing }
+import ./player { aim, open_game, open_small, reading, throw, tray }
 
 with test_tabs
-
-fn open_small(crossing: Crossing) -> BrowserTab {
-  tab = open_game()
-  tab.resize(400, 700)
-  turn_to(tab, crossing)
-  tab
-}
 
 test "the ice's tag gives its present weight, wherever it is" {
   set_time_limit(5m)

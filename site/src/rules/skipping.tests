@@ -1,6 +1,5 @@
 import ./crossings { Crossing }
 import ./remarks
-import ./solutions { Throw }
 import ./trial { Happening, Outcome }
 import ./vector { Vector }
 
