@@ -29,7 +29,6 @@ pub fn skip(edit trial: Trial, edit tracing: Tracing) {
   while can_skip(trial) {
     invariant trial.tick >= old trial.tick
     invariant identical((trial, tracing), watched(start, trial.tick - old trial.tick))
-    invariant every passed in 0..trial.tick - old trial.tick { can_skip(watched(start, passed).0) }
 
     _ = trial.take_events()
     trial.step()
