@@ -40,3 +40,44 @@ Times are from the start of the trial, and targets are points on the 1280 by 720
 - A double click and a double tap on Skip, R and E under Help, a capital S, leaving in mid-trial and coming Back, a saved notebook that was cut short, and full storage.
 
 The sound wasn't listened to, and no other browser was tried.
+
+## 2027-01-08, a second review, at aee1677
+
+This one looked where the first didn't. The code is unchanged, so the three bugs above still stand. Each bug below was seen in the built page, in Chromium.
+
+### Bugs, worst first
+
+**4. After the browser resets its graphics, the spikes and obstacles vanish, and the game is drawn at the wrong size.**
+
+- Input: open crossing 5 in a window of 1280 by 800, at two screen pixels to the CSS pixel, with canvases drawn by the GPU. Restart the GPU process, as a crash of it or a driver's reset would. I sent DevTools' `Browser.crashGpuProcess` to a Chromium started with `--enable-gpu --use-gl=angle --use-angle=swiftshader --ignore-gpu-blocklist --enable-gpu-rasterization --enable-unsafe-swiftshader`.
+- Right: the same picture as before, since the browser gives both canvases back and the game plays on.
+- Seen: the graph paper, the binding, the briefing, the eraser and the blot are gone, though the arc still bounces off the unseen eraser. The rest is drawn at 56% of its size in the top left corner, so the crosshair is far from the pointer. Start over doesn't mend it. Turning to another crossing brings the paper back, at that same wrong size. Resizing the window does mend it. On a phone of 844 by 390, the paper went blank too.
+
+**5. A click on a dimmed tag, the title or the desk leaves the arrow keys and Space dead.**
+
+- Input: on crossing 8, click the tag of a goose that's still on the rope. Hold the left arrow, and then press Space. A click on the title, on the green desk, or on the tag of a piece that has been thrown does the same.
+- Right: the aim moves and he throws, as README.md and Help say, and as he does after a click on a held piece's tag or on the dimmed Skip.
+- Seen: nothing is aimed or thrown, and the trial runs on. Nothing says how to get the keys back. Pressing C or M does it, but those change the piece or the sound, and a click on the sheet throws something. After a click on "Vol. II" and one on "Vol. I", which README.md says don't disturb the trial, the arrows are dead too, and Space flips the tabs.
+
+**6. In the smallest window, an arrival's result runs off the bottom once he has tenure.** This one is slight.
+
+- Input: on a touch screen of 480 by 280, with crossings 1 to 8 graded, arrive on crossing 9 with the worked example's throws. An arrival on crossing 1 after tenure, or as emeritus, does the same.
+- Right: every button is in view without scrolling, as README.md says of this size.
+- Seen: the foot of the note and the bottom 2 pixels of "Try again" are cut off, and the page scrolls by 10. The button can still be pressed. At 520 by 280 it fits.
+
+### For the owner to decide
+
+- **Should crossing 12's blot catch the obvious throw?** The briefing says that it "lies in wait for a box that springs home". Throw the box into the far basket and nothing else, and it springs home under the blot, with a green arc. It did so in every one of over 600 such throws, made at seven times from 0.5 s to 11 s.
+- **Should the volume's button stay where it is on a phone?** At 390 by 800 or 844 by 390, start a trial on crossing 10 and tap "Vol. I". The tab of crossing 8 takes its place. A tap there 0.7 s later, meant to flip back, leaves the trial and opens crossing 8. One within 0.3 s is ignored.
+
+### Tried, and found right
+
+- The advice in 30,000 trials of the rules that were aimed at the baskets, sorted by what it said and checked for cases that it doesn't fit. I found none besides bug 2's kind.
+- Obeying crossing 1's tips arrives, in 20 of 20 timings that answer within 2 s. It arrives too if the anvil is kept for last.
+- The old recipe, in 1,080 more tries, with lobs from low to very high. Eight arrived, all on crossing 10, but each lost the microscope, so none kept to the recipe.
+- A notebook with 30 long ghosts on every crossing. It takes 1.6 MB, aiming kept to 60 frames a second, and no frame took 0.3 s. Trials left for ten minutes after one or two throws didn't pile up a long ghost.
+- Blocked storage, where play goes on under a warning. Going Back to an older copy of the page, which keeps a grade that was earned in a newer one.
+- Escape with the pointer resting on a tab, closing Help by Escape, by Space and by a click outside it, Help over a result, dark mode, and turning a phone while a result shows.
+- The audio starts even if the first key pressed is one that the browser doesn't count, such as Shift.
+
+The sound still wasn't listened to, and no other browser or real phone was tried.
