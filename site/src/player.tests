@@ -2,6 +2,7 @@
 import test_tabs { BrowserTab, TestColor, css, open_tab, wait }
 import ./rules/crossings { Crossing }
 import ./rules/solutions
+import ./rules/vector { Vector }
 
 pub fn open_game() -> BrowserTab {
   tab = open_tab("/")
@@ -72,4 +73,38 @@ pub fn make_worked_throws(tab: BrowserTab, crossing: Crossing) {
 pub fn knock_him_off(tab: BrowserTab) {
   throw(tab, 465.0, 300.0)
   wait(2800ms)
+}
+
+// A point in the window, given in shares of a target's width and height.
+pub fn point_in(tab: BrowserTab, target: Str, across: F64 = 0.5, down: F64 = 0.5) -> Vector {
+  box = tab.bounding_box(target)
+  Vector(box.x + across * box.width, box.y + down * box.height)
+}
+
+pub type Means = mouse | finger | space | enter
+
+// Presses and lets go. A key goes to the focus, and the others to whatever is at `point`.
+pub fn press_with(tab: BrowserTab, means: Means, point: Vector, held: Duration = 0s) {
+  // A dialog's backdrop covers the window, and counts as part of it.
+  front = css(if tab.count(css("dialog")) == 0 { "html" } else { "dialog" })
+  offset = point - point_in(tab, front, across: 0.0, down: 0.0)
+  match means {
+    :mouse => {
+      tab.point_at(front, offset.x, offset.y)
+      tab.pointer_down()
+      wait(held)
+      tab.pointer_up()
+    }
+    :finger => {
+      tab.finger_down(front, offset.x, offset.y)
+      wait(held)
+      tab.finger_up()
+    }
+    :space | :enter => {
+      tab.key_down(means.name)
+      wait(held)
+      if held >= 500ms { tab.key_repeat(means.name) }
+      tab.key_up(means.name)
+    }
+  }
 }

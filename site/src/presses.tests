@@ -1,0 +1,120 @@
+import test_tabs { BrowserTab, css, open_blank_tab, wait }
+import ./player {
+  Means, cross_gently, knock_him_off, open_game, open_small, point_in, press_with, reading, throw,
+  tray,
+}
+
+with test_tabs
+
+const untouched: List<Text> = ["anvil 60 kg", "microscope 30 kg", "globe 25 kg"]
+
+// Works a button, and then presses again in the same way. `held` is for the second press.
+fn press_twice(
+  tab: BrowserTab,
+  button: Str,
+  means: Means,
+  gap: Duration = 150ms,
+  held: Duration = 0s,
+  across: F64 = 0.5,
+) {
+  point = point_in(tab, button, across: across)
+  if means is :space | :enter { tab.focus(button) }
+  press_with(tab, means, point)
+  wait(gap)
+  press_with(tab, means, point, held: held)
+}
+
+test "pressing Try again twice throws nothing, however long the second press is held" {
+  set_time_limit(5m)
+  (means, held) = (each(Means.mouse, Means.space), each(0s, 2s))
+  tab = open_game()
+  knock_him_off(tab)
+  press_twice(tab, "Try again", means, held: held)
+  wait(4s)
+  expect tray(tab) == untouched
+  tab.click("Start over")
+  expect reading(tab, "#notes li") == "Trial 1: anvil returned."
+}
+
+test "a press that comes over half a second after Try again throws" {
+  set_time_limit(5m)
+  (means, gap) = (each(Means.mouse, Means.space), each(520ms, 700ms))
+  tab = open_game()
+  knock_him_off(tab)
+  press_twice(tab, "Try again", means, gap: gap)
+  expect tray(tab)[0] == "anvil in the air"
+}
+
+test "a press somewhere else, or with another key, throws straight after Try again" {
+  set_time_limit(5m)
+  (first, next) = each(
+    (Means.mouse, Means.mouse),
+    (Means.mouse, Means.space),
+    (Means.enter, Means.space),
+    (Means.space, Means.mouse),
+  )
+  tab = open_game()
+  knock_him_off(tab)
+  press_with(tab, first, point_in(tab, "Try again"))
+  wait(150ms)
+  press_with(tab, next, point_in(tab, css("#scene"), across: 1075.0 / 1280.0, down: 430.0 / 720.0))
+  expect tray(tab)[0] == "anvil in the air"
+}
+
+test "on a phone, a double tap on Next crossing or on Help's button throws nothing" {
+  set_time_limit(5m)
+  tab = open_blank_tab()
+  tab.add_touch_screen()
+  tab.resize(844, 390)
+  tab.visit("/")
+  tab.set_frame_rate(10)
+  wait(200ms)
+  cross_gently(tab)
+  supplied: List<Text> = ["anvil 60 kg", "globe 25 kg", "thesis 20 kg", "flask 10 kg"]
+  press_twice(tab, "Next crossing", :finger)
+  wait(4s)
+  expect tray(tab) == supplied and reading(tab, "#notes li") == ""
+  tab.tap("Help")
+  wait(1s)
+  press_twice(tab, "Back to the experiment", :finger)
+  expect tab.count(css("dialog")) == 0 and tray(tab) == supplied
+}
+
+test "a double click on Help's button doesn't choose the tag behind it" {
+  tab = open_game()
+  tab.click("Help")
+  wait(1s)
+  expect tab.bounding_box("Back to the experiment")
+    .overlaps(tab.bounding_box(css(".tray button:nth-child(3)")))
+  press_twice(tab, "Back to the experiment", :mouse, across: 0.1)
+  expect tab.count(css("dialog")) == 0
+  expect reading(tab, ".tray [aria-pressed=true]") == "anvil 60 kg"
+}
+
+// At 2.0 s, the magnet is on its way to the rope. He'll scoop it up at 14.8 s.
+fn hang_the_magnet() -> BrowserTab {
+  tab = open_small(:one_magnet)
+  wait(1500ms)
+  throw(tab, 835.0, 479.0)
+  wait(500ms)
+  tab
+}
+
+test "pressing Skip twice with Space leaves him holding what he has picked up" {
+  set_time_limit(120s)
+  tab = hang_the_magnet()
+  press_twice(tab, "Skip", :space)
+  expect tray(tab) == ["magnet 55 kg"]
+  wait(1s)
+  tab.press("space")
+  expect tray(tab) == ["magnet in the air"]
+}
+
+test "after a skip that's made with S, Space throws at once" {
+  set_time_limit(120s)
+  tab = hang_the_magnet()
+  tab.focus("Skip")
+  tab.press("s")
+  tab.press("space")
+  expect tray(tab) == ["magnet in the air"]
+}
