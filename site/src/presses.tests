@@ -1,7 +1,7 @@
 import test_tabs { BrowserTab, css, open_blank_tab, wait }
 import ./player {
   Means, cross_gently, knock_him_off, open_game, open_small, point_in, press_with, reading, throw,
-  tray,
+  tray, turn_to, make_gentle_throws,
 }
 
 with test_tabs
@@ -117,4 +117,78 @@ test "after a skip that's made with S, Space throws at once" {
   tab.press("s")
   tab.press("space")
   expect tray(tab) == ["magnet in the air"]
+}
+
+// Between them, these have every button but the tags, and leave him something to throw.
+type Situation = riding | example | failed | arrived | helped | helped_over_result | skippable
+
+fn bring_about(tab: BrowserTab, situation: Situation) {
+  if tab.count(css("dialog")) == 1 { tab.press("escape") }
+  if tab.is_visible("Volume I") { tab.click("Volume I") }
+  wait(600ms)
+  turn_to(tab, if situation is :skippable { :one_magnet } else { :first_principles })
+  match situation {
+    :riding | :helped => {}
+    :example => tab.press("e")
+    :failed | :helped_over_result => knock_him_off(tab)
+    :arrived => {
+      make_gentle_throws(tab)
+      tab.press("s")
+      wait(1s)
+    }
+    :skippable => {
+      wait(1500ms)
+      throw(tab, 835.0, 479.0)
+    }
+  }
+
+  if situation is :helped | :helped_over_result { tab.press("?") }
+  wait(600ms)
+}
+
+const buttons: List<(Situation, Text)> = [
+  (:riding, "Start over"),
+  (:riding, "Show me"),
+  (:riding, "Sound"),
+  (:riding, "Help"),
+  (:riding, "5. Errata"),
+  (:riding, "Volume II"),
+  (:example, "My turn"),
+  (:failed, "Try again"),
+  (:arrived, "Next crossing"),
+  (:helped, "Back to the experiment"),
+  (:helped_over_result, "Back to the experiment"),
+  (:skippable, "Skip"),
+]
+
+// All that a press could change, apart from the two buttons that switch back and forth.
+fn state_of_play(tab: BrowserTab) -> (List<Text>, List<Text>, Text?) {
+  shown = css(".tray [aria-pressed=true], .briefing b, .caption, .verdict h2, dialog h2")
+  (tray(tab), tab.texts(shown), tab.stored(:local, "notebook"))
+}
+
+test "any button pressed twice, by any means, leaves play as one press does" {
+  set_time_limit(10m)
+  (width, height, means) = each(
+    (1280, 800, Means.mouse),
+    (844, 390, Means.finger),
+    (390, 800, Means.finger),
+    (400, 700, Means.space),
+    (400, 700, Means.enter),
+  )
+  tab = open_game()
+  tab.resize(width, height)
+  for (situation, button) in buttons {
+    bring_about(tab, situation)
+
+    // The second press is at the other end of the button, and is held past the half second.
+    (first, second) =
+      (point_in(tab, button, across: 0.8, down: 0.8), point_in(tab, button, across: 0.2, down: 0.2))
+    if means is :space | :enter { tab.focus(button) }
+    press_with(tab, means, first)
+    once = state_of_play(tab)
+    wait(450ms)
+    press_with(tab, means, second, held: 600ms)
+    expect (button, state_of_play(tab)) == (button, once)
+  }
 }
