@@ -1,5 +1,6 @@
 // Aiming and throwing, with a pointer or with keys. A throw is made on letting go.
 import ./game
+import ./presses
 import ./rules/forecast { Forecast, forecast }
 import ./rules/sheet
 import ./rules/vector { Vector }
@@ -33,7 +34,7 @@ pub fn cancel() {
 }
 
 pub fn press(event: PointerEvent) {
-  if event.button != 0 or @grip is not none { return }
+  if event.button != 0 or @grip is not none or presses.is_second_by_pointer(event) { return }
   @grip = Grip.pointer(event.id)
   move(event)
 }
@@ -80,7 +81,7 @@ pub fn key_down(event: KeyEvent) {
     shift_aim(way * nudge)
   } else if event.key == " " {
     event.prevent_default()
-    if event.repeat or @grip is not none { return }
+    if event.repeat or @grip is not none or presses.is_second_by_key(event) { return }
     @grip = Grip.space
     shift_aim(Vector {})
   }

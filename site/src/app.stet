@@ -6,6 +6,7 @@ import ./contents { Contents }
 import ./game
 import ./help { Help }
 import ./pictures { Handwriting }
+import ./presses
 import ./rules/crossings { briefing }
 import ./sound
 import ./stage { Stage }
@@ -23,9 +24,20 @@ task close_notebook {
 view Page() {
   <main
     class="light"
-    on.keydown={commands.press(event)}
-    on.keyup={sound.wake()}
-    on.pointerup={sound.wake()}
+    on.mount={presses.watch_clicks()}
+    on.keydown={
+      presses.key_down(event)
+      commands.press(event)
+    }
+    on.keyup={
+      presses.key_up(event)
+      sound.wake()
+    }
+    on.pointerdown={presses.pointer_down(event)}
+    on.pointerup={
+      presses.pointer_up(event)
+      sound.wake()
+    }
   >
     <header>
       <h1><Handwriting text="The Professor Only Rolls Downhill"/></h1>

@@ -3,12 +3,19 @@ import widgets/dialog
 import widgets/shortcuts
 import ./commands
 import ./pictures { Apparatus, Handwriting }
+import ./presses
 import ./rules/equipment { Kind }
 import ./rules/remarks { graceful_speed }
 import ./rules/unicycle { gentle_speed, speed_text }
 
 pub view Help(on.close) {
-  <dialog.Dialog aria-label="How to play" on.close={on.close()}>
+  // The rest of the page doesn't hear a press begin in a dialog.
+  <dialog.Dialog
+    aria-label="How to play"
+    on.close={on.close()}
+    on.keydown={presses.key_down(event)}
+    on.pointerdown={presses.pointer_down(event)}
+  >
     <h2><Handwriting text="Method"/></h2>
     <ul>
       <Point kind={:anvil}>

@@ -1,4 +1,4 @@
-import test_tabs { BrowserTab, css, open_blank_tab, wait }
+import test_tabs { BrowserTab, becomes_true, css, open_blank_tab, wait }
 import ./player {
   Means, cross_gently, knock_him_off, open_game, open_small, point_in, press_with, reading, throw,
   tray, turn_to, make_gentle_throws,
@@ -80,6 +80,14 @@ test "on a phone, a double tap on Next crossing or on Help's button throws nothi
   expect tab.count(css("dialog")) == 0 and tray(tab) == supplied
 }
 
+test "a double tap throws nothing, even if the finger only came near the button" {
+  tab = open_game()
+  tab.resize(844, 390)
+  knock_him_off(tab)
+  press_twice(tab, "Try again", :finger, across: 1.04)
+  expect tab.count(css(".verdict")) == 0 and tray(tab) == untouched
+}
+
 test "a double click on Help's button doesn't choose the tag behind it" {
   tab = open_game()
   tab.click("Help")
@@ -89,6 +97,32 @@ test "a double click on Help's button doesn't choose the tag behind it" {
   press_twice(tab, "Back to the experiment", :mouse, across: 0.1)
   expect tab.count(css("dialog")) == 0
   expect reading(tab, ".tray [aria-pressed=true]") == "anvil 60 kg"
+}
+
+test "a button that's still in its place takes both presses" {
+  means = each(Means.all)
+  tab = open_game()
+  press_twice(tab, "Volume II", means)
+  expect tab.is_visible("1. First Principles")
+  if means is :space | :enter { return }
+  press_twice(tab, "Sound", means)
+  expect tab.attribute("Sound", "aria-pressed") == "true"
+}
+
+test "straight after a button, the same key works one that's reached with Tab, but never throws" {
+  tab = open_game()
+  tab.press_in("Volume II", "space")
+  tab.press("tab")
+  tab.press("space")
+  expect tab.is_focused(css("#scene")) and tray(tab) == untouched
+  for key in ["tab", "tab", "space"] { tab.press(key) }
+  expect reading(tab, ".tray [aria-pressed=true]") == "microscope 30 kg"
+}
+
+test "Space chooses a tag, and then throws that piece at once" {
+  tab = open_game()
+  press_twice(tab, "globe 25 kg", :space)
+  expect tray(tab) == ["anvil 60 kg", "microscope 30 kg", "globe in the air"]
 }
 
 // At 2.0 s, the magnet is on its way to the rope. He'll scoop it up at 14.8 s.
@@ -130,7 +164,10 @@ fn bring_about(tab: BrowserTab, situation: Situation) {
   match situation {
     :riding | :helped => {}
     :example => tab.press("e")
-    :failed | :helped_over_result => knock_him_off(tab)
+    :failed | :helped_over_result => {
+      knock_him_off(tab)
+      expect becomes_true(5s, () => not tab.has_text(css(".tray"), "in the air"))
+    }
     :arrived => {
       make_gentle_throws(tab)
       tab.press("s")
