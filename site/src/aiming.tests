@@ -1,5 +1,7 @@
-import test_tabs { css, wait }
-import ./player { aim, color_at, open_game, pixels_per_unit, reading, throw, tray }
+import test_tabs { BrowserTab, css, wait }
+import ./player {
+  aim, color_at, open_game, pixels_per_unit, reading, throw, tray, point_in, press_with, turn_to,
+}
 import ./rules/crossings { Crossing }
 import ./rules/trial { Trial }
 
@@ -118,4 +120,41 @@ test "the dots on the canvas are where a flask really flies in a headwind" {
     dot = color_at(tab, "#scene", flight.position.x, flight.position.y)
     expect (dot.r, dot.g, dot.b) == (194, 54, 43)
   }
+}
+
+// Holds the left arrow, and then presses Space. Returns whether that showed an arc, and threw.
+fn try_keys(tab: BrowserTab) -> (Bool, Bool) {
+  before = tray(tab).count(tag => tag.ends_with("kg"))
+  tab.key_down("left")
+  has_arc = tab.count(css(".aiming")) == 1 and reading(tab, "#aim") != ""
+  tab.key_up("left")
+  tab.press("space")
+  (has_arc, tray(tab).count(tag => tag.ends_with("kg")) == before - 1)
+}
+
+type Stray = dimmed_tag | title | desk | both_volumes
+
+test "the keys still aim and throw after a click on a dimmed tag, the title, the desk or a volume" {
+  set_time_limit(5m)
+  tab = open_game()
+  turn_to(tab, :peer_review)
+  match each(Stray.all) {
+    :dimmed_tag => press_with(tab, :mouse, point_in(tab, css(".tray button:nth-child(4)")))
+    :title => tab.click(css("h1"))
+    :desk => press_with(tab, :mouse, Vector(20.0, 400.0))
+    :both_volumes => {
+      tab.click("Volume II")
+      tab.click("Volume I")
+    }
+  }
+
+  expect try_keys(tab) == (true, true)
+  expect tray(tab)[0] == "safe in the air" and tab.is_visible("1. First Principles")
+}
+
+test "the volume's button takes Space when it's reached with Tab, and nothing is thrown" {
+  tab = open_game()
+  tab.press("shift+tab")
+  tab.press("space")
+  expect tab.is_visible("10. Diminishing Returns") and tray(tab) == untouched
 }
