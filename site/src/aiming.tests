@@ -158,3 +158,50 @@ test "the volume's button takes Space when it's reached with Tab, and nothing is
   tab.press("space")
   expect tab.is_visible("10. Diminishing Returns") and tray(tab) == untouched
 }
+
+type Touch = click | tap | right_click | slide_off
+
+test "the keys aim and throw after any part of the page is pressed, wherever the focus was" {
+  set_time_limit(10m)
+  (width, height, touch) = each(
+    (844, 390, Touch.click),
+    (390, 800, Touch.tap),
+    (390, 800, Touch.right_click),
+    (390, 800, Touch.slide_off),
+  )
+  tab = open_game()
+  tab.resize(width, height)
+  turn_to(tab, :peer_review)
+  desk = Vector(2.0, 2.0)
+  parts = tab.bounding_boxes(css("main, main > *, h1, nav, .tray, .tools, button"))
+  for point in [desk]
+      + parts.map(box => Vector(box.x + box.width / 2.0, box.y + box.height / 2.0)) {
+    tab.focus("Sound")
+    wait(600ms)
+    match touch {
+      :click => press_with(tab, :mouse, point)
+      :tap => press_with(tab, :finger, point)
+      :right_click => {
+        tab.point_at(css("html"), point.x, point.y)
+        tab.right_click(css("html"))
+      }
+      :slide_off => {
+        tab.point_at(css("html"), point.x, point.y)
+        tab.pointer_down()
+        tab.point_at(css("html"), desk.x, desk.y)
+        tab.pointer_up()
+      }
+    }
+
+    wait(600ms)
+    if tab.count(css("dialog")) == 1 {
+      press_with(tab, if touch is :tap { :finger } else { :mouse }, desk)
+    }
+
+    // A worked example takes no throws.
+    expect (point, tab.is_focused(css("#scene"))) == (point, true)
+    if not tab.is_visible("My turn") { expect (point, try_keys(tab)) == (point, (true, true)) }
+    if tab.is_visible("Volume I") { tab.press_in("Volume I", "enter") }
+    tab.press_in("8. Peer Review", "enter")
+  }
+}
