@@ -73,7 +73,9 @@ h1 { min-width: 0; color: var(--paper); font-size: 28px; }
 .tools button { border: none; background: #ffffff21; color: var(--paper); box-shadow: none; font-size: 14px; }
 .tools button:hover { background: #ffffff40; }
 .skip { display: flex; flex: auto; }
-.skip :disabled { pointer-events: none; }
+
+/* A disabled button would keep a press from the page, and still take the focus from the sheet. */
+button:disabled { pointer-events: none; }
 main > :is(header, footer) :focus-visible { outline: 2px solid var(--yellow); outline-offset: 2px; }
 
 .caption {

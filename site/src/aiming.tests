@@ -159,6 +159,14 @@ test "the volume's button takes Space when it's reached with Tab, and nothing is
   expect tab.is_visible("10. Diminishing Returns") and tray(tab) == untouched
 }
 
+test "a click on a tag or the title calls off a throw that Space is winding up" {
+  tab = open_game()
+  tab.key_down("space")
+  tab.click(each("globe 25 kg", css("h1")))
+  tab.key_up("space")
+  expect tray(tab) == untouched
+}
+
 type Touch = click | tap | right_click | slide_off
 
 test "the keys aim and throw after any part of the page is pressed, wherever the focus was" {

@@ -24,7 +24,10 @@ task close_notebook {
 view Page() {
   <main
     class="light"
-    on.mount={presses.watch_clicks()}
+    on.mount={
+      presses.watch_clicks()
+      commands.keep_keys_on_sheet()
+    }
     on.keydown={
       presses.key_down(event)
       commands.press(event)
