@@ -32,6 +32,23 @@ test "lobbing nothing back ends in a crash, which takes his weight off the ballo
   expect reading(tab, "#loads").starts_with("Near balloon 0 kg")
 }
 
+test "the result says so when a throw has kicked him over the peg" {
+  set_time_limit(120s)
+  tab = open_game()
+  tab.click("Start over")
+  for (pause, tag) in [(1500ms, "microscope 30 kg"), (1s, "globe 25 kg"), (1800ms, "anvil 60 kg")] {
+    wait(pause)
+    tab.click(tag)
+    throw(tab, 1075.0, 430.0)
+  }
+
+  wait(1400ms)
+  expect tab.texts(css(".verdict :is(h2, p)")) == [
+    "Trial 1: went the wrong way.",
+    "That throw kicked him over the peg. Throw while he's leaning on it, or once he's well clear.",
+  ]
+}
+
 test "nothing can be thrown after a fall, and Enter starts the next trial" {
   tab = open_game()
   knock_him_off(tab)

@@ -104,3 +104,43 @@ test "neither piece is blamed for a failure that it had no part in" {
   expect advice_after(:spring_term, [at(0, 0, 465.0, 300.0)])
     .starts_with("What goes up comes down.")
 }
+
+const kicked_over =
+  "That throw kicked him over the peg. Throw while he's leaning on it, or once he's well clear."
+
+fn goes_over_at(trial: Trial, seconds: F64) -> Bool {
+  note(1, trial) == "Trial 1: went the wrong way." and (trial.seconds() - seconds).abs() <= 0.1
+}
+
+fn anvil_last(tenths: Int) -> Trial {
+  replay(:first_principles, [
+    at(15, 1, 1075.0, 430.0),
+    at(25, 2, 1075.0, 430.0),
+    at(tenths, 0, 1075.0, 430.0),
+  ])
+}
+
+test "a throw that kicks him over the peg is blamed, and not weight behind him" {
+  expect goes_over_at(anvil_last(43), 4.3) and advice(anvil_last(43)) == kicked_over
+  expect anvil_last(each(38, 50)).outcome is some(:crashed(_))
+}
+
+test "a kick comes before the box, unless he was already rolling back too fast" {
+  kicked =
+    replay(:deadline, [at(10, 1, 1060.0, 430.0), at(42, 2, 180.0, 420.0), at(76, 0, 1060.0, 435.0)])
+  expect kicked.pieces[1].sprang_from is not none
+  expect goes_over_at(kicked, 7.8) and advice(kicked) == kicked_over
+
+  doomed = replay(:resubmission, [
+    at(13, 0, 1046.0, 457.0), at(62, 1, 211.0, 436.0), at(114, 2, 1100.0, 410.0),
+  ])
+  expect doomed.pieces[2].place is :flying(goose) and goose.age > 0
+  expect goes_over_at(doomed, 11.7)
+  expect advice(doomed).starts_with("The box didn't stay ahead of him.")
+}
+
+test "weight that did go behind him is still blamed" {
+  trial = replay(:one_magnet, [at(15, 0, 760.0, 470.0), at(175, 0, 190.0, 440.0)])
+  expect trial.pieces[0].place is :basket(:near) and goes_over_at(trial, 29.9)
+  expect advice(trial) == "Too much weight went behind him too soon. Let him roll further first."
+}
