@@ -144,3 +144,66 @@ test "weight that did go behind him is still blamed" {
   expect trial.pieces[0].place is :basket(:near) and goes_over_at(trial, 29.9)
   expect advice(trial) == "Too much weight went behind him too soon. Let him roll further first."
 }
+
+// What someone who watched every tick of a trial saw. `kicks` has the tick of each throw that
+// kicked him backward, and his speed just before in centimeters a second, negative if rolling back.
+data Witness { trial: Trial, kicks: List<(Int, F64)> = [], saw_weight_behind: Bool = false }
+
+fn Witness.throw(edit self, index: Int, target: Vector) {
+  before = @trial.unicycle.speed
+  @trial.throw(index, target)
+  if @trial.unicycle.speed < before { @kicks.push((@trial.tick, (2.0 * before).round())) }
+}
+
+fn Witness.watch(edit self, ticks: Int) {
+  for _ in 0..ticks {
+    if @trial.outcome is not none { return }
+    @trial.step()
+    for piece in @trial.pieces {
+      is_hung_behind = piece.place is :rope(spot) and F64(spot) < 1000.0 * @trial.unicycle.along
+      if is_hung_behind or piece.place is :basket(:near) { @saw_weight_behind = true }
+    }
+  }
+}
+
+fn Witness.saw_kick_over(self) -> Bool {
+  @trial.outcome is some(:rolled_back)
+    and @kicks.any(((tick, speed)) => @trial.tick - tick <= 90 and speed >= -120.0)
+}
+
+test "whenever he goes over the peg, the advice blames only what a witness saw" {
+  set_time_limit(5m)
+  setup = each(Crossing.all).setup()
+
+  // One piece is kept back, and the rest go ahead, or else the last of them goes behind.
+  for kept in 0..setup.pieces.size {
+    for is_braked in [false, true] {
+      var opening = Witness { trial: Trial(setup) }
+      others = List
+        .filled_by(setup.pieces.size, index => index)
+        .filter(index => index != kept and opening.trial.can_throw(index))
+      for index in others {
+        opening.watch(180)
+        is_last = index == others[others.size - 1]
+        opening.throw(
+          index,
+          opening.trial.rig.balloon(if is_braked and is_last { :near } else { :far }).rim,
+        )
+      }
+
+      // The last throw is tried at each tenth of a second, and is followed for two.
+      for _ in 0..120 {
+        opening.watch(18)
+        if not opening.trial.can_throw(kept) or opening.trial.unicycle.along > 0.45 { continue }
+        var witness = copy opening
+        witness.throw(kept, Vector(1075.0, 430.0))
+        witness.watch(360)
+        advised = advice(witness.trial)
+        expect (advised == kicked_over) == witness.saw_kick_over()
+        if witness.trial.outcome is some(:rolled_back) and advised.contains("behind him") {
+          expect witness.saw_weight_behind
+        }
+      }
+    }
+  }
+}
