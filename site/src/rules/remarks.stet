@@ -1,10 +1,14 @@
 // What the professor writes about a trial, and the mark that it earns.
 import json { Json }
+import ./sheet
 import ./trial { Outcome, Trial }
 import ./unicycle { speed_text }
 
 // An arrival at this many centimeters a second or fewer earns a better mark.
 pub const graceful_speed = 90
+
+// A kick is to blame if he goes over the peg within this long.
+const kick_ticks = sheet.ticks_per_second / 2
 
 pub table Grade | mark: Str {
   pass          | "B"
@@ -65,8 +69,21 @@ fn why_stranded(trial: Trial) -> Text {
   "{heaviest.kind.noun()} mislaid."
 }
 
+const advice_on_kick =
+  "That throw kicked him over the peg. Throw while he's leaning on it, or once he's well clear."
+
+// Call this on the tick that the trial ends.
 pub fn advice(trial: Trial) -> Text {
+  // A kick is blamed whenever he goes over the peg within half a second of it, and only then.
+  spec is_over_peg = trial.outcome is some(:rolled_back)
+  claim (result == advice_on_kick)
+    == (is_over_peg and trial.last_kick is some(tick) and trial.tick - tick <= 90)
+
+  // Weight behind him is never blamed for that when none went there.
+  claim if is_over_peg and not trial.has_had_weight_behind { not result.contains("behind") }
+
   outcome = trial.outcome else return ""
+  if outcome is :rolled_back and was_just_kicked(trial) { return advice_on_kick }
   if advice_on_box(trial, outcome) is some(words) { return words }
   if advice_on_ice(trial, outcome) is some(words) { return words }
   has_lost = has_missed(trial)
@@ -79,12 +96,18 @@ pub fn advice(trial: Trial) -> Text {
       "The {piece.kind.noun()} was still in the air. For an A+, land everything before he arrives."
     :arrived(_) => "Not a ripple in the tea, and nothing lost."
     :crashed(_) => "He can only stop from {speed_text(unicycle.gentle_speed)}. Get more weight behind him, and sooner."
-    :rolled_back => "Too much weight went behind him too soon. Let him roll further first."
+    :rolled_back if trial.has_had_weight_behind =>
+      "Too much weight went behind him too soon. Let him roll further first."
+    :rolled_back => "Too little weight stayed ahead of him. Keep more there until the middle."
     :bonked(_) => "What goes up comes down. See where the dots end before you let go."
     :burst if has_lost => "Every miss lightens the balloons. Keep the equipment aboard."
     :burst => "A balloon rises as weight leaves it, even for the other side. Keep some on each."
     :stranded => "There's nothing left to throw, and it's still uphill. Keep more weight ahead of him until the middle."
   }
+}
+
+fn was_just_kicked(trial: Trial) -> Bool {
+  trial.last_kick is some(tick) and trial.tick - tick <= kick_ticks
 }
 
 // After a spring, the weight isn't where it was thrown, so the usual advice would mislead.
@@ -105,7 +128,7 @@ fn advice_on_ice(trial: Trial, outcome: Outcome) -> Text? {
   ice = try trial.pieces.first_where(piece => piece.kind is :ice)
   match (outcome, ice.place) {
     (:crashed(_), :basket(:near)) => "He can only stop from {speed_text(unicycle.gentle_speed)}. Ice brakes less as it melts, so get more weight behind him."
-    (:rolled_back, :basket(:far)) =>
+    (:rolled_back, :basket(:far)) if trial.has_had_weight_behind =>
       "Ice pulls less as it melts. Let him roll further before any weight goes behind him."
     (:stranded, _) =>
       "The ice is gone, and it's still uphill. Keep more weight ahead of him, of a kind that lasts."

@@ -166,9 +166,14 @@ fn Witness.watch(edit self, ticks: Int) {
   }
 }
 
-fn Witness.saw_kick_over(self) -> Bool {
-  @trial.outcome is some(:rolled_back)
-    and @kicks.any(((tick, speed)) => @trial.tick - tick <= 90 and speed >= -120.0)
+fn Witness.check_advice(self) {
+  (advised, is_over_peg) = (advice(@trial), @trial.outcome is some(:rolled_back))
+  saw_kick = @kicks.any(((tick, speed)) => @trial.tick - tick <= 90 and speed >= -120.0)
+  expect (advised == kicked_over) == (is_over_peg and saw_kick)
+  if is_over_peg and advised.contains("behind him") { expect @saw_weight_behind }
+
+  // Nor is it overlooked.
+  if @saw_weight_behind { expect not advised.starts_with("Too little weight") }
 }
 
 test "whenever he goes over the peg, the advice blames only what a witness saw" {
@@ -198,12 +203,30 @@ test "whenever he goes over the peg, the advice blames only what a witness saw" 
         var witness = copy opening
         witness.throw(kept, Vector(1075.0, 430.0))
         witness.watch(360)
-        advised = advice(witness.trial)
-        expect (advised == kicked_over) == witness.saw_kick_over()
-        if witness.trial.outcome is some(:rolled_back) and advised.contains("behind him") {
-          expect witness.saw_weight_behind
-        }
+        witness.check_advice()
       }
     }
+  }
+}
+
+test "when he's braked too soon, the advice blames only what a witness saw" {
+  set_time_limit(5m)
+  crossing = each(Crossing.all)
+
+  // After the worked example's first throw, whatever he holds goes behind him, a piece a second.
+  first = solution(crossing)[0]
+  var opening = Witness { trial: Trial(crossing.setup()) }
+  opening.watch(first.tick)
+  opening.throw(first.index, first.target)
+  for _ in 0..20 {
+    opening.watch(180)
+    var witness = copy opening
+    for _ in 0..30 {
+      held = witness.trial.pieces.find_where(piece => piece.place is :held)
+      if held is some(index) { witness.throw(index, witness.trial.rig.balloon(:near).rim) }
+      witness.watch(180)
+    }
+
+    witness.check_advice()
   }
 }

@@ -49,6 +49,11 @@ pub type Trial {
 
   // The tick of the first throw, from which any ice melts.
   pub readonly first_throw: Int? = none,
+
+  // These two are only for the advice. `last_kick` is the tick of the latest throw that kicked him
+  // backward, leaving out any that he made when he was already too fast for the peg.
+  pub readonly last_kick: Int? = none,
+  pub readonly has_had_weight_behind: Bool = false,
   idle_ticks: Int = 0,
 
   // The wheel each time that the weather has come round since he last had anything to throw.
@@ -73,7 +78,7 @@ spec fn is_fair(outcome: Outcome, wheel: Unicycle) -> Bool {
 pub fn Trial.new(setup: Setup) -> Trial {
   // He starts at rest against the peg, with just the objects supplied.
   claim identical(result.pieces, setup.pieces) and result.outcome is none
-  claim result.first_throw is none
+  claim result.first_throw is none and result.last_kick is none and not result.has_had_weight_behind
   claim result.unicycle == Unicycle { along: 0.25, speed: 0.0 }
 
   Trial {
@@ -141,11 +146,21 @@ pub fn Trial.throw(edit self, index: Int, target: Vector) {
   }
 
   claim if old @can_throw(index) { @first_throw == (old @first_throw else @tick) }
+
+  // A backward kick is noted, unless he was already rolling back at over 1.20 m/s.
+  spec was_too_fast = old @unicycle.speed < 0.0 and (old @unicycle).centimeters_per_second() > 120
+  claim if @unicycle.speed < old @unicycle.speed and not was_too_fast {
+    @last_kick == @tick
+  } else {
+    @last_kick == old @last_kick
+  }
+
   claim identical(self, Trial {
     ..old self,
     pieces: @pieces,
     unicycle: @unicycle,
     first_throw: @first_throw,
+    last_kick: @last_kick,
     events: @events,
   })
 
@@ -154,11 +169,13 @@ pub fn Trial.throw(edit self, index: Int, target: Vector) {
   position = @hands()
   velocity = flight.lob(position, target)
   @pieces[index].place = :flying(Flight { position, velocity })
+  before = copy @unicycle
   @unicycle.speed += unicycle.kick(
     velocity.x,
     @pieces[index].kilograms(),
     weight.rolling_kilograms(@pieces),
   )
+  if @unicycle.speed < before.speed and not before.is_too_fast_for_peg() { @last_kick = @tick }
   @events.push(Event { happening: :threw, position })
 }
 
@@ -225,6 +242,17 @@ pub fn Trial.step(edit self) {
     has_waited(old @idle_ticks, old @rounds, self)
   }
 
+  // Only a throw kicks him.
+  claim @last_kick == old @last_kick
+
+  // Weight has been behind him just when some has lain in the near basket, or hung behind him.
+  claim @has_had_weight_behind
+    == (old @has_had_weight_behind or any piece in old @pieces {
+      piece.place is :basket(:near)
+        or (piece.place is :rope(spot) and spot < spot_at(old @unicycle.along))
+    })
+
+  if @pieces.any(piece => @is_behind(piece)) { @has_had_weight_behind = true }
   @tick += 1
   @rig.step(@pieces, @rider().map(spot_at), @weather, @tick)
   @melt()
@@ -239,6 +267,14 @@ pub fn Trial.step(edit self) {
   prove are_kept(old @pieces, @pieces, false)
   @ride()
   prove has_gained(old @pieces, @pieces) or not has_gained(ready.pieces, @pieces)
+}
+
+fn Trial.is_behind(self, piece: Piece) -> Bool {
+  match piece.place {
+    :basket(side) => side is :near
+    :rope(spot) => spot < spot_at(@unicycle.along)
+    :held | :flying(_) | :lost | :melted => false
+  }
 }
 
 // The professor's part of a tick, once the balloons and the equipment have had theirs.

@@ -688,3 +688,43 @@ test "a spring can hit him as soon as it has left the basket" {
   run_out(edit trial)
   expect trial.seconds() < 0.5 and remarks.remark(1, trial) == "jack-in-the-box returned."
 }
+
+// He's set rolling back by hand, at this many centimeters a second.
+fn rolling_back(kinds: [Kind], along: F64, speed: Int) -> Trial {
+  var trial = holding(kinds)
+  trial.unicycle = Unicycle { along, speed: -F64(speed) / 2.0 }
+  trial
+}
+
+fn advice_at_peg(edit trial: Trial) -> Text {
+  while trial.outcome is none and trial.tick < 900 { trial.step() }
+  expect trial.outcome is some(:rolled_back)
+  remarks.advice(trial)
+}
+
+test "a kick is blamed up to 1.20 m/s backward, even if another throw follows it" {
+  (speed, is_blamed) = each((120, true), (121, false))
+  var trial = rolling_back([:anvil, :flask], 0.27, speed)
+  throw_to(edit trial, 0, :far)
+  if each(none, Side.near, Side.far) is some(side) { throw_to(edit trial, 1, side) }
+  expect advice_at_peg(edit trial).starts_with("That throw kicked him") == is_blamed
+}
+
+test "a kick is blamed for just half a second, and after that the advice blames no missing weight" {
+  var lasted = Set<Int>()
+  for spot in 0..100 {
+    var trial = rolling_back([:anvil], 0.3 + 0.0003 * F64(spot), 100)
+    throw_to(edit trial, 0, :far)
+    advised = advice_at_peg(edit trial)
+    lasted.add(trial.tick)
+    expect advised.starts_with(
+      if trial.tick <= 90 {
+        "That throw kicked him"
+      } else {
+        "Too little weight stayed ahead of him."
+      }
+    )
+  }
+
+  expect lasted.has(90) and lasted.has(91)
+}

@@ -30,6 +30,10 @@ pub fn Unicycle.meet_peg(edit self) {
   if @along <= peg and @centimeters_per_second() <= gentle_speed { @speed = 0.0 }
 }
 
+pub fn Unicycle.is_too_fast_for_peg(self) -> Bool {
+  @speed < 0.0 and @centimeters_per_second() > gentle_speed
+}
+
 // Whether the two are within about two millimeters, and two millimeters a second.
 pub fn Unicycle.is_like(self, other: Unicycle) -> Bool {
   (@along - other.along).abs() < 0.0001 and (@speed - other.speed).abs() < 0.1
