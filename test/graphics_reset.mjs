@@ -78,3 +78,37 @@ await withGame({ width: 1280, height: 800, pixelRatio: 2 }, async game => {
   assert.deepEqual(await texts(game, ".tray button"), tags);
   assert.equal((await texts(game, "#notes li")).length, 1);
 });
+
+// The whole of each canvas, in cells that are coarse enough to hide how its edges are smoothed.
+async function pictures(game) {
+  const ids = await game.run(() => [...document.querySelectorAll("canvas")].map(it => it.id));
+  return Promise.all(ids.map(id => colors(game, `#${id}`, [0, 0, 1280, 720], 8)));
+}
+
+function assertAlike(before, after) {
+  assert.equal(after.length, before.length);
+  before.forEach((picture, index) => {
+    const differing = picture.filter((value, at) => Math.abs(value - after[index][at]) > 8).length;
+    assert.equal(differing, 0, `canvas ${index} differs in ${differing} values`);
+  });
+}
+
+// Help stops the clock, so every canvas has to come back just as it was, after each reset. At 1440
+// by 880 the sheet has one pixel to the unit, so a pen that has been reset is at the right scale.
+for (const screen of [
+  { width: 1440, height: 880, pixelRatio: 1 },
+  { width: 844, height: 390, pixelRatio: 3 },
+]) {
+  await withGame(screen, async game => {
+    await failOnErrata(game);
+    await lob(game, 1075, 430);
+    await click(game, ".tools button:nth-child(4)");
+    await game.run(() => new Promise(done => requestAnimationFrame(() => requestAnimationFrame(done))));
+    const before = { pictures: await pictures(game), words: await texts(game, "main") };
+    for (let reset = 0; reset < 2; reset++) {
+      await resetGraphics(game);
+      await eventually(async () => assertAlike(before.pictures, await pictures(game)));
+      assert.deepEqual(await texts(game, "main"), before.words);
+    }
+  });
+}
