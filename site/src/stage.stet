@@ -22,6 +22,13 @@ const most_pixels = 2560.0
 // The paper has a canvas of its own, which is only redrawn when this changes.
 live edition = (game.crossing, game.leaf.trials, game.shown_report is none)
 
+// A browser that resets its graphics gives a canvas back blank, and its pen with no scale or style.
+// So the canvas goes back to having no width, as it began, and the next `fit` sets it up again.
+fn pen_for(canvas: HTMLCanvasElement) -> Pen? {
+  canvas.on_contextrestored(_ => canvas.width = 0)
+  canvas.get_context("2d")
+}
+
 // Gives a canvas a pixel for each of the screen's. Returns true if that has wiped it.
 fn fit(canvas: HTMLCanvasElement, pen: Pen) -> Bool {
   pixels = (F64(canvas.client_width) * window.device_pixel_ratio).round().clamp(1.0, most_pixels)
@@ -36,7 +43,7 @@ fn fit(canvas: HTMLCanvasElement, pen: Pen) -> Bool {
 }
 
 fn show_paper(canvas: HTMLCanvasElement) {
-  pen = canvas.get_context("2d") else return
+  pen = pen_for(canvas) else return
   var drawn = @edition
   loop {
     if fit(canvas, pen) or drawn != @edition { draw_paper(pen) }
@@ -55,7 +62,7 @@ fn draw_paper(pen: Pen) {
 // Apart from a skip, which starts with nothing to aim, the game only moves on just before it's
 // drawn. So a throw is always made in the very state whose arc is on the screen.
 fn show_scene(canvas: HTMLCanvasElement) {
-  pen = canvas.get_context("2d") else return
+  pen = pen_for(canvas) else return
   var last_frame = await Window.next_frame()
   loop {
     _ = fit(canvas, pen)
