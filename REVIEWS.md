@@ -1,5 +1,7 @@
 # Reviews
 
+Bugs 1 to 5 below have since been fixed. The owner has chosen to leave bug 6, and all that the questions ask about, as they are. README.md gives those as rules or limits.
+
 ## 2027-01-08, at d198b7e
 
 Times are from the start of the trial, and targets are points on the 1280 by 720 sheet. Each bug was seen in the built page, in Chromium.

@@ -49,7 +49,9 @@ pub fn close_help() {
 }
 
 // Only the sheet hears the arrows and Space, so no click or tap may leave the focus anywhere else.
-pub fn keep_keys_on_sheet() { window.on_mousedown(event => return_focus(event), capture: true) }
+pub fn keep_keys_on_sheet() {
+  window.on_mousedown(event => return_focus(event), capture: true)
+}
 
 fn return_focus(press: MouseEvent) {
   if not @is_sheet_in_play { return }
