@@ -1,31 +1,27 @@
 import ./crossings { Crossing }
-import ./solutions { Throw, replay, solution }
+import ./playing { is_about }
+import ./solutions { Throw, at, replay, solution }
 import ./vector { Vector }
 
-fn at(tenths: Int, index: Int, x: F64, y: F64) -> Throw {
-  Throw { tick: 18 * tenths, index, target: Vector(x, y) }
-}
-
-const anvil_across = at(15, 0, 1075.0, 430.0)
+const anvil_across = at(1.5, 0, 1075, 430)
 
 test "each way of failing has its own note" {
-  expect note(6, replay(:kettles, [at(0, 1, 520.0, 200.0)])) == "Trial 6: kettle returned."
+  expect note(6, replay(:kettles, [at(0.0, 1, 520, 200)])) == "Trial 6: kettle returned."
   expect note(2, Trial(Crossing.kettles.setup())) == "Trial 2: abandoned for tea."
-  expect note(3, replay(:one_magnet, [at(0, 0, 200.0, 510.0)])) == "Trial 3: hill remained uphill."
-  expect note(4, replay(:one_magnet, [at(0, 0, 0.0, 100.0)])) == "Trial 4: magnet mislaid."
-  expect note(5, replay(:publish, [at(0, 0, 700.0, 600.0), at(0, 1, 700.0, 600.0)]))
+  expect note(3, replay(:one_magnet, [at(0.0, 0, 200, 510)])) == "Trial 3: hill remained uphill."
+  expect note(4, replay(:one_magnet, [at(0.0, 0, 0, 100)])) == "Trial 4: magnet mislaid."
+  expect note(5, replay(:publish, [at(0.0, 0, 700, 600), at(0.0, 1, 700, 600)]))
     == "Trial 5: binding confirmed sharp."
-  expect note(7, replay(:one_magnet, [at(15, 0, 835.0, 479.0), at(150, 0, 200.0, 430.0)]))
+  expect note(7, replay(:one_magnet, [at(1.5, 0, 835, 479), at(15.0, 0, 200, 430)]))
     == "Trial 7: went the wrong way."
   expect note(1, replay(:first_principles, [anvil_across])).ends_with(" m/s. Invent brakes.")
 }
 
 test "only an arrival is graded, and a brisk one gets less" {
   expect grade(replay(:first_principles, [anvil_across])) is none
-  late =
-    replay(:first_principles, [anvil_across, at(95, 1, 185.0, 460.0), at(107, 2, 185.0, 450.0)])
+  late = replay(:first_principles, [anvil_across, at(9.5, 1, 185, 460), at(10.7, 2, 185, 450)])
   expect late.outcome is some(:arrived(91..=120)) and grade(late) == Grade.merit
-  careless = replay(:stiff_breeze, solution(:stiff_breeze)[..3] + [at(100, 3, 500.0, 700.0)])
+  careless = replay(:stiff_breeze, solution(:stiff_breeze)[..3] + [at(10.0, 3, 500, 700)])
   expect careless.outcome is some(:arrived(91..=120)) and grade(careless) == Grade.pass
 }
 
@@ -35,7 +31,7 @@ test "an A+ can be had on every crossing" {
 }
 
 test "a throw that's still on its way aboard isn't called a loss" {
-  var trial = replay(:peer_review, solution(:peer_review)[..4] + [at(159, 4, 1070.0, 490.0)])
+  var trial = replay(:peer_review, solution(:peer_review)[..4] + [at(15.9, 4, 1070, 490)])
   (mark, advised) = (grade(trial), advice(trial))
   while trial.pieces[4].place is :flying(_) { trial.step() }
   expect trial.pieces.all(piece => piece.place is :basket(_)) and mark == Grade.merit
@@ -43,7 +39,7 @@ test "a throw that's still on its way aboard isn't called a loss" {
 }
 
 test "a burst isn't blamed on a miss if every throw went into a basket" {
-  trial = replay(:publish, [at(16, 1, 140.0, 573.0), at(28, 0, 198.0, 451.0)])
+  trial = replay(:publish, [at(1.6, 1, 140, 573), at(2.8, 0, 198, 451)])
   expect trial.outcome is some(:burst)
   expect trial.pieces[..2].all(piece => piece.place is :basket(:near))
   expect advice(trial)
@@ -73,75 +69,74 @@ test "the advice to keep the equipment aboard is given only when some has been l
 fn advice_after(crossing: Crossing, throws: [Throw]) -> Text { advice(replay(crossing, throws)) }
 
 test "the advice allows for a box that has sprung" {
-  expect advice_after(:spring_term, [at(15, 0, 210.0, 530.0)])
+  expect advice_after(:spring_term, [at(1.5, 0, 210, 530)])
     == "He can only stop from 1.20 m/s. The box didn't stay behind him, so get weight there that will."
-  expect advice_after(:resubmission, [at(29, 0, 1080.0, 450.0)])
+  expect advice_after(:resubmission, [at(2.9, 0, 1080, 450)])
     == "The box didn't stay ahead of him. Get more weight there before it springs."
-  expect advice_after(:resubmission, [at(243, 1, 1090.0, 450.0), at(627, 0, 1080.0, 510.0)])
+  expect advice_after(:resubmission, [at(24.3, 1, 1090, 450), at(62.7, 0, 1080, 510)])
     == "The box sprang at him. See where the hollow dots go before you let go."
 }
 
 test "the advice allows for ice that has melted" {
-  ice_across = at(15, 0, 1100.0, 430.0)
-  expect advice_after(:diminishing_returns, [at(15, 1, 210.0, 550.0), at(28, 2, 1080.0, 420.0)])
+  ice_across = at(1.5, 0, 1100, 430)
+  expect advice_after(:diminishing_returns, [at(1.5, 1, 210, 550), at(2.8, 2, 1080, 420)])
     .starts_with("The ice is gone, and it's still uphill.")
   expect advice_after(:diminishing_returns, [
     ice_across,
-    at(80, 2, 180.0, 450.0),
-    at(99, 1, 180.0, 440.0),
+    at(8.0, 2, 180, 450),
+    at(9.9, 1, 180, 440),
   ]).starts_with("Ice pulls less as it melts.")
   expect advice_after(:diminishing_returns, [
-    at(15, 2, 1100.0, 430.0), at(29, 0, 210.0, 520.0), at(44, 1, 1080.0, 410.0),
+    at(1.5, 2, 1100, 430), at(2.9, 0, 210, 520), at(4.4, 1, 1080, 410),
   ]).contains("Ice brakes less as it melts")
-  expect advice_after(:thin_ice, [at(26, 1, 1090.0, 390.0)])
+  expect advice_after(:thin_ice, [at(2.6, 1, 1090, 390)])
     .starts_with("A balloon rises as ice melts")
-  expect advice_after(:deadline, [at(15, 1, 1100.0, 420.0)]).starts_with("Melting and misses both")
+  expect advice_after(:deadline, [at(1.5, 1, 1100, 420)]).starts_with("Melting and misses both")
 }
 
 test "neither piece is blamed for a failure that it had no part in" {
-  expect advice_after(:deadline, [at(15, 0, 1100.0, 420.0)]).ends_with("behind him, and sooner.")
-  expect advice_after(:thin_ice, [at(15, 0, 700.0, 700.0)]).starts_with("Every miss lightens")
-  expect advice_after(:spring_term, [at(0, 0, 465.0, 300.0)])
-    .starts_with("What goes up comes down.")
+  expect advice_after(:deadline, [at(1.5, 0, 1100, 420)]).ends_with("behind him, and sooner.")
+  expect advice_after(:thin_ice, [at(1.5, 0, 700, 700)]).starts_with("Every miss lightens")
+  expect advice_after(:spring_term, [at(0.0, 0, 465, 300)]).starts_with("What goes up comes down.")
 }
+
+const went_over = "Trial 1: went the wrong way."
 
 const kicked_over =
   "That throw kicked him over the peg. Throw while he's leaning on it, or once he's well clear."
 
-fn goes_over_at(trial: Trial, seconds: F64) -> Bool {
-  note(1, trial) == "Trial 1: went the wrong way." and (trial.seconds() - seconds).abs() <= 0.1
-}
-
-fn anvil_last(tenths: Int) -> Trial {
+fn anvil_last(seconds: F64) -> Trial {
   replay(:first_principles, [
-    at(15, 1, 1075.0, 430.0),
-    at(25, 2, 1075.0, 430.0),
-    at(tenths, 0, 1075.0, 430.0),
+    at(1.5, 1, 1075, 430),
+    at(2.5, 2, 1075, 430),
+    at(seconds, 0, 1075, 430),
   ])
 }
 
 test "a throw that kicks him over the peg is blamed, and not weight behind him" {
-  expect goes_over_at(anvil_last(43), 4.3) and advice(anvil_last(43)) == kicked_over
-  expect anvil_last(each(38, 50)).outcome is some(:crashed(_))
+  kicked = anvil_last(4.3)
+  expect note(1, kicked) == went_over and is_about(kicked, 4.3)
+  expect advice(kicked) == kicked_over
+  expect anvil_last(each(3.8, 5.0)).outcome is some(:crashed(_))
 }
 
 test "a kick comes before the box, unless he was already rolling back too fast" {
-  kicked =
-    replay(:deadline, [at(10, 1, 1060.0, 430.0), at(42, 2, 180.0, 420.0), at(76, 0, 1060.0, 435.0)])
+  kicked = replay(:deadline, [at(1.0, 1, 1060, 430), at(4.2, 2, 180, 420), at(7.6, 0, 1060, 435)])
   expect kicked.pieces[1].sprang_from is not none
-  expect goes_over_at(kicked, 7.8) and advice(kicked) == kicked_over
+  expect note(1, kicked) == went_over and is_about(kicked, 7.8)
+  expect advice(kicked) == kicked_over
 
-  doomed = replay(:resubmission, [
-    at(13, 0, 1046.0, 457.0), at(62, 1, 211.0, 436.0), at(114, 2, 1100.0, 410.0),
-  ])
+  doomed =
+    replay(:resubmission, [at(1.3, 0, 1046, 457), at(6.2, 1, 211, 436), at(11.4, 2, 1100, 410)])
   expect doomed.pieces[2].place is :flying(goose) and goose.age > 0
-  expect goes_over_at(doomed, 11.7)
+  expect note(1, doomed) == went_over and is_about(doomed, 11.7)
   expect advice(doomed).starts_with("The box didn't stay ahead of him.")
 }
 
 test "weight that did go behind him is still blamed" {
-  trial = replay(:one_magnet, [at(15, 0, 760.0, 470.0), at(175, 0, 190.0, 440.0)])
-  expect trial.pieces[0].place is :basket(:near) and goes_over_at(trial, 29.9)
+  trial = replay(:one_magnet, [at(1.5, 0, 760, 470), at(17.5, 0, 190, 440)])
+  expect trial.pieces[0].place is :basket(:near)
+  expect note(1, trial) == went_over and is_about(trial, 29.9)
   expect advice(trial) == "Too much weight went behind him too soon. Let him roll further first."
 }
 

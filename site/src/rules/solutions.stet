@@ -50,7 +50,8 @@ pub fn solution(crossing: Crossing) -> List<Throw> {
   }
 }
 
-fn at(seconds: F64, index: Int, x: Int, y: Int) -> Throw {
+// The piece at `index` is thrown at a point on the sheet, this long after the start.
+pub fn at(seconds: F64, index: Int, x: Int, y: Int) -> Throw {
   tick = (seconds * F64(sheet.ticks_per_second)).round().to_int_clamped()
   Throw { tick, index, target: Vector(F64(x), F64(y)) }
 }

@@ -1,5 +1,6 @@
 import ./crossings { Volume }
 import ./equipment { Kind, Side }
+import ./playing { run_to, throw_to }
 import ./weather { cycle_ticks }
 
 fn shifted(crossing: Crossing, ticks: Int, x: F64) -> List<Throw> {
@@ -102,14 +103,14 @@ fn lob_into(edit trial: Trial, index: Int, side: Side, style: Style) {
   }
 
   // Nothing lands in a basket whose balloon is about to burst.
-  trial.throw(index, trial.rig.balloon(side).rim)
+  throw_to(edit trial, index, side)
 }
 
 // The heaviest piece goes into the far basket at 1.5 s. Once he's `from` of the way along, the rest
 // go into the near one, a second apart.
 fn old_recipe(crossing: Crossing, from: F64, style: Style) -> Trial {
   var trial = Trial(crossing.setup())
-  while trial.tick < 270 { trial.step() }
+  run_to(edit trial, 1.5)
   heaviest = List
     .filled_by(trial.pieces.size, index => index)
     .max_by(index => trial.pieces[index].kilograms())

@@ -1,34 +1,24 @@
 import ./crossings { Crossing }
 import ./forecast { forecast }
+import ./playing {
+  after, arrives_at, holding, is_about, loads, overboard, play, run_out, run_to, run_to_change,
+  throw_to,
+}
 import ./remarks
-import ./solutions { replay, solution }
-
-fn holding(kinds: [Kind], weather: Weather = Weather {}) -> Trial {
-  Trial(Setup { pieces: kinds.map(kind => Piece { kind }), weather })
-}
-
-fn run(edit trial: Trial, seconds: Int) {
-  for _ in 0..seconds * 180 { trial.step() }
-}
-
-fn throw_to(edit trial: Trial, index: Int, side: Side) {
-  trial.throw(index, trial.rig.balloon(side).rim)
-}
-
-const overboard = Vector(560.0, 700.0)
+import ./solutions { at, replay, solution }
 
 test "left alone, he stays against the peg" {
   var trial = holding([:anvil, :globe])
-  run(edit trial, 30)
+  run_to(edit trial, 30.0)
   expect trial.unicycle == Unicycle { along: 0.25, speed: 0.0 } and trial.outcome is none
 }
 
 test "an anvil in the far basket sets him off, and with nothing lobbed back he crashes" {
   var trial = holding([:anvil, :microscope, :globe])
   throw_to(edit trial, 0, :far)
-  run(edit trial, 4)
+  run_to(edit trial, 4.0)
   expect trial.pieces[0].place == :basket(:far) and trial.unicycle.speed > 0.0
-  run(edit trial, 20)
+  run_to(edit trial, 24.0)
   expect trial.outcome is some(:crashed(_))
 }
 
@@ -45,7 +35,7 @@ test "a running trial settles by a kettle's weight, wherever on the rope it hang
   spot = each(0, 1, 100, 237, 250, 263, 500, 750, 999, 1000)
   var trial = holding([:anvil])
   trial.pieces.push(Piece { kind: :kettle, place: :rope(spot) })
-  run(edit trial, 30)
+  run_to(edit trial, 30.0)
 
   // A kilogram sinks both balloons by 2, and each kilogram of difference tips them by 0.75.
   far_kilograms = 25.0 + 20.0 * F64(spot) / 1000.0
@@ -57,7 +47,7 @@ test "a kettle that's hung behind the peg on the third crossing drags the near b
   var trial = Trial(Crossing.kettles.setup())
   (near, far) = heights(trial)
   trial.throw(1, Vector(340.0, 530.0))
-  run(edit trial, 30)
+  run_to(edit trial, 30.0)
   :rope(spot) = trial.pieces[1].place else panic("the kettle missed the rope")
   tip = 0.75 * 2.0 * 20.0 * F64(250 - spot) / 1000.0
   expect spot < 150 and floats_at(trial, near + tip, far - tip)
@@ -66,7 +56,7 @@ test "a kettle that's hung behind the peg on the third crossing drags the near b
 test "every crossing starts at the heights at which its load would settle" {
   var trial = Trial(each(Crossing.all).setup())
   (near, far) = heights(trial)
-  run(edit trial, 10)
+  run_to(edit trial, 10.0)
   expect floats_at(trial, near, far)
 }
 
@@ -78,7 +68,7 @@ test "once he has fallen, the balloons float by what's left aboard" {
     ],
   })
 
-  run(edit trial, 40)
+  run_to(edit trial, 40.0)
 
   // They're 40 kg lighter, and the near one bears 28 kg to the far one's 2.
   expect trial.has_fallen() and floats_at(trial, 228.0 + 19.5, 228.0 - 19.5)
@@ -86,7 +76,7 @@ test "once he has fallen, the balloons float by what's left aboard" {
 
 test "once he has arrived, the far balloon bears him" {
   var trial = replay(:first_principles, solution(:first_principles))
-  run(edit trial, 30)
+  run_to(edit trial, trial.seconds() + 30.0)
 
   // He and the anvil weigh 45 kg more than the microscope and the globe.
   expect floats_at(trial, 308.0 - 33.75, 308.0 + 33.75)
@@ -105,40 +95,34 @@ test "each throw kicks him the other way, and a heavier thing kicks harder" {
 test "a kick can't tip him over a peg that he's already leaning on" {
   var trial = holding([:anvil])
   trial.throw(0, Vector(1280.0, 300.0))
-  run(edit trial, 1)
+  run_to(edit trial, 1.0)
   expect trial.outcome is none
 }
 
 test "enough misses lift a balloon into the binding" {
   var trial = holding([:anvil, :microscope, :globe])
   trial.throw(2, overboard)
-  run(edit trial, 15)
+  run_to(edit trial, 15.0)
   expect trial.outcome is none
   trial.throw(0, overboard)
-  run(edit trial, 15)
+  run_to(edit trial, 30.0)
   expect trial.outcome == Outcome.burst and trial.rig.burst == Side.far
 }
 
 test "on the ninth crossing, two misses after the safe has gone across burst the near balloon" {
-  var trial = Trial(Crossing.publish.setup())
-  for _ in 0..270 { trial.step() }
-  trial.throw(0, Vector(1038.0, 380.0))
-  run(edit trial, 2)
-  trial.throw(1, overboard)
-  trial.throw(3, overboard)
-  while trial.outcome is none { trial.step() }
+  var trial = replay(:publish, [at(1.5, 0, 1038, 380), at(3.5, 1, 560, 700), at(3.5, 3, 560, 700)])
   expect trial.outcome == Outcome.burst and trial.rig.burst == Side.near
 
   // Its top has only just passed the tips, and from there it's the one that sinks.
   expect 73.5 < heights(trial).0 - 64.0 < 74.0 < heights(trial).1 - 64.0
-  run(edit trial, 3)
+  run_to(edit trial, trial.seconds() + 3.0)
   expect heights(trial).0 > heights(trial).1 + 100.0
 }
 
 test "once he has fallen, a rising balloon stops at the binding, and stays whole" {
   var trial = holding([:anvil, :safe])
   trial.throw(0, trial.hands() + Vector(0.0, -150.0))
-  run(edit trial, 20)
+  run_to(edit trial, 20.0)
   expect trial.outcome == Outcome.bonked(:anvil) and trial.rig.burst is none
   expect floats_at(trial, 74.0 + 64.0, 74.0 + 64.0)
 }
@@ -146,20 +130,14 @@ test "once he has fallen, a rising balloon stops at the binding, and stays whole
 test "with nothing left to throw, he's stranded" {
   var trial = holding([:flask])
   trial.throw(0, overboard)
-  run(edit trial, 3)
+  run_to(edit trial, 3.0)
   expect trial.outcome is none
-  run(edit trial, 3)
+  run_to(edit trial, 6.0)
   expect trial.outcome == Outcome.stranded
 }
 
 test "his three seconds start again if he rolls off the peg and comes back" {
-  var trial = Trial(Crossing.kettles.setup())
-  trial.throw(1, Vector(200.0, 460.0))
-  run(edit trial, 6)
-  trial.throw(2, Vector(420.0, 460.0))
-  run(edit trial, 4)
-  trial.throw(0, Vector(1080.0, 460.0))
-
+  var trial = after(:kettles, [at(0.0, 1, 200, 460), at(6.0, 2, 420, 460), at(10.0, 0, 1080, 460)])
   var last_away = 0
   while trial.outcome is none {
     trial.step()
@@ -171,10 +149,8 @@ test "his three seconds start again if he rolls off the peg and comes back" {
 }
 
 test "he's stranded even if the wind keeps rocking him off the peg" {
-  var trial = Trial(Crossing.one_magnet.setup())
-  for _ in 0..298 { trial.step() }
-  trial.throw(0, Vector(583.0, 32.0))
-  run(edit trial, 30)
+  var trial = after(:one_magnet, [at(1.655, 0, 583, 32)])
+  run_to(edit trial, trial.seconds() + 30.0)
   expect trial.outcome == Outcome.stranded
 }
 
@@ -209,7 +185,7 @@ test "he isn't stranded while he's creeping away, however slowly" {
     weather: Crossing.errata.setup().weather,
   })
 
-  run(edit trial, 36)
+  run_to(edit trial, 36.0)
   expect trial.unicycle.along < 0.26
   while trial.outcome is none and not trial.can_throw(0) { trial.step() }
   expect trial.can_throw(0)
@@ -218,14 +194,14 @@ test "he isn't stranded while he's creeping away, however slowly" {
 test "a thing that's thrown straight up returns" {
   var trial = holding([:kettle, :globe])
   trial.throw(0, trial.hands() + Vector(0.0, -150.0))
-  run(edit trial, 3)
+  run_to(edit trial, 3.0)
   expect trial.outcome == Outcome.bonked(:kettle)
 }
 
 test "a magnet on the rope tilts the way, and he slows as he scoops it up" {
   var trial = holding([:magnet])
   trial.throw(0, trial.rope().point(0.85))
-  run(edit trial, 3)
+  run_to(edit trial, 3.0)
   expect trial.pieces[0].place is :rope(_)
   var speed = 0.0
   while trial.pieces[0].place is not :held {
@@ -252,9 +228,7 @@ fn share_kept_at_pickup(edit trial: Trial) -> F64 {
 }
 
 test "on the seventh crossing, scooping up the magnet leaves him 40/95 of his speed" {
-  var trial = Trial(Crossing.one_magnet.setup())
-  for _ in 0..270 { trial.step() }
-  trial.throw(0, Vector(835.0, 479.0))
+  var trial = after(:one_magnet, [at(1.5, 0, 835, 479)])
   expect (share_kept_at_pickup(edit trial) - 40.0 / 95.0).abs() < 1e-12
 }
 
@@ -292,14 +266,8 @@ fn watch_bounces(edit trial: Trial) -> (F64, Int) {
 }
 
 test "an anvil that lands on a rising balloon stays outside it, and doesn't buzz" {
-  var trial = Trial(Crossing.first_principles.setup())
-  for (tick, index, x, y) in [
-    (810, 1, 341.0, 488.0), (903, 2, 893.0, 636.0), (1201, 0, 46.0, 306.0),
-  ] {
-    while trial.tick < tick { trial.step() }
-    trial.throw(index, Vector(x, y))
-  }
-
+  var trial =
+    after(:first_principles, [at(4.5, 1, 341, 488), at(5.017, 2, 893, 636), at(6.672, 0, 46, 306)])
   (nearest, bounces) = watch_bounces(edit trial)
   expect nearest > 74.0 and bounces is 1..=4
 }
@@ -326,7 +294,7 @@ test "nothing that's thrown at a balloon, a basket or an obstacle gets inside a 
 
 test "an anvil that comes down on the near balloon is clear of it within half a second" {
   var trial = Trial(Crossing.first_principles.setup())
-  run(edit trial, 1)
+  run_to(edit trial, 1.0)
   dots = forecast(trial, 0, Vector(140.0, 360.0)).lob.path
   trial.throw(0, Vector(140.0, 360.0))
 
@@ -392,10 +360,10 @@ test "no piece stays on the eraser for three quarters of a second on end" {
 type Index = Int where -1 <= it <= 4
 type Across = Int where 0 <= it <= 32
 type Down = Int where 0 <= it <= 18
-data Throw { wait_ticks: u8, index: Index, across: Across, down: Down }
+data Toss { wait_ticks: u8, index: Index, across: Across, down: Down }
 
 test "whatever he throws, he stays on the rope's span and everything comes down" (
-  throws: List<Throw>,
+  throws: List<Toss>,
   breeze: i8,
 ) {
   weather = Weather { breeze: 2.0 * F64(breeze), gusts: 150.0, burner_x: 640.0 }
@@ -413,65 +381,36 @@ test "whatever he throws, he stays on the rope's span and everything comes down"
   }
 }
 
-fn with_ice() -> Trial { Trial(Crossing.diminishing_returns.setup()) }
-
-fn run_to(edit trial: Trial, seconds: F64) {
-  while F64(trial.tick) < (seconds * 180.0).round() { trial.step() }
-}
-
-fn throw_at(edit trial: Trial, seconds: F64, index: Int, x: F64, y: F64) {
-  run_to(edit trial, seconds)
-  trial.throw(index, Vector(x, y))
-}
-
-fn run_out(edit trial: Trial) {
-  while trial.outcome is none { trial.step() }
-}
-
-fn loads(trial: Trial) -> (Int, Int) { (trial.kilograms_on(:near), trial.kilograms_on(:far)) }
-
-fn is_about(trial: Trial, seconds: F64) -> Bool { (trial.seconds() - seconds).abs() <= 0.1 }
-
-fn arrives_at(trial: Trial, centimeters: Int, mark: Str) -> Bool {
-  trial.outcome is some(:arrived(speed))
-    and (speed - centimeters).abs() <= 2
-    and remarks.grade(trial)?.mark == mark
-}
-
 test "ice keeps until the first throw" {
-  var trial = with_ice()
+  var trial = Trial(Crossing.diminishing_returns.setup())
   run_to(edit trial, 10.0)
   expect trial.pieces[0].kilograms() == 60 and loads(trial) == (116, 39)
 }
 
 test "ice melts in a basket, counts at its present weight, and keeps once he has arrived" {
-  var trial = with_ice()
-  throw_at(edit trial, 1.5, 0, 1100.0, 430.0)
+  var trial = after(:diminishing_returns, [at(1.5, 0, 1100, 430)])
   run_to(edit trial, 6.7)
   expect trial.pieces[0].place == :basket(:far) and trial.pieces[0].kilograms() == 50
   expect loads(trial).0 + loads(trial).1 == 145
 
-  throw_at(edit trial, 12.4, 1, 190.0, 420.0)
-  throw_at(edit trial, 13.4, 2, 190.0, 420.0)
+  play(edit trial, [at(12.4, 1, 190, 420), at(13.4, 2, 190, 420)])
   run_out(edit trial)
   expect is_about(trial, 16.9) and arrives_at(trial, 59, "A+") and trial.pieces[0].kilograms() == 30
-  run(edit trial, 10)
+  run_to(edit trial, trial.seconds() + 10.0)
   expect trial.pieces[0].kilograms() == 30
 }
 
 test "ice that melts away in his arms costs no mark" {
-  var trial = with_ice()
-  throw_at(edit trial, 1.5, 1, 1100.0, 430.0)
+  var trial = after(:diminishing_returns, [at(1.5, 1, 1100, 430)])
   while trial.can_throw(0) { trial.step() }
   expect trial.tick == 5670 and trial.pieces[0].place is :melted
-  throw_at(edit trial, 42.0, 2, 200.0, 340.0)
+  play(edit trial, [at(42.0, 2, 200, 340)])
   run_out(edit trial)
   expect arrives_at(trial, 82, "A+")
 }
 
 test "ice that melts away in the air is a miss, and its arc ends there" {
-  var trial = with_ice()
-  throw_at(edit trial, 1.5, 1, 1100.0, 430.0)
+  var trial = after(:diminishing_returns, [at(1.5, 1, 1100, 430)])
   run_to(edit trial, 31.2)
   arc = forecast(trial, 0, Vector(1090.0, 400.0))
   expect trial.pieces[0].kilograms() == 1 and arc.outlook is :misses and arc.lob.path.size == 54
@@ -485,16 +424,14 @@ test "ice that has missed melts too, and is still a miss" {
   var trial = holding([:ice, :flask])
   trial.rig = Rig(600.0, trial.pieces, 250, Weather {})
   trial.throw(0, overboard)
-  run(edit trial, 31)
+  run_to(edit trial, 31.0)
   expect trial.outcome is none and trial.pieces[0].kilograms() == 0
   expect trial.pieces[0].place is :lost
 }
 
 test "he isn't stranded until three seconds after the ice has gone" {
-  var trial = with_ice()
-  throw_at(edit trial, 1.5, 0, 200.0, 540.0)
-  throw_at(edit trial, 3.0, 1, 1100.0, 430.0)
-  throw_at(edit trial, 4.5, 2, 200.0, 500.0)
+  var trial =
+    after(:diminishing_returns, [at(1.5, 0, 200, 540), at(3.0, 1, 1100, 430), at(4.5, 2, 200, 500)])
   run_to(edit trial, 8.0)
   expect trial.pieces.all(piece => piece.place is :basket(_)) and trial.unicycle.along == peg
   run_out(edit trial)
@@ -567,18 +504,8 @@ test "ice jolts by what it weighs as it lands, even if it melts on that very tic
   }
 }
 
-fn with_box() -> Trial { Trial(Crossing.spring_term.setup()) }
-
-// Runs the trial until a piece next takes off or lands.
-fn run_to_change(edit trial: Trial, index: Int) {
-  was_flying = trial.pieces[index].place is :flying(_)
-  while (trial.pieces[index].place is :flying(_)) == was_flying { trial.step() }
-}
-
 test "a sliver of ice barely stirs the basket that it lands in" {
-  var trial = with_ice()
-  throw_at(edit trial, 1.5, 2, 200.0, 530.0)
-  throw_at(edit trial, 26.0, 0, 1090.0, 380.0)
+  var trial = after(:diminishing_returns, [at(1.5, 2, 200, 530), at(26.0, 0, 1090, 380)])
   run_to_change(edit trial, 0)
   expect is_about(trial, 27.3) and trial.pieces[0].place == :basket(:far)
   expect trial.pieces[0].kilograms() == 9
@@ -593,13 +520,12 @@ test "a sliver of ice barely stirs the basket that it lands in" {
 
 // Plays the last crossing, and brakes with the kettle, the ice and the goose at these times.
 fn on_thin_ice(kettle: F64, ice: F64, goose: F64) -> Trial {
-  var trial = Trial(Crossing.thin_ice.setup())
-  throw_at(edit trial, 1.5, 1, 185.0, 500.0)
-  throw_at(edit trial, kettle, 2, 215.0, 360.0)
-  throw_at(edit trial, ice, 0, 185.0, 330.0)
-  throw_at(edit trial, goose, 3, 115.0, 320.0)
-  run_out(edit trial)
-  trial
+  replay(:thin_ice, [
+    at(1.5, 1, 185, 500),
+    at(kettle, 2, 215, 360),
+    at(ice, 0, 185, 330),
+    at(goose, 3, 115, 320),
+  ])
 }
 
 test "ice that he has hugged down to size brakes him, and bursts no balloon" {
@@ -618,8 +544,7 @@ test "half-melted ice doesn't save a balloon that's bound for the spikes" {
 }
 
 test "a box weighs on its basket for four seconds, springs to the other, and stays there" {
-  var trial = with_box()
-  throw_at(edit trial, 1.5, 0, 210.0, 530.0)
+  var trial = after(:spring_term, [at(1.5, 0, 210, 530)])
   run_to_change(edit trial, 0)
   landed = trial.tick
   expect is_about(trial, 2.6) and trial.pieces[0].place == :basket(:near)
@@ -642,17 +567,13 @@ test "a box weighs on its basket for four seconds, springs to the other, and sta
 }
 
 test "a box that's thrown ahead springs back, and brakes him" {
-  var trial = with_box()
-  throw_at(edit trial, 1.5, 1, 1100.0, 450.0)
-  throw_at(edit trial, 2.5, 0, 1090.0, 450.0)
-  run_out(edit trial)
+  trial = replay(:spring_term, [at(1.5, 1, 1100, 450), at(2.5, 0, 1090, 450)])
   expect trial.pieces[0].place == :basket(:near) and arrives_at(trial, 34, "A+")
 }
 
 fn after_late_box(seconds: F64) -> Trial {
   var trial = holding([:ice, :jack_in_the_box])
-  throw_at(edit trial, 1.5, 0, 1100.0, 430.0)
-  throw_at(edit trial, seconds, 1, 190.0, 420.0)
+  play(edit trial, [at(1.5, 0, 1100, 430), at(seconds, 1, 190, 420)])
   run_out(edit trial)
   trial
 }
@@ -675,7 +596,7 @@ test "a box that's in mid-spring as he arrives costs a mark" {
 test "he isn't stranded while a box is waiting to spring" {
   var trial = holding([:jack_in_the_box])
   throw_to(edit trial, 0, :near)
-  run(edit trial, 5)
+  run_to(edit trial, 5.0)
   expect trial.pieces[0].is_wound() and trial.unicycle.along == peg and trial.outcome is none
 }
 
