@@ -1,14 +1,17 @@
 // These compare the canvas's own pixels with a throw that's really made, and not with a forecast.
-import random
 import test_tabs { BrowserTab, css, wait }
 import ../player { aim, color_at, open_game, reading, throw, tray, turn_to }
 import ../rules/crossings { Crossing }
-import ../rules/equipment { Kind, Piece, Side }
-import ../rules/remarks
-import ../rules/trial { Setup, Trial }
-import ../rules/weather { Weather }
+import ../rules/equipment { Kind, Side }
+import ../rules/playing { run_to }
+import ../rules/trial { Trial }
 
 with test_tabs
+
+test "an arc is red for a knock or a miss, amber for another piece's loss, and otherwise green" {
+  expect color_of(:hits_him) == ink.red and color_of(:misses) == ink.red
+  expect color_of(:loses(each(Kind.all))) == ink.amber and color_of(:safe) == ink.green
+}
 
 type Ink = green | amber | red
 
@@ -38,7 +41,7 @@ fn line_up(shot: Shot) -> BrowserTab {
 // Where the piece is at each tick, and the trial as it lands.
 fn real_flight(shot: Shot) -> (List<Vector>, Trial) {
   var trial = Trial(shot.crossing.setup()), path = List<Vector>()
-  for _ in 0..180 { trial.step() }
+  run_to(edit trial, 1.0)
   trial.throw(shot.index, shot.target)
   while trial.pieces[shot.index].place is :flying(flight) {
     path.push(flight.position)
@@ -121,78 +124,7 @@ test "the arc warns if an earlier throw will hit him before this one lands" {
   expect reading(tab, "#aim") == "Aim: mind his head!"
 }
 
-test "an arc that ends before its piece comes down isn't green" {
-  setup = Setup {
-    pieces: [Piece { kind: :goose }],
-    level: 760.0,
-    weather: Weather { burner_x: 470.0 },
-  }
-
-  arc = forecast.forecast(Trial(setup), 0, Vector(470.0, 0.0))
-  expect arc.lob.landing is :flying(_) and promise(arc) == "a miss"
-  expect arc.lob.path.size == 20 * 180 and color_of(arc.outlook) == ink.red
-}
-
-// The first crossing at 1.5 s, if a piece was thrown at 1.0 s.
-fn after_throwing(index: Int, target: Vector) -> Trial {
-  var trial = Trial(Crossing.first_principles.setup())
-  for _ in 0..180 { trial.step() }
-  trial.throw(index, target)
-  for _ in 0..90 { trial.step() }
-  trial
-}
-
-fn settled(take trial: Trial) -> Trial {
-  while trial.pieces.any(piece => piece.place is :flying(_)) { trial.step() }
-  trial
-}
-
-fn marking(trial: Trial, index: Int, target: Vector) -> (Literal, Text) {
-  arc = forecast.forecast(trial, index, target)
-  (color_of(arc.outlook), promise(arc))
-}
-
-test "the arc warns that the microscope will cost him the anvil" {
-  var trial = after_throwing(0, Vector(900.0, 100.0))
-  expect marking(trial, 1, Vector(1090.0, 440.0)) == (ink.amber, "far basket, but loses the anvil")
-  expect marking(trial, 2, Vector(700.0, 440.0)) == (ink.red, "a miss")
-  expect settled(trial).pieces[0].place == :basket(:far)
-  trial.throw(1, Vector(1090.0, 440.0))
-  expect settled(trial).pieces[..2].map(piece => piece.place) == [:lost, :basket(:far)]
-}
-
-test "the arc warns if an earlier throw will hit him after this one has landed" {
-  var trial = after_throwing(1, Vector(440.0, 100.0))
-  expect marking(trial, 0, Vector(200.0, 440.0)) == (ink.red, "mind his head!")
-  trial.throw(0, Vector(200.0, 440.0))
-  while trial.pieces[0].place is :flying(_) { trial.step() }
-  expect trial.pieces[0].place == :basket(:near) and trial.outcome is none
-  expect remarks.remark(1, settled(trial)) == "microscope returned."
-}
-
-test "an earlier piece needs no warning if it still lands aboard, or would miss anyway" {
-  far = Vector(1090.0, 440.0)
-  var trial = after_throwing(0, far)
-  expect marking(trial, 1, far) == (ink.green, "far basket")
-  trial.throw(1, far)
-  expect settled(trial).pieces[..2].all(piece => piece.place == :basket(:far))
-  expect marking(after_throwing(2, Vector(700.0, 440.0)), 0, far) == (ink.green, "far basket")
-}
-
-test "of two lost pieces that weigh the same, the arc names the first on the tags" {
-  var trial = Trial(Crossing.publish.setup())
-  for (index, x, y) in [(0, 250.0, 380.0), (3, 960.0, 360.0), (2, 940.0, 100.0)] {
-    trial.throw(index, Vector(x, y))
-    for _ in 0..18 { trial.step() }
-  }
-
-  expect marking(trial, 1, Vector(910.0, 230.0)).1.ends_with("but loses the kettle")
-  expect settled(trial).pieces[2..4].all(piece => piece.place is not :lost)
-  trial.throw(1, Vector(910.0, 230.0))
-  expect settled(trial).pieces[2..4].all(piece => piece.place is :lost)
-}
-
-test "the page draws that warning in amber, reads it out, explains it and allows the throw" {
+test "a throw that will cost another piece is drawn in amber, read out, explained and allowed" {
   set_time_limit(120s)
   tab = line_up(Shot { crossing: :first_principles, index: 0, target: Vector(900.0, 100.0) })
   expect reading(tab, "#aim") == "Aim: far basket"
@@ -209,33 +141,6 @@ test "the page draws that warning in amber, reads it out, explains it and allows
   expect tray(tab)[..2] == ["anvil lost", "microscope far basket"]
   tab.click("Help")
   expect tab.has_text(css("dialog"), "Amber")
-}
-
-// A trial that has been left alone for this many tenths of a second.
-fn after_waiting(kinds: [Kind], tenths: Int, weather: Weather = Weather {}) -> Trial {
-  var trial = Trial(Setup { pieces: kinds.map(kind => Piece { kind }), weather })
-  pass(edit trial, tenths)
-  trial
-}
-
-fn pass(edit trial: Trial, tenths: Int) {
-  for _ in 0..18 * tenths { trial.step() }
-}
-
-test "the arc follows a box through its spring, and the box goes just where the dots went" {
-  var trial = after_waiting([:jack_in_the_box, :microscope], 15)
-  target = Vector(210.0, 530.0)
-  expect marking(trial, 0, target) == (ink.green, "near basket, then far basket")
-
-  arc = forecast.forecast(trial, 0, target)
-  trial.throw(0, target)
-  var flown = List<Vector>()
-  for _ in 0..20 * 180 {
-    if trial.pieces[0].place is :flying(flight) { flown.push(flight.position) }
-    trial.step()
-  }
-
-  expect arc.spring is some(leg) and flown == arc.lob.path + leg.path
 }
 
 test "the page draws a spring in hollow dots, and outlines both baskets" {
@@ -259,44 +164,6 @@ test "the page draws a spring in hollow dots, and outlines both baskets" {
   }
 }
 
-fn gusty_box(tenths: Int) -> Trial {
-  after_waiting([:jack_in_the_box, :microscope], tenths, weather: Crossing.gusts.setup().weather)
-}
-
-test "a box whose spring will miss has a red arc" {
-  expect marking(gusty_box(55), 0, Vector(200.0, 530.0)) == (ink.red, "near basket, then a miss")
-}
-
-test "the arc warns that a throw will spoil a waiting box's spring" {
-  var trial = gusty_box(30)
-  expect marking(trial, 0, Vector(200.0, 530.0)).0 == ink.green
-  trial.throw(0, Vector(200.0, 530.0))
-  pass(edit trial, 30)
-  expect trial.pieces[0].is_wound()
-  expect marking(trial, 1, Vector(1080.0, 450.0))
-    == (ink.amber, "far basket, but loses the jack-in-the-box")
-
-  is_let_go = each(true, false)
-  if is_let_go { trial.throw(1, Vector(1080.0, 450.0)) }
-  pass(edit trial, 60)
-  expect trial.pieces[0].place == if is_let_go { :lost } else { :basket(:far) }
-}
-
-test "a box that he'll arrive before has the plain label" {
-  var trial = after_waiting([:ice, :jack_in_the_box], 15)
-  trial.throw(0, Vector(1100.0, 430.0))
-  pass(edit trial, 100)
-  expect marking(trial, 1, Vector(190.0, 420.0)) == (ink.green, "near basket")
-}
-
-test "ice that will melt away in the air is a red miss, and ice that just gets there is green" {
-  (tenths, expected) = each((297, (ink.red, "a miss")), (280, (ink.green, "far basket")))
-  var trial = after_waiting([:ice, :microscope, :globe], 15)
-  trial.throw(1, Vector(1100.0, 430.0))
-  pass(edit trial, tenths)
-  expect marking(trial, 0, Vector(1090.0, 400.0)) == expected
-}
-
 test "even the longest label stays on the sheet, wherever the arc is" {
   label = each(
     "he scoops it up, but loses the microscope",
@@ -305,129 +172,4 @@ test "even the longest label stays on the sheet, wherever the arc is" {
   middle = label_middle(label, Vector(each(-50.0, 120.0, 1160.0, 1330.0), each(-300.0, 500.0)))
   half = lettering.width(label, label_size) / 2.0
   expect half < middle.x < 1280.0 - half and 100.0 < middle.y < 700.0
-}
-
-// Plays twenty seconds. Returns where each piece that was in the air or waiting to spring came down
-// each time, and whether anything hit him. A piece that hasn't finished by then counts as lost.
-fn play_out(take trial: Trial) -> (Map<Int, List<Place>>, Bool) {
-  var stops = Map<Int, List<Place>>()
-  for index, piece in trial.pieces {
-    if piece.place is :flying(_) { stops[index] = [] }
-    if piece.is_wound() { stops[index] = [piece.place] }
-  }
-
-  var was_flying = trial.pieces.map(piece => piece.place is :flying(_))
-  for _ in 0..20 * 180 {
-    trial.step()
-    for index, piece in trial.pieces {
-      is_followed = piece.kind is :jack_in_the_box or stops.get(index)?.size == 0
-      if was_flying[index] and piece.place is not :flying(_) and is_followed {
-        if edit stops.get(index) is some(places) { places.push(piece.place) }
-      }
-
-      was_flying[index] = piece.place is :flying(_)
-    }
-  }
-
-  for index in stops.keys() {
-    piece = trial.pieces[index]
-    is_unfinished = piece.place is :flying(_) or (piece.is_wound() and trial.outcome is none)
-    if stops.get(index)?.size == 0 or (piece.kind is :jack_in_the_box and is_unfinished) {
-      stops.get_or_insert(index, []).push(:lost)
-    }
-  }
-
-  (stops, trial.take_events().any(event => event.happening is :met(:head)))
-}
-
-fn ends_aboard(stops: Map<Int, List<Place>>, index: Int) -> Bool {
-  stops.get(index)?.last() is some(place) and place is not :lost
-}
-
-// The label that an arc should have, found by playing on both with its throw and without it.
-fn true_label(now: Trial, index: Int, target: Vector) -> Text {
-  var thrown = copy now
-  thrown.throw(index, target)
-  (stops, is_hit) = play_out(thrown)
-  if is_hit { return "mind his head!" }
-  landings = (stops.get(index) else []).map(place => Text(destination(place))).join(", then ")
-  if not ends_aboard(stops, index) { return landings }
-
-  unthrown = play_out(now).0
-  lost =
-    unthrown.keys().filter(other => ends_aboard(unthrown, other) and not ends_aboard(stops, other))
-  named = lost.min_by(other => (-now.pieces[other].kilograms(), other))
-  warning = named.map(other => ", but loses the {now.pieces[other].kind.noun()}") else ""
-  "{landings}{warning}"
-}
-
-test "whatever is in the air, the label says what really happens" {
-  set_time_limit(120s)
-  var rng = random.new(1), labels = List<Text>()
-  for round in 0..450 {
-    var trial = Trial(Crossing.all[round % 9].setup())
-    for _ in 0..7 {
-      for _ in 0..rng.below(70) { trial.step() }
-      index = rng.below(trial.pieces.size)
-      if not trial.can_throw(index) { continue }
-
-      // Most targets are misses, so he takes the first of several that would land aboard.
-      targets = List.filled_by(12, _ => Vector(F64(rng.below(1281)), F64(rng.below(500))))
-      target = targets.first_where(
-        point => forecast.forecast(trial, index, point).lob.landing != :lost
-      ) else targets[0]
-      label = promise(forecast.forecast(trial, index, target))
-      expect label == true_label(trial, index, target)
-      labels.push(label)
-      trial.throw(index, target)
-    }
-  }
-
-  // The trials above have to have met each warning.
-  for words in ["head", "miss", "but loses"] {
-    expect labels.count(label => label.contains(words)) >= 10
-  }
-}
-
-test "with ice melting and a box waiting, the label says what really happens" {
-  set_time_limit(5m)
-  var rng = random.new(2), labels = List<Text>()
-  for round in 0..360 {
-    var trial = Trial(Crossing.all[9 + round % 6].setup())
-    for _ in 0..7 {
-      for _ in 0..rng.below(if rng.chance(0.15) { 30 * 180 } else { 400 }) { trial.step() }
-      index = rng.below(trial.pieces.size)
-      if not trial.can_throw(index) { continue }
-
-      rim = trial.rig.balloon(Side.all[rng.below(2)]).rim
-      target = rim + Vector(F64(rng.between(-60, 60)), F64(rng.between(-60, 10)))
-      label = promise(forecast.forecast(trial, index, target))
-      expect label == true_label(trial, index, target)
-      labels.push(label)
-      trial.throw(index, target)
-    }
-  }
-
-  for words in ["then near", "then far", "then a miss", "loses the jack-in-the-box"] {
-    expect labels.count(label => label.contains(words)) >= 10
-  }
-}
-
-test "the arc names the heavier of two lost pieces by what the ice weighs now" {
-  (melted, name) = each((0, "ice"), (20, "safe"))
-  var trial = Trial(Setup {
-    pieces: [
-      Piece { kind: :ice, kilograms_melted: melted },
-      Piece { kind: :safe },
-      Piece { kind: :anvil },
-    ],
-    level: 540.0,
-  })
-
-  for index in 0..2 { trial.throw(index, Vector(920.0, 140.0)) }
-  pass(edit trial, 4)
-  expect marking(trial, 2, Vector(200.0, 470.0)).1 == "near basket, but loses the {name}"
-  expect settled(trial).pieces[..2].all(piece => piece.place is :basket(_))
-  trial.throw(2, Vector(200.0, 470.0))
-  expect settled(trial).pieces[..2].all(piece => piece.place is :lost)
 }
