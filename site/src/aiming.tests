@@ -1,13 +1,12 @@
 import test_tabs { BrowserTab, css, wait }
 import ./player {
-  aim, color_at, open_game, pixels_per_unit, reading, throw, tray, point_in, press_with, turn_to,
+  aim, open_game, pixels_per_unit, reading, throw, tray, point_in, press_with, rgb_at, turn_to,
+  untouched,
 }
-import ./rules/crossings { Crossing }
-import ./rules/trial { Trial }
+import ./rules/playing { after }
+import ./rules/solutions { at }
 
 with test_tabs
-
-const untouched: List<Text> = ["anvil 60 kg", "microscope 30 kg", "globe 25 kg"]
 
 test "a click on the far basket lands the anvil in it, and the loads follow" {
   tab = open_game()
@@ -111,14 +110,11 @@ test "the dots on the canvas are where a flask really flies in a headwind" {
   aim(tab, 1080.0, 430.0)
   wait(1s)
 
-  var real = Trial(Crossing.stiff_breeze.setup())
-  for _ in 0..180 { real.step() }
-  real.throw(3, Vector(1080.0, 430.0))
+  var real = after(:stiff_breeze, [at(1.0, 3, 1080, 430)])
   for _ in 0..6 {
     for _ in 0..40 { real.step() }
     :flying(flight) = real.pieces[3].place else panic("the flask has landed")
-    dot = color_at(tab, "#scene", flight.position.x, flight.position.y)
-    expect (dot.r, dot.g, dot.b) == (194, 54, 43)
+    expect rgb_at(tab, flight.position) == (194, 54, 43)
   }
 }
 

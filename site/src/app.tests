@@ -1,5 +1,5 @@
 import test_tabs { BrowserTab, TestColor, css, open_blank_tab, wait }
-import ./player { color_at, make_worked_throws, open_game, turn_to }
+import ./player { color_at, make_worked_throws, open_game, open_touch_screen, turn_to }
 import ./rules/crossings { Crossing }
 
 with test_tabs
@@ -84,10 +84,7 @@ test "everything is in view at any size, with a mouse or a finger, and the sheet
 test "in the smallest windows, every crossing is two taps away at most, and wholly in view" {
   set_time_limit(5m)
   (width, height) = each((480, 280), (320, 520))
-  tab = open_blank_tab()
-  tab.add_touch_screen()
-  tab.visit("/")
-  tab.resize(width, height)
+  tab = open_touch_screen(width, height)
   for crossing in Crossing.all {
     if crossing.number() == 10 { tab.tap("Volume II") }
     label = "{crossing.number()}. {crossing.title}"
@@ -101,11 +98,7 @@ test "in the smallest windows, every crossing is two taps away at most, and whol
 test "Skip comes and goes without moving anything, and the result puts no button where it was" {
   set_time_limit(5m)
   (width, height) = each((320, 520), (390, 800), (480, 280), (930, 661), (1280, 800))
-  tab = open_blank_tab()
-  tab.add_touch_screen()
-  tab.visit("/")
-  tab.set_frame_rate(10)
-  tab.resize(width, height)
+  tab = open_touch_screen(width, height)
   turn_to(tab, :spring_term)
   places = css("#scene, .tray, nav button, .tools button")
   (before, skip) = (tab.bounding_boxes(places), tab.bounding_box("Skip"))

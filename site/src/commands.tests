@@ -1,5 +1,6 @@
 import test_tabs { BrowserTab, css, role, wait }
-import ./player { make_worked_throws, open_game, open_small, reading, throw, tray }
+import ./player { make_throws, make_worked_throws, open_game, open_small, reading, throw, tray }
+import ./rules/solutions { at }
 
 with test_tabs
 
@@ -43,11 +44,7 @@ test "a hidden tab pauses the game" {
 
 // Lobs everything ahead on the first crossing, and waits until 4.0 s. He'll crash at 9.7 s.
 fn throw_all_ahead(tab: BrowserTab) {
-  for (pause, y) in [(1500ms, 430.0), (1s, 450.0), (1s, 450.0)] {
-    wait(pause)
-    throw(tab, 1075.0, y)
-  }
-
+  make_throws(tab, [at(1.5, 0, 1075, 430), at(2.5, 1, 1075, 450), at(3.5, 2, 1075, 450)])
   wait(500ms)
 }
 
@@ -63,10 +60,7 @@ fn result_after_ending(tab: BrowserTab) -> Text {
 test "S does nothing while he holds something, and skips to his arrival once he doesn't" {
   set_time_limit(120s)
   tab = open_small(:first_principles)
-  wait(1500ms)
-  throw(tab, 1075.0, 430.0)
-  wait(6300ms)
-  throw(tab, 175.0, 460.0)
+  make_throws(tab, [at(1.5, 0, 1075, 430), at(7.8, 1, 175, 460)])
   tab.focus("Help")
   before = tab.screen()
   tab.press("s")
@@ -131,11 +125,7 @@ test "Skip is offered while the ice melts, and the notebook gets just what watch
   set_time_limit(5m)
   notebooks = [true, false].map(is_skipped => {
     tab = open_small(:diminishing_returns)
-    for (pause, x, y) in [(1500ms, 1085.0, 420.0), (6s, 195.0, 480.0), (1s, 195.0, 480.0)] {
-      wait(pause)
-      throw(tab, x, y)
-    }
-
+    make_throws(tab, [at(1.5, 0, 1085, 420), at(7.5, 1, 195, 480), at(8.5, 2, 195, 480)])
     wait(1500ms)
     if is_skipped { tab.click("Skip") } else { wait(22_600ms) }
     expect tray(tab)[0] == "ice melted"
@@ -152,18 +142,11 @@ test "Skip is offered while the ice melts, and the notebook gets just what watch
 test "Skip waits out his dithering on the twelfth crossing" {
   set_time_limit(5m)
   (late, note, grade) =
-    each((0s, "Trial 1: hill remained uphill.", ""), (1s, "Trial 1: arrived at 0.69 m/s.", "A+"))
+    each((0, "Trial 1: hill remained uphill.", ""), (1, "Trial 1: arrived at 0.69 m/s.", "A+"))
   tab = open_small(:reverse_engineering)
-  for (pause, x, y) in [
-    (1500ms, 190.0, 530.0),
-    (10_500ms + late, 175.0, 480.0),
-    (1s, 175.0, 480.0),
-  ] {
-    wait(pause)
-    throw(tab, x, y)
-  }
-
-  wait(2s - late)
+  start = 12.0 + F64(late)
+  make_throws(tab, [at(1.5, 0, 190, 530), at(start, 1, 175, 480), at(start + 1.0, 2, 175, 480)])
+  wait(1s * (2 - late))
   tab.click("Skip")
   expect result_after_ending(tab) == note and reading(tab, ".grade") == grade
 }

@@ -1,8 +1,8 @@
 import json
 import test_tabs { BrowserTab, becomes_true, css, wait }
 import ./player {
-  color_at, cross_gently, knock_him_off, make_worked_throws, open_game, reading, throw, tray,
-  turn_to,
+  color_at, cross_gently, knock_him_off, make_worked_throws, open_game, open_small, reading, throw,
+  tray, turn_to,
 }
 
 with test_tabs
@@ -60,8 +60,7 @@ type Progress = untouched | thrown | failed | example
 test "however a trial is left, it's written up just once if the player threw anything" {
   set_time_limit(5m)
   (exit, progress) = (each(Exit.all), each(Progress.all))
-  tab = open_game()
-  tab.resize(400, 700)
+  tab = open_small(:first_principles)
   match progress {
     :untouched => {}
     :thrown => throw(tab, 800.0, 600.0)
@@ -120,9 +119,7 @@ test "the game goes on if the saved notebook is unreadable, or storage is full" 
 test "in the browser, each worked example arrives just as it did when it was proved" {
   set_time_limit(5m)
   shown = each(Crossing.all)
-  tab = open_game()
-  tab.resize(400, 700)
-  turn_to(tab, shown)
+  tab = open_small(shown)
   tab.click("Show me")
   proved = solutions.replay(shown, solutions.solution(shown))
   wait(1s * (proved.tick / 180 + 3))
@@ -133,9 +130,7 @@ test "in the browser, each worked example arrives just as it did when it was pro
 test "a player who makes the worked throws with the tags and the pointer earns an A+" {
   set_time_limit(5m)
   played = each(Crossing.all)
-  tab = open_game()
-  tab.resize(400, 700)
-  turn_to(tab, played)
+  tab = open_small(played)
   make_worked_throws(tab, played)
   expect becomes_true(60s, () => tab.count(css(".verdict")) == 1)
   expect reading(tab, ".grade") == "A+"
@@ -169,8 +164,7 @@ const old_notebook = `{"bookmark":"publish","leaves":{"kettles":{"trials":2,"bes
 
 test "an old notebook keeps its grades and ghosts, and leads on from tenure to crossing 10" {
   set_time_limit(5m)
-  tab = open_game()
-  tab.resize(400, 700)
+  tab = open_small(:first_principles)
   tab.store(:local, "notebook", old_notebook)
   tab.reload()
   expect tab.texts(css("nav small")) == List.filled(9, Text("A+"))
@@ -194,9 +188,7 @@ test "an old notebook keeps its grades and ghosts, and leads on from tenure to c
 
 test "a ghost in the second volume is saved with both of its box's flights" {
   set_time_limit(120s)
-  tab = open_game()
-  tab.resize(400, 700)
-  turn_to(tab, :spring_term)
+  tab = open_small(:spring_term)
   throw(tab, 210.0, 530.0)
   wait(8s)
   tab.reload()

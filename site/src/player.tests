@@ -1,7 +1,7 @@
 // What a player does and sees, in the sheet's own units.
-import test_tabs { BrowserTab, TestColor, css, open_tab, wait }
+import test_tabs { BrowserTab, TestColor, css, open_blank_tab, open_tab, wait }
 import ./rules/crossings { Crossing }
-import ./rules/solutions
+import ./rules/solutions { Throw, solution }
 import ./rules/vector { Vector }
 
 pub fn open_game() -> BrowserTab {
@@ -17,10 +17,21 @@ pub fn turn_to(tab: BrowserTab, crossing: Crossing) {
   tab.click(css(`nav [data-tip="` + crossing.title + `"]`))
 }
 
+// A small window is much quicker to draw, which suits a long test.
 pub fn open_small(crossing: Crossing) -> BrowserTab {
   tab = open_game()
   tab.resize(400, 700)
   turn_to(tab, crossing)
+  tab
+}
+
+pub fn open_touch_screen(width: Int, height: Int) -> BrowserTab {
+  tab = open_blank_tab()
+  tab.add_touch_screen()
+  tab.resize(width, height)
+  tab.visit("/")
+  tab.set_frame_rate(10)
+  wait(200ms)
   tab
 }
 
@@ -29,6 +40,12 @@ pub fn pixels_per_unit(tab: BrowserTab) -> F64 { tab.bounding_box(css("#scene"))
 pub fn color_at(tab: BrowserTab, canvas: Str, x: F64, y: F64) -> TestColor {
   scale = pixels_per_unit(tab)
   tab.color_at(css(canvas), x * scale, y * scale)
+}
+
+// The red, green and blue of a point in the scene.
+pub fn rgb_at(tab: BrowserTab, point: Vector) -> (Int, Int, Int) {
+  color = color_at(tab, "#scene", point.x, point.y)
+  (color.r, color.g, color.b)
 }
 
 pub fn aim(tab: BrowserTab, x: F64, y: F64) {
@@ -41,6 +58,9 @@ pub fn throw(tab: BrowserTab, x: F64, y: F64) {
   tab.pointer_down()
   tab.pointer_up()
 }
+
+// The first crossing's tags, before anything is thrown.
+pub const untouched: List<Text> = ["anvil 60 kg", "microscope 30 kg", "globe 25 kg"]
 
 pub fn tray(tab: BrowserTab) -> List<Text> { tab.texts(css(".tray button")) }
 pub fn reading(tab: BrowserTab, selector: Str) -> Text { tab.texts(css(selector)).join(" | ") }
@@ -59,15 +79,19 @@ pub fn make_gentle_throws(tab: BrowserTab) {
   throw(tab, 190.0, 450.0)
 }
 
-// Makes a worked example's throws with the tags and the pointer, straight after it has opened.
-pub fn make_worked_throws(tab: BrowserTab, crossing: Crossing) {
+// Makes each throw at its time, with the tags and the pointer, in a trial that has just begun.
+pub fn make_throws(tab: BrowserTab, throws: [Throw]) {
   var tick = 0
-  for worked in solutions.solution(crossing) {
-    wait(1s * (worked.tick - tick) / 180)
-    tick = worked.tick
-    tab.click(css(".tray button:nth-child({worked.index + 1})"))
-    throw(tab, worked.target.x, worked.target.y)
+  for due in throws {
+    wait(1s * (due.tick - tick) / 180)
+    tick = due.tick
+    tab.click(css(".tray button:nth-child({due.index + 1})"))
+    throw(tab, due.target.x, due.target.y)
   }
+}
+
+pub fn make_worked_throws(tab: BrowserTab, crossing: Crossing) {
+  make_throws(tab, solution(crossing))
 }
 
 pub fn knock_him_off(tab: BrowserTab) {

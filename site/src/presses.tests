@@ -1,12 +1,10 @@
-import test_tabs { BrowserTab, becomes_true, css, open_blank_tab, wait }
+import test_tabs { BrowserTab, becomes_true, css, wait }
 import ./player {
   Means, cross_gently, knock_him_off, open_game, open_small, point_in, press_with, reading, throw,
-  tray, turn_to, make_gentle_throws,
+  tray, turn_to, make_gentle_throws, open_touch_screen, untouched,
 }
 
 with test_tabs
-
-const untouched: List<Text> = ["anvil 60 kg", "microscope 30 kg", "globe 25 kg"]
 
 // Works a button, and then presses again in the same way. `held` is for the second press.
 fn press_twice(
@@ -63,12 +61,7 @@ test "a press somewhere else, or with another key, throws straight after Try aga
 
 test "on a phone, a double tap on Next crossing or on Help's button throws nothing" {
   set_time_limit(5m)
-  tab = open_blank_tab()
-  tab.add_touch_screen()
-  tab.resize(844, 390)
-  tab.visit("/")
-  tab.set_frame_rate(10)
-  wait(200ms)
+  tab = open_touch_screen(844, 390)
   cross_gently(tab)
   supplied: List<Text> = ["anvil 60 kg", "globe 25 kg", "thesis 20 kg", "flask 10 kg"]
   press_twice(tab, "Next crossing", :finger)

@@ -1,27 +1,12 @@
 // These read the figures and signs that a player relies on from the canvas's own pixels.
 import test_tabs { BrowserTab, wait }
 import ./drawing/alphabet
-import ./player { color_at, open_game, throw, tray }
+import ./player { color_at, open_game, rgb_at, throw, tray }
 import ./rules/equipment { Side }
-import ./rules/solutions
-import ./rules/trial { Trial }
+import ./rules/playing { example_at }
 import ./rules/vector { Vector }
 
 with test_tabs
-
-fn rgb_at(tab: BrowserTab, point: Vector) -> (Int, Int, Int) {
-  color = color_at(tab, "#scene", point.x, point.y)
-  (color.r, color.g, color.b)
-}
-
-fn first_example_after(ticks: Int) -> Trial {
-  var trial = Trial(Crossing.first_principles.setup())
-  for _ in 0..ticks {
-    solutions.follow(edit trial, solutions.solution(:first_principles))
-  }
-
-  trial
-}
 
 test "the windsock points the way that the wind blows" {
   tab = open_game()
@@ -37,7 +22,7 @@ test "the arrow under him is green within the limit, and red beyond it" {
   tab.click("Show me")
   for (seconds, is_over, color) in [(5, false, (31, 122, 77)), (10, true, (194, 54, 43))] {
     wait(5s)
-    trial = first_example_after(seconds * 180)
+    trial = example_at(:first_principles, F64(seconds))
     expect (trial.unicycle.centimeters_per_second() > 120) == is_over
     expect rgb_at(tab, trial.foot() + Vector(0.0, 36.0)) == color
   }
@@ -49,7 +34,7 @@ test "each basket's label is as wide as its own load is when written out" {
   tab.click("Start over")
   wait(100ms)
   for (side, label) in [(Side.near, "116 kg"), (Side.far, "39 kg")] {
-    middle = first_example_after(18).rig.balloon(side).rim + Vector(-1.0, 29.0)
+    middle = example_at(:first_principles, 0.1).rig.balloon(side).rim + Vector(-1.0, 29.0)
     across = List.filled_by(29, x => F64(x))
     last_ink = across.last_where(x => rgb_at(tab, middle + Vector(x, 0.0)).0 < 170) else 0.0
     expect (last_ink - alphabet.spell(label).width * 17.0 / 20.0 / 2.0).abs() < 2.0
@@ -67,8 +52,7 @@ test "the rope is drawn as he and the geese have dented it" {
   tab = open_game()
   tab.click("8. Peer Review")
   wait(200ms)
-  var trial = Trial(Crossing.peer_review.setup())
-  for _ in 0..36 { trial.step() }
+  trial = example_at(:peer_review, 0.2)
   for along in [0.1, 0.4, 0.5, 0.63, 0.8, 0.9] {
     point = trial.rope().point(along)
     expect color_at(tab, "#scene", point.x, point.y).a == 255
@@ -80,7 +64,8 @@ test "a thrown piece is drawn where it is" {
   tab = open_game()
   tab.click("Show me")
   wait(2200ms)
-  :flying(flight) = first_example_after(396).pieces[0].place else panic("the anvil has landed")
+  :flying(flight) =
+    example_at(:first_principles, 2.2).pieces[0].place else panic("the anvil has landed")
   expect color_at(tab, "#scene", flight.position.x, flight.position.y).a == 255
   wait(100ms)
   expect color_at(tab, "#scene", flight.position.x, flight.position.y).a == 0

@@ -1,12 +1,13 @@
 import json
 import test_tabs { BoundingBox, BrowserTab, becomes_true, css, wait }
 import ./player {
-  cross_gently, knock_him_off, make_gentle_throws, make_worked_throws, open_game, pixels_per_unit,
-  reading, throw, tray, turn_to,
+  cross_gently, knock_him_off, make_gentle_throws, make_throws, make_worked_throws, open_game,
+  open_small, pixels_per_unit, reading, throw, tray, turn_to,
 }
 import ./rules/crossings { Crossing }
 import ./rules/notebook { Leaf, Notebook }
 import ./rules/remarks { Grade }
+import ./rules/solutions { at }
 
 with test_tabs
 
@@ -36,12 +37,7 @@ test "the result says so when a throw has kicked him over the peg" {
   set_time_limit(120s)
   tab = open_game()
   tab.click("Start over")
-  for (pause, tag) in [(1500ms, "microscope 30 kg"), (1s, "globe 25 kg"), (1800ms, "anvil 60 kg")] {
-    wait(pause)
-    tab.click(tag)
-    throw(tab, 1075.0, 430.0)
-  }
-
+  make_throws(tab, [at(1.5, 1, 1075, 430), at(2.5, 2, 1075, 430), at(4.3, 0, 1075, 430)])
   wait(1400ms)
   expect tab.texts(css(".verdict :is(h2, p)")) == [
     "Trial 1: went the wrong way.",
@@ -79,8 +75,7 @@ test "finishing the last of the first nine earns tenure, and the last of all mak
     (Crossing.all[1..], "All fifteen crossings are done. The professor is emeritus!"),
     (Crossing.all[2..], ""),
   )
-  tab = open_game()
-  tab.resize(400, 700)
+  tab = open_small(:first_principles)
   cross_after(tab, graded)
   expect reading(tab, ".grade") == "A+" and reading(tab, ".verdict b") == line
 }
@@ -91,10 +86,8 @@ test "taken in order, the ninth crossing finishes Volume I, and the fifteenth fi
     (Crossing.publish, "Volume I is done. The professor has tenure!"),
     (Crossing.thin_ice, "All fifteen crossings are done. The professor is emeritus!"),
   )
-  tab = open_game()
-  tab.resize(400, 700)
+  tab = open_small(last)
   store_grades(tab, Crossing.all[..last.number() - 1])
-  turn_to(tab, last)
   make_worked_throws(tab, last)
   expect becomes_true(20s, () => tab.count(css(".verdict")) == 1)
   expect reading(tab, ".verdict b") == line
@@ -115,8 +108,7 @@ type Attempt = failure | arrival | example
 test "every result waits for a new press, whichever key was being held as it appeared" {
   set_time_limit(5m)
   (attempt, key) = (each(Attempt.all), each("space", "enter"))
-  tab = open_game()
-  tab.resize(400, 700)
+  tab = open_small(:first_principles)
   match attempt {
     :failure => throw(tab, 465.0, 300.0)
     :arrival => make_gentle_throws(tab)
@@ -168,8 +160,7 @@ type Ending = knock | crash | tenure | emeritus
 
 test "at any size, a result is wholly in view, and is on no writing, tab, tag or button" {
   set_time_limit(5m)
-  tab = open_game()
-  tab.resize(400, 700)
+  tab = open_small(:first_principles)
   match each(Ending.knock, Ending.crash, Ending.tenure, Ending.emeritus) {
     :knock => knock_him_off(tab)
     :tenure => cross_after(tab, Crossing.all[1..9])

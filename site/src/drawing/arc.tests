@@ -1,6 +1,6 @@
 // These compare the canvas's own pixels with a throw that's really made, and not with a forecast.
 import test_tabs { BrowserTab, css, wait }
-import ../player { aim, color_at, open_game, reading, throw, tray, turn_to }
+import ../player { aim, open_game, reading, rgb_at, throw, tray, turn_to }
 import ../rules/crossings { Crossing }
 import ../rules/equipment { Kind, Side }
 import ../rules/playing { run_to }
@@ -52,8 +52,7 @@ fn real_flight(shot: Shot) -> (List<Vector>, Trial) {
 }
 
 fn ink_at(tab: BrowserTab, point: Vector) -> Ink? {
-  color = color_at(tab, "#scene", point.x, point.y)
-  match (color.r, color.g, color.b) {
+  match rgb_at(tab, point) {
     (31, 122, 77) => Ink.green
     (201, 134, 0) => Ink.amber
     (194, 54, 43) => Ink.red

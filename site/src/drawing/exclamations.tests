@@ -1,15 +1,14 @@
 import test_tabs { BrowserTab, wait }
-import ../player { color_at, open_game, throw }
+import ../player { open_game, rgb_at, throw }
 import ../rules/crossings { Crossing }
 import ../rules/equipment { Side }
 import ../rules/solutions { Throw, replay, solution }
 
 // Whether anything is written in blue between the top of the far balloon and the sheet's edge.
 fn has_word_by_far_balloon(tab: BrowserTab) -> Bool {
-  List.filled_by(40, step => 1160.0 + 2.0 * F64(step)).any(x => {
-    color = color_at(tab, "#scene", x, 150.0)
-    (color.r, color.g, color.b) == (35, 47, 85)
-  })
+  List
+    .filled_by(40, step => 1160.0 + 2.0 * F64(step))
+    .any(x => rgb_at(tab, Vector(x, 150.0)) == (35, 47, 85))
 }
 
 test "when two misses burst the far balloon, the pop is written beside it" with test_tabs {

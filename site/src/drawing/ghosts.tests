@@ -1,6 +1,6 @@
 import json
 import test_tabs { BoundingBox, BrowserTab, TestColor, css, wait }
-import ../player { color_at, open_game, pixels_per_unit, throw }
+import ../player { color_at, open_game, pixels_per_unit, throw, turn_to }
 import ../rules/crossings { Crossing }
 import ../rules/notebook { Dot, Leaf, Notebook, Tracing }
 import ../rules/trial { Outcome }
@@ -166,7 +166,7 @@ test "after any fall, no rope, balloon, burner or result covers a note or a numb
   var book = Notebook {}
   book.leaves[crossing.name] = Leaf { trials: 4, ghosts }
   tab.store(:local, "notebook", json.encode(book))
-  tab.click("{crossing.number()}. {crossing.title}")
+  turn_to(tab, crossing)
   for _ in 0..throws { throw(tab, target.x, target.y) }
   wait(10s)
   expect readable_captions(tab).size == 10

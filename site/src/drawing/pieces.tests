@@ -1,10 +1,9 @@
 // These read the ice and the box from the canvas's own pixels, while a worked example plays.
 import test_tabs { BrowserTab, css, wait }
-import ../player { color_at, open_game, reading, turn_to }
+import ../player { open_game, reading, rgb_at, turn_to }
 import ../rules/crossings { Crossing }
 import ../rules/equipment { Side }
-import ../rules/solutions
-import ../rules/trial { Trial }
+import ../rules/playing { example_at }
 
 with test_tabs
 
@@ -15,23 +14,13 @@ fn show(crossing: Crossing) -> BrowserTab {
   tab
 }
 
-fn example_at(crossing: Crossing, seconds: Int) -> Trial {
-  var trial = Trial(crossing.setup())
-  for _ in 0..180 * seconds { solutions.follow(edit trial, solutions.solution(crossing)) }
-  trial
-}
-
 fn rim_at(crossing: Crossing, seconds: Int, side: Side) -> Vector {
-  example_at(crossing, seconds).rig.balloon(side).rim
+  example_at(crossing, F64(seconds)).rig.balloon(side).rim
 }
 
 // The colors along a line, one for each unit of `way`.
 fn scan(tab: BrowserTab, from: Vector, way: Vector, count: Size) -> List<(Int, Int, Int)> {
-  List.filled_by(count, step => {
-    point = from + way * F64(step)
-    color = color_at(tab, "#scene", point.x, point.y)
-    (Int(color.r), Int(color.g), Int(color.b))
-  })
+  List.filled_by(count, step => rgb_at(tab, from + way * F64(step)))
 }
 
 // Whether there's a drop of water anywhere in its fall from `source`.
@@ -68,7 +57,7 @@ test "ice in his arms drips only once something has been thrown" {
   tab = open_game()
   turn_to(tab, :diminishing_returns)
   wait(1s)
-  under_ice = example_at(:diminishing_returns, 1).foot() + Vector(29.0, -62.0)
+  under_ice = example_at(:diminishing_returns, 1.0).foot() + Vector(29.0, -62.0)
   expect not is_dripping(tab, under_ice)
   tab.click("microscope 30 kg")
   player.throw(tab, 1100.0, 430.0)
@@ -82,13 +71,13 @@ test "ice in the air tumbles by what it weighs at each moment" {
   wait(18s)
   tab.resize(1366, 900, pixel_ratio: 2.0)
   wait(1s)
-  ice = example_at(:thin_ice, 19).pieces[0]
+  ice = example_at(:thin_ice, 19.0).pieces[0]
   :flying(flight) = ice.place else panic("the ice isn't in the air")
 
   // It was thrown at 18.3 s, and has flown for 35 ticks at 27 kg, 90 at 26 kg and one at 25 kg.
   turn = 35.0 / 47.0 + 90.0 / 46.0 + 1.0 / 45.0
   dark_side = flight.position + Vector(turn.cos(), turn.sin()) * (15.5 * size(ice))
-  expect scan(tab, dark_side, Vector {}, 1) == [(143, 208, 232)]
+  expect rgb_at(tab, dark_side) == (143, 208, 232)
 }
 
 test "a waiting box counts down from four, and has no countdown once it has sprung" {
