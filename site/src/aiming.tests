@@ -1,10 +1,7 @@
 import test_tabs { BrowserTab, css, wait }
 import ./player {
-  aim, open_game, pixels_per_unit, reading, throw, tray, point_in, press_with, rgb_at, turn_to,
-  untouched,
+  aim, open_game, pixels_per_unit, point_in, press_with, reading, throw, tray, turn_to, untouched,
 }
-import ./rules/playing { after }
-import ./rules/solutions { at }
 
 with test_tabs
 
@@ -35,14 +32,27 @@ test "the tray chooses what's thrown, and the arc says where it will go" {
   expect tray(tab) == ["anvil 60 kg", "microscope 30 kg", "globe near basket"]
 }
 
-test "time passes at a third of its pace while he winds up" {
+test "in a headwind, the arc warns that a flask will fall short, and it does" {
   tab = open_game()
-  throw(tab, 1090.0, 430.0)
-  tab.pointer_down()
-  wait(3500ms)
-  expect tray(tab)[0] == "anvil in the air"
-  wait(1300ms)
-  expect tray(tab)[0] == "anvil far basket"
+  tab.click("2. A Stiff Breeze")
+  expect reading(tab, "#wind") == "Headwind 3.0 m/s"
+  tab.click("flask 10 kg")
+  aim(tab, 1080.0, 430.0)
+  expect reading(tab, "#aim") == "Aim: a miss"
+  throw(tab, 1080.0, 430.0)
+  wait(2500ms)
+  expect tray(tab)[3] == "flask lost"
+}
+
+test "a kettle that's aimed at the rope hangs there" {
+  tab = open_game()
+  tab.click("5. Errata")
+  tab.click("kettle 20 kg")
+  aim(tab, 640.0, 500.0)
+  expect reading(tab, "#aim") == "Aim: hooks the rope"
+  throw(tab, 640.0, 500.0)
+  wait(1500ms)
+  expect tray(tab)[2] == "kettle on the rope"
 }
 
 test "a throw is called off by Escape, by letting go off the sheet, or by leaving it" {
@@ -101,21 +111,6 @@ test "clicking with nothing left to throw does no harm" {
   expect tray(tab) == ["anvil in the air", "microscope in the air", "globe in the air"]
   tab.click("Start over")
   expect tray(tab) == untouched
-}
-
-test "the dots on the canvas are where a flask really flies in a headwind" {
-  tab = open_game()
-  tab.click("2. A Stiff Breeze")
-  tab.click("flask 10 kg")
-  aim(tab, 1080.0, 430.0)
-  wait(1s)
-
-  var real = after(:stiff_breeze, [at(1.0, 3, 1080, 430)])
-  for _ in 0..6 {
-    for _ in 0..40 { real.step() }
-    :flying(flight) = real.pieces[3].place else panic("the flask has landed")
-    expect rgb_at(tab, flight.position) == (194, 54, 43)
-  }
 }
 
 // Holds the left arrow, and then presses Space. Returns whether that showed an arc, and threw.

@@ -18,14 +18,6 @@ test "the near balloon starts lower than the far one" {
   expect color_at(tab, "#scene", 1096.0, 210.0) == TestColor { r: 83, g: 174, b: 187, a: 255 }
 }
 
-test "the sound stays off once it's turned off" {
-  tab = open_game()
-  expect tab.attribute("Sound", "aria-pressed") == "true"
-  tab.click("Sound")
-  tab.reload()
-  expect tab.attribute("Sound", "aria-pressed") == "false"
-}
-
 test "random clicks and keys never make the page panic" {
   set_time_limit(5m)
   tab = open_game()

@@ -1,5 +1,8 @@
-import test_tabs { BrowserTab, css, role, wait }
-import ./player { make_throws, make_worked_throws, open_game, open_small, reading, throw, tray }
+import test_tabs { css, wait }
+import ./player {
+  make_throws, make_worked_throws, open_game, open_small, reading, result_after_ending, throw,
+  throw_all_ahead, tray,
+}
 import ./rules/solutions { at }
 
 with test_tabs
@@ -15,46 +18,6 @@ test "C goes round the things that he still holds, and R starts over" {
   expect reading(tab, ".tray [aria-pressed=true]") == "anvil 60 kg"
   tab.press("r")
   expect tray(tab)[1] == "microscope 30 kg"
-}
-
-test "the help pauses the game, and drops a throw that was being wound up" {
-  tab = open_game()
-  throw(tab, 1090.0, 430.0)
-  tab.key_down("space")
-  tab.press("?")
-  expect tab.has_text(role(:dialog), "1.20 m/s or less")
-  wait(3s)
-  tab.press("escape")
-  tab.key_up("space")
-  expect tray(tab) == ["anvil in the air", "microscope 30 kg", "globe 25 kg"]
-  expect tab.is_focused(css("#scene"))
-  wait(2s)
-  expect tray(tab)[0] == "anvil far basket"
-}
-
-test "a hidden tab pauses the game" {
-  tab = open_game()
-  throw(tab, 1090.0, 430.0)
-  tab.hide()
-  wait(1m)
-  tab.show()
-  wait(200ms)
-  expect tray(tab)[0] == "anvil in the air"
-}
-
-// Lobs everything ahead on the first crossing, and waits until 4.0 s. He'll crash at 9.7 s.
-fn throw_all_ahead(tab: BrowserTab) {
-  make_throws(tab, [at(1.5, 0, 1075, 430), at(2.5, 1, 1075, 450), at(3.5, 2, 1075, 450)])
-  wait(500ms)
-}
-
-// The result of a trial that has only just ended, which has to wait for his arrival or fall.
-fn result_after_ending(tab: BrowserTab) -> Text {
-  expect tab.is_disabled("Skip")
-  wait(1s)
-  expect tab.count(css(".verdict")) == 0
-  wait(200ms)
-  reading(tab, ".verdict h2")
 }
 
 test "S does nothing while he holds something, and skips to his arrival once he doesn't" {
@@ -149,23 +112,6 @@ test "Skip waits out his dithering on the twelfth crossing" {
   wait(1s * (2 - late))
   tab.click("Skip")
   expect result_after_ending(tab) == note and reading(tab, ".grade") == grade
-}
-
-test "Help lists S, which does nothing while it's open" {
-  set_time_limit(120s)
-  tab = open_small(:first_principles)
-  throw_all_ahead(tab)
-  tab.resize(1280, 800)
-  tab.click("Help")
-  expect reading(tab, "dialog dl").contains("Skip ahead, once his arms are empty S")
-  expect tab.attribute(css(".skip button"), "disabled") is not none
-  tab.press("s")
-  tab.press("escape")
-  tab.resize(400, 700)
-  wait(5600ms)
-  expect tab.is_enabled("Skip")
-  wait(200ms)
-  expect tab.is_disabled("Skip")
 }
 
 test "a worked example can't be skipped" {

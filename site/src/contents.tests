@@ -1,5 +1,5 @@
 import test_tabs { BrowserTab, TestColor, css, wait }
-import ./player { aim, color_at, open_game, reading, throw, tray }
+import ./player { color_at, open_game, throw, tray }
 
 with test_tabs
 
@@ -10,38 +10,6 @@ test "turning to a crossing lays out its equipment and its obstacles" {
   wait(200ms)
   expect tray(tab) == ["anvil 60 kg", "microscope 30 kg", "kettle 20 kg", "flask 10 kg"]
   expect color_at(tab, "#paper", 410.0, 215.0) == TestColor { r: 35, g: 47, b: 85, a: 255 }
-}
-
-test "the geese on the rope count toward the loads" {
-  tab = open_game()
-  tab.click("8. Peer Review")
-
-  // The far balloon bears a quarter of his 125 kg, and 0.56 and 0.7 of the two 15 kg geese.
-  expect reading(tab, "#loads") == "Near balloon 105 kg, far balloon 50 kg"
-  expect tray(tab)[3..] == ["goose on the rope", "goose on the rope"]
-}
-
-test "in a headwind, the arc warns that a flask will fall short, and it does" {
-  tab = open_game()
-  tab.click("2. A Stiff Breeze")
-  expect reading(tab, "#wind") == "Headwind 3.0 m/s"
-  tab.click("flask 10 kg")
-  aim(tab, 1080.0, 430.0)
-  expect reading(tab, "#aim") == "Aim: a miss"
-  throw(tab, 1080.0, 430.0)
-  wait(2500ms)
-  expect tray(tab)[3] == "flask lost"
-}
-
-test "a kettle that's aimed at the rope hangs there" {
-  tab = open_game()
-  tab.click("5. Errata")
-  tab.click("kettle 20 kg")
-  aim(tab, 640.0, 500.0)
-  expect reading(tab, "#aim") == "Aim: hooks the rope"
-  throw(tab, 640.0, 500.0)
-  wait(1500ms)
-  expect tray(tab)[2] == "kettle on the rope"
 }
 
 fn tabs(tab: BrowserTab) -> Text { tab.texts(css("nav .sr-only")).join(" ") }

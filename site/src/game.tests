@@ -162,7 +162,7 @@ const old_notebook = `{"bookmark":"publish","leaves":{"kettles":{"trials":2,"bes
   + `"peer_review":{"trials":1,"best":"distinction","ghosts":[]},`
   + `"publish":{"trials":1,"best":"distinction","ghosts":[]}}}`
 
-test "an old notebook keeps its grades and ghosts, and leads on from tenure to crossing 10" {
+test "a notebook with only Volume I keeps its grades and ghosts, and leads on to crossing 10" {
   set_time_limit(5m)
   tab = open_small(:first_principles)
   tab.store(:local, "notebook", old_notebook)

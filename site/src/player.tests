@@ -1,7 +1,7 @@
 // What a player does and sees, in the sheet's own units.
 import test_tabs { BrowserTab, TestColor, css, open_blank_tab, open_tab, wait }
 import ./rules/crossings { Crossing }
-import ./rules/solutions { Throw, solution }
+import ./rules/solutions { Throw, at, solution }
 import ./rules/vector { Vector }
 
 pub fn open_game() -> BrowserTab {
@@ -97,6 +97,21 @@ pub fn make_worked_throws(tab: BrowserTab, crossing: Crossing) {
 pub fn knock_him_off(tab: BrowserTab) {
   throw(tab, 465.0, 300.0)
   wait(2800ms)
+}
+
+// Lobs everything ahead on the first crossing, and waits until 4.0 s. He'll crash at 9.7 s.
+pub fn throw_all_ahead(tab: BrowserTab) {
+  make_throws(tab, [at(1.5, 0, 1075, 430), at(2.5, 1, 1075, 450), at(3.5, 2, 1075, 450)])
+  wait(500ms)
+}
+
+// The result of a trial that has only just ended, which has to wait for his arrival or fall.
+pub fn result_after_ending(tab: BrowserTab) -> Text {
+  expect tab.is_disabled("Skip")
+  wait(1s)
+  expect tab.count(css(".verdict")) == 0
+  wait(200ms)
+  reading(tab, ".verdict h2")
 }
 
 // A point in the window, given in shares of a target's width and height.

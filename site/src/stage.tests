@@ -1,7 +1,7 @@
 // These read the figures and signs that a player relies on from the canvas's own pixels.
 import test_tabs { BrowserTab, wait }
 import ./drawing/alphabet
-import ./player { color_at, open_game, rgb_at, throw, tray }
+import ./player { color_at, open_game, reading, rgb_at, throw, tray }
 import ./rules/equipment { Side }
 import ./rules/playing { example_at }
 import ./rules/vector { Vector }
@@ -39,6 +39,15 @@ test "each basket's label is as wide as its own load is when written out" {
     last_ink = across.last_where(x => rgb_at(tab, middle + Vector(x, 0.0)).0 < 170) else 0.0
     expect (last_ink - alphabet.spell(label).width * 17.0 / 20.0 / 2.0).abs() < 2.0
   }
+}
+
+test "the geese on the rope count toward the loads" {
+  tab = open_game()
+  tab.click("8. Peer Review")
+
+  // The far balloon bears a quarter of his 125 kg, and 0.56 and 0.7 of the two 15 kg geese.
+  expect reading(tab, "#loads") == "Near balloon 105 kg, far balloon 50 kg"
+  expect tray(tab)[3..] == ["goose on the rope", "goose on the rope"]
 }
 
 test "the spikes are drawn down to the height at which they burst a balloon" {

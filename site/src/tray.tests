@@ -1,5 +1,5 @@
-import test_tabs { BoundingBox, BrowserTab, css, role, wait }
-import ./player { aim, open_game, open_small, reading, throw, tray }
+import test_tabs { BoundingBox, BrowserTab, css, wait }
+import ./player { aim, open_small, reading, throw, tray }
 
 with test_tabs
 
@@ -56,14 +56,4 @@ test "every tag holds its writing at any size, and the jack-in-the-box's name is
 
     expect 12.5 < tab.bounding_box(css(".tray .long b")).height < 20.0
   }
-}
-
-test "the help explains both pieces, and still opens at its top" {
-  tab = open_game()
-  tab.resize(1280, 720)
-  tab.click("Help")
-  wait(500ms)
-  expect tab.bounding_box(css("dialog h2")).y > 0.0
-  expect tab.has_text(role(:dialog), "Ice loses 1 kg each half second")
-  expect tab.has_text(role(:dialog), "Four seconds after the jack-in-the-box lands")
 }

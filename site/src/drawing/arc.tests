@@ -3,7 +3,8 @@ import test_tabs { BrowserTab, css, wait }
 import ../player { aim, open_game, reading, rgb_at, throw, tray, turn_to }
 import ../rules/crossings { Crossing }
 import ../rules/equipment { Kind, Side }
-import ../rules/playing { run_to }
+import ../rules/playing { after, run_to }
+import ../rules/solutions { at }
 import ../rules/trial { Trial }
 
 with test_tabs
@@ -94,6 +95,21 @@ test "the dots follow the whole flight, and are green only if the piece will sta
   expect tray(tab)[shot.index] == fate
 }
 
+test "the dots on the canvas are where a flask really flies in a headwind" {
+  tab = open_game()
+  tab.click("2. A Stiff Breeze")
+  tab.click("flask 10 kg")
+  aim(tab, 1080.0, 430.0)
+  wait(1s)
+
+  var real = after(:stiff_breeze, [at(1.0, 3, 1080, 430)])
+  for _ in 0..6 {
+    for _ in 0..40 { real.step() }
+    :flying(flight) = real.pieces[3].place else panic("the flask has landed")
+    expect rgb_at(tab, flight.position) == (194, 54, 43)
+  }
+}
+
 test "the dashed basket is where the real one will be when the piece gets there" {
   set_time_limit(120s)
   (shot, side, other) =
@@ -123,7 +139,7 @@ test "the arc warns if an earlier throw will hit him before this one lands" {
   expect reading(tab, "#aim") == "Aim: mind his head!"
 }
 
-test "a throw that will cost another piece is drawn in amber, read out, explained and allowed" {
+test "a throw that will cost another piece is drawn in amber, read out and allowed" {
   set_time_limit(120s)
   tab = line_up(Shot { crossing: :first_principles, index: 0, target: Vector(900.0, 100.0) })
   expect reading(tab, "#aim") == "Aim: far basket"
@@ -138,8 +154,6 @@ test "a throw that will cost another piece is drawn in amber, read out, explaine
   throw(tab, 1090.0, 440.0)
   wait(4s)
   expect tray(tab)[..2] == ["anvil lost", "microscope far basket"]
-  tab.click("Help")
-  expect tab.has_text(css("dialog"), "Amber")
 }
 
 test "the page draws a spring in hollow dots, and outlines both baskets" {

@@ -1,6 +1,8 @@
 import ./crossings { Crossing }
-import ./playing { is_about }
+import ./equipment { Side }
+import ./playing { is_about, throw_to }
 import ./solutions { Throw, at, replay, solution }
+import ./trial { after_late_box, rolling_back }
 import ./vector { Vector }
 
 const anvil_across = at(1.5, 0, 1075, 430)
@@ -36,6 +38,10 @@ test "a throw that's still on its way aboard isn't called a loss" {
   while trial.pieces[4].place is :flying(_) { trial.step() }
   expect trial.pieces.all(piece => piece.place is :basket(_)) and mark == Grade.merit
   expect advised == "The goose was still in the air. For an A+, land everything before he arrives."
+}
+
+test "a box that's in mid-spring as he arrives is named, and isn't called a loss" {
+  expect advice(after_late_box(11.0)).starts_with("The jack-in-the-box was still in the air.")
 }
 
 test "a burst isn't blamed on a miss if every throw went into a basket" {
@@ -94,7 +100,7 @@ test "the advice allows for ice that has melted" {
   expect advice_after(:deadline, [at(1.5, 1, 1100, 420)]).starts_with("Melting and misses both")
 }
 
-test "neither piece is blamed for a failure that it had no part in" {
+test "neither the ice nor the box is blamed for a failure that it had no part in" {
   expect advice_after(:deadline, [at(1.5, 0, 1100, 420)]).ends_with("behind him, and sooner.")
   expect advice_after(:thin_ice, [at(1.5, 0, 700, 700)]).starts_with("Every miss lightens")
   expect advice_after(:spring_term, [at(0.0, 0, 465, 300)]).starts_with("What goes up comes down.")
@@ -133,7 +139,40 @@ test "a kick comes before the box, unless he was already rolling back too fast" 
   expect advice(doomed).starts_with("The box didn't stay ahead of him.")
 }
 
-test "weight that did go behind him is still blamed" {
+fn advice_at_peg(edit trial: Trial) -> Text {
+  while trial.outcome is none and trial.tick < 900 { trial.step() }
+  expect trial.outcome is some(:rolled_back)
+  advice(trial)
+}
+
+test "a kick is blamed up to 1.20 m/s backward, even if another throw follows it" {
+  (speed, is_blamed) = each((120, true), (121, false))
+  var trial = rolling_back([:anvil, :flask], 0.27, speed)
+  throw_to(edit trial, 0, :far)
+  if each(none, Side.near, Side.far) is some(side) { throw_to(edit trial, 1, side) }
+  expect advice_at_peg(edit trial).starts_with("That throw kicked him") == is_blamed
+}
+
+test "a kick is blamed for just half a second, and after that the advice blames no missing weight" {
+  var lasted = Set<Int>()
+  for spot in 0..100 {
+    var trial = rolling_back([:anvil], 0.3 + 0.0003 * F64(spot), 100)
+    throw_to(edit trial, 0, :far)
+    advised = advice_at_peg(edit trial)
+    lasted.add(trial.tick)
+    expect advised.starts_with(
+      if trial.tick <= 90 {
+        "That throw kicked him"
+      } else {
+        "Too little weight stayed ahead of him."
+      }
+    )
+  }
+
+  expect lasted.has(90) and lasted.has(91)
+}
+
+test "weight that did go behind him is blamed" {
   trial = replay(:one_magnet, [at(1.5, 0, 760, 470), at(17.5, 0, 190, 440)])
   expect trial.pieces[0].place is :basket(:near)
   expect note(1, trial) == went_over and is_about(trial, 29.9)

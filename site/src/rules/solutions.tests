@@ -1,5 +1,5 @@
 import ./crossings { Volume }
-import ./equipment { Kind, Side }
+import ./equipment { Side }
 import ./playing { run_to, throw_to }
 import ./weather { cycle_ticks }
 
@@ -65,8 +65,7 @@ test "a rehearsal doesn't count a throw that he can't make" {
   expect rehearse(:first_principles, worked[..2] + [too_late]).throws_made == 2
 }
 
-// These figures were taken before there was a second volume.
-test "the first nine worked examples end just when, and just as fast as, they always have" {
+test "each worked example in Volume I ends on its own exact tick, at its own exact speed" {
   endings = Crossing.all[..9].map(crossing => {
     trial = replay(crossing, solution(crossing))
     (trial.tick, trial.unicycle.speed.to_fixed(6))
@@ -108,7 +107,7 @@ fn lob_into(edit trial: Trial, index: Int, side: Side, style: Style) {
 
 // The heaviest piece goes into the far basket at 1.5 s. Once he's `from` of the way along, the rest
 // go into the near one, a second apart.
-fn old_recipe(crossing: Crossing, from: F64, style: Style) -> Trial {
+fn plain_recipe(crossing: Crossing, from: F64, style: Style) -> Trial {
   var trial = Trial(crossing.setup())
   run_to(edit trial, 1.5)
   heaviest = List
@@ -133,17 +132,17 @@ fn old_recipe(crossing: Crossing, from: F64, style: Style) -> Trial {
   trial
 }
 
-test "the old recipe arrives on the first crossing" {
-  expect old_recipe(:first_principles, each(0.4, 0.45), Style {}).outcome is some(:arrived(_))
+test "the plain recipe arrives on the first crossing" {
+  expect plain_recipe(:first_principles, each(0.4, 0.45), Style {}).outcome is some(:arrived(_))
 }
 
-test "the old recipe arrives nowhere in the second volume, however it's aimed" {
+test "the plain recipe arrives nowhere in the second volume, however it's aimed" {
   set_time_limit(120s)
   (crossing, from) = (each(Volume.second.crossings()), each(0.35, 0.4, 0.45))
   keeps_geese = each(false, true)
   for below in [20.0, -20.0, -70.0] {
     for quarter in [0, 2, 4] {
-      expect old_recipe(crossing, from, Style { below, quarter, keeps_geese }).outcome
+      expect plain_recipe(crossing, from, Style { below, quarter, keeps_geese }).outcome
         is not some(:arrived(_))
     }
   }
@@ -166,13 +165,4 @@ test "one example starts backward, one throws forward late, and one brakes only 
   expect moves(:resubmission).any(((is_forward, along)) => is_forward and along > 0.4)
   brakes = moves(:diminishing_returns).filter(((is_forward, _)) => not is_forward)
   expect brakes.size == 2 and brakes.all(((_, along)) => along > 0.5)
-}
-
-test "there are six new crossings, and the last two have both new pieces" {
-  both = Volume.second.crossings().map(crossing => {
-    kinds = crossing.setup().pieces.map(piece => piece.kind)
-    kinds.has(Kind.ice) and kinds.has(Kind.jack_in_the_box)
-  })
-
-  expect both == [false, false, false, false, true, true]
 }

@@ -571,7 +571,8 @@ test "a box that's thrown ahead springs back, and brakes him" {
   expect trial.pieces[0].place == :basket(:near) and arrives_at(trial, 34, "A+")
 }
 
-fn after_late_box(seconds: F64) -> Trial {
+// The ice goes ahead at 1.5 s, and the box goes behind him at this time.
+pub fn after_late_box(seconds: F64) -> Trial {
   var trial = holding([:ice, :jack_in_the_box])
   play(edit trial, [at(1.5, 0, 1100, 430), at(seconds, 1, 190, 420)])
   run_out(edit trial)
@@ -590,7 +591,6 @@ test "a box that's waiting as he arrives is aboard, and never springs" {
 test "a box that's in mid-spring as he arrives costs a mark" {
   trial = after_late_box(11.0)
   expect arrives_at(trial, 85, "A") and trial.pieces[1].place is :flying(_)
-  expect remarks.advice(trial).starts_with("The jack-in-the-box was still in the air.")
 }
 
 test "he isn't stranded while a box is waiting to spring" {
@@ -611,41 +611,8 @@ test "a spring can hit him as soon as it has left the basket" {
 }
 
 // He's set rolling back by hand, at this many centimeters a second.
-fn rolling_back(kinds: [Kind], along: F64, speed: Int) -> Trial {
+pub fn rolling_back(kinds: [Kind], along: F64, speed: Int) -> Trial {
   var trial = holding(kinds)
   trial.unicycle = Unicycle { along, speed: -F64(speed) / 2.0 }
   trial
-}
-
-fn advice_at_peg(edit trial: Trial) -> Text {
-  while trial.outcome is none and trial.tick < 900 { trial.step() }
-  expect trial.outcome is some(:rolled_back)
-  remarks.advice(trial)
-}
-
-test "a kick is blamed up to 1.20 m/s backward, even if another throw follows it" {
-  (speed, is_blamed) = each((120, true), (121, false))
-  var trial = rolling_back([:anvil, :flask], 0.27, speed)
-  throw_to(edit trial, 0, :far)
-  if each(none, Side.near, Side.far) is some(side) { throw_to(edit trial, 1, side) }
-  expect advice_at_peg(edit trial).starts_with("That throw kicked him") == is_blamed
-}
-
-test "a kick is blamed for just half a second, and after that the advice blames no missing weight" {
-  var lasted = Set<Int>()
-  for spot in 0..100 {
-    var trial = rolling_back([:anvil], 0.3 + 0.0003 * F64(spot), 100)
-    throw_to(edit trial, 0, :far)
-    advised = advice_at_peg(edit trial)
-    lasted.add(trial.tick)
-    expect advised.starts_with(
-      if trial.tick <= 90 {
-        "That throw kicked him"
-      } else {
-        "Too little weight stayed ahead of him."
-      }
-    )
-  }
-
-  expect lasted.has(90) and lasted.has(91)
 }

@@ -1,0 +1,12 @@
+import test_tabs
+import ./player { open_game }
+
+with test_tabs
+
+test "the sound stays off once it's turned off" {
+  tab = open_game()
+  expect tab.attribute("Sound", "aria-pressed") == "true"
+  tab.click("Sound")
+  tab.reload()
+  expect tab.attribute("Sound", "aria-pressed") == "false"
+}
