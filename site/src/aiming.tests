@@ -1,7 +1,5 @@
-import test_tabs { BrowserTab, css, wait }
-import ./player {
-  aim, open_game, pixels_per_unit, point_in, press_with, reading, throw, tray, turn_to, untouched,
-}
+import test_tabs { css, wait }
+import ./player { aim, open_game, pixels_per_unit, reading, throw, tray, untouched }
 
 with test_tabs
 
@@ -111,96 +109,4 @@ test "clicking with nothing left to throw does no harm" {
   expect tray(tab) == ["anvil in the air", "microscope in the air", "globe in the air"]
   tab.click("Start over")
   expect tray(tab) == untouched
-}
-
-// Holds the left arrow, and then presses Space. Returns whether that showed an arc, and threw.
-fn try_keys(tab: BrowserTab) -> (Bool, Bool) {
-  before = tray(tab).count(tag => tag.ends_with("kg"))
-  tab.key_down("left")
-  has_arc = tab.count(css(".aiming")) == 1 and reading(tab, "#aim") != ""
-  tab.key_up("left")
-  tab.press("space")
-  (has_arc, tray(tab).count(tag => tag.ends_with("kg")) == before - 1)
-}
-
-type Stray = dimmed_tag | title | desk | both_volumes
-
-test "the keys still aim and throw after a click on a dimmed tag, the title, the desk or a volume" {
-  set_time_limit(5m)
-  tab = open_game()
-  turn_to(tab, :peer_review)
-  match each(Stray.all) {
-    :dimmed_tag => press_with(tab, :mouse, point_in(tab, css(".tray button:nth-child(4)")))
-    :title => tab.click(css("h1"))
-    :desk => press_with(tab, :mouse, Vector(20.0, 400.0))
-    :both_volumes => {
-      tab.click("Volume II")
-      tab.click("Volume I")
-    }
-  }
-
-  expect try_keys(tab) == (true, true)
-  expect tray(tab)[0] == "safe in the air" and tab.is_visible("1. First Principles")
-}
-
-test "the volume's button takes Space when it's reached with Tab, and nothing is thrown" {
-  tab = open_game()
-  tab.press("shift+tab")
-  tab.press("space")
-  expect tab.is_visible("10. Diminishing Returns") and tray(tab) == untouched
-}
-
-test "a click on a tag or the title calls off a throw that Space is winding up" {
-  tab = open_game()
-  tab.key_down("space")
-  tab.click(each("globe 25 kg", css("h1")))
-  tab.key_up("space")
-  expect tray(tab) == untouched
-}
-
-type Touch = click | tap | right_click | slide_off
-
-test "the keys aim and throw after any part of the page is pressed, wherever the focus was" {
-  set_time_limit(10m)
-  (width, height, touch) = each(
-    (844, 390, Touch.click),
-    (390, 800, Touch.tap),
-    (390, 800, Touch.right_click),
-    (390, 800, Touch.slide_off),
-  )
-  tab = open_game()
-  tab.resize(width, height)
-  turn_to(tab, :peer_review)
-  desk = Vector(2.0, 2.0)
-  parts = tab.bounding_boxes(css("main, main > *, h1, nav, .tray, .tools, button"))
-  for point in [desk]
-      + parts.map(box => Vector(box.x + box.width / 2.0, box.y + box.height / 2.0)) {
-    tab.focus("Sound")
-    wait(600ms)
-    match touch {
-      :click => press_with(tab, :mouse, point)
-      :tap => press_with(tab, :finger, point)
-      :right_click => {
-        tab.point_at(css("html"), point.x, point.y)
-        tab.right_click(css("html"))
-      }
-      :slide_off => {
-        tab.point_at(css("html"), point.x, point.y)
-        tab.pointer_down()
-        tab.point_at(css("html"), desk.x, desk.y)
-        tab.pointer_up()
-      }
-    }
-
-    wait(600ms)
-    if tab.count(css("dialog")) == 1 {
-      press_with(tab, if touch is :tap { :finger } else { :mouse }, desk)
-    }
-
-    // A worked example takes no throws.
-    expect (point, tab.is_focused(css("#scene"))) == (point, true)
-    if not tab.is_visible("My turn") { expect (point, try_keys(tab)) == (point, (true, true)) }
-    if tab.is_visible("Volume I") { tab.press_in("Volume I", "enter") }
-    tab.press_in("8. Peer Review", "enter")
-  }
 }

@@ -1,7 +1,6 @@
 import test_tabs { css, wait }
 import ./player {
-  make_throws, make_worked_throws, open_game, open_small, reading, result_after_ending, throw,
-  throw_all_ahead, tray,
+  make_throws, make_worked_throws, open_game, open_small, reading, result_after_ending, throw, tray,
 }
 import ./rules/solutions { at }
 
@@ -37,39 +36,6 @@ test "S does nothing while he holds something, and skips to his arrival once he 
   expect tray(tab)[2] == "globe near basket"
   expect result_after_ending(tab) == "Trial 1: arrived at 0.84 m/s."
   expect reading(tab, ".grade") == "A+" and reading(tab, "nav small") == "A+"
-}
-
-type Press = mouse | finger | shortcut | enter | space
-
-test "a second press of Skip does nothing, and the next trial runs at the usual pace" {
-  set_time_limit(5m)
-  tab = open_small(:first_principles)
-  throw_all_ahead(tab)
-  press = each(Press.all)
-  if press is :enter | :space { tab.focus("Skip") }
-  for _ in 0..2 {
-    match press {
-      :mouse => {
-        tab.point_at(css(".skip"), 20.0, 15.0)
-        tab.pointer_down()
-        tab.pointer_up()
-      }
-      :finger => tab.tap(css(".skip"))
-      :shortcut => tab.press("s")
-      :enter | :space => tab.press(press.name)
-    }
-  }
-
-  expect result_after_ending(tab) == "Trial 1: 3.24 m/s. Invent brakes."
-  tab.press("s")
-  wait(3s)
-  expect tab.is_disabled("Skip") and tab.is_focused("Try again")
-  tab.click("Try again")
-  expect tab.is_disabled("Skip")
-  throw_all_ahead(tab)
-  wait(5500ms)
-  expect tab.is_enabled("Skip")
-  expect reading(tab, "#notes li") == "Trial 1: 3.24 m/s. Invent brakes."
 }
 
 test "Skip is offered while the box waits, and its spring still happens" {
@@ -123,16 +89,4 @@ test "a worked example can't be skipped" {
   expect tab.is_disabled("Skip") and tray(tab)[0] == "jack-in-the-box far basket"
   wait(15_400ms)
   expect result_after_ending(tab) == "Example: arrived at 0.34 m/s."
-}
-
-test "a skip that ends in a pickup leaves him ready to throw with the keys, even after a double click" {
-  set_time_limit(120s)
-  tab = open_small(:one_magnet)
-  wait(1500ms)
-  throw(tab, 835.0, 479.0)
-  tab.double_click(css(".skip"))
-  expect reading(tab, ".tray [aria-pressed=true]") == "magnet 55 kg" and tab.is_disabled("Skip")
-  expect tab.is_focused(css("#scene")) and reading(tab, "#notes li") == ""
-  tab.press("space")
-  expect tray(tab) == ["magnet in the air"] and tab.is_enabled("Skip")
 }

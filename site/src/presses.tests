@@ -1,7 +1,8 @@
 import test_tabs { BrowserTab, becomes_true, css, wait }
 import ./player {
-  Means, cross_gently, knock_him_off, open_game, open_small, point_in, press_with, reading, throw,
-  tray, turn_to, make_gentle_throws, open_touch_screen, untouched,
+  Means, cross_gently, knock_him_off, make_gentle_throws, open_game, open_small, open_touch_screen,
+  point_in, press_with, reading, result_after_ending, throw, throw_all_ahead, tray, turn_to,
+  untouched,
 }
 
 with test_tabs
@@ -118,6 +119,27 @@ test "Space chooses a tag, and then throws that piece at once" {
   expect tray(tab) == ["anvil 60 kg", "microscope 30 kg", "globe in the air"]
 }
 
+test "a second press of Skip, or of S, does nothing, and the next trial runs at the usual pace" {
+  set_time_limit(5m)
+  tab = open_small(:first_principles)
+  throw_all_ahead(tab)
+  match each(none, Means.mouse, Means.finger, Means.enter, Means.space) {
+    some(means) => press_twice(tab, "Skip", means, gap: 0s)
+    none => for _ in 0..2 { tab.press("s") }
+  }
+
+  expect result_after_ending(tab) == "Trial 1: 3.24 m/s. Invent brakes."
+  tab.press("s")
+  wait(3s)
+  expect tab.is_disabled("Skip") and tab.is_focused("Try again")
+  tab.click("Try again")
+  expect tab.is_disabled("Skip")
+  throw_all_ahead(tab)
+  wait(5500ms)
+  expect tab.is_enabled("Skip")
+  expect reading(tab, "#notes li") == "Trial 1: 3.24 m/s. Invent brakes."
+}
+
 // At 2.0 s, the magnet is on its way to the rope. He'll scoop it up at 14.8 s.
 fn hang_the_magnet() -> BrowserTab {
   tab = open_small(:one_magnet)
@@ -135,6 +157,18 @@ test "pressing Skip twice with Space leaves him holding what he has picked up" {
   wait(1s)
   tab.press("space")
   expect tray(tab) == ["magnet in the air"]
+}
+
+test "a skip that ends in a pickup leaves him ready to throw with the keys, even after a double click" {
+  set_time_limit(120s)
+  tab = open_small(:one_magnet)
+  wait(1500ms)
+  throw(tab, 835.0, 479.0)
+  tab.double_click(css(".skip"))
+  expect reading(tab, ".tray [aria-pressed=true]") == "magnet 55 kg" and tab.is_disabled("Skip")
+  expect tab.is_focused(css("#scene")) and reading(tab, "#notes li") == ""
+  tab.press("space")
+  expect tray(tab) == ["magnet in the air"] and tab.is_enabled("Skip")
 }
 
 test "after a skip that's made with S, Space throws at once" {
@@ -220,5 +254,139 @@ test "any button pressed twice, by any means, leaves play as one press does" {
     wait(450ms)
     press_with(tab, means, second, held: 600ms)
     expect (button, state_of_play(tab)) == (button, once)
+  }
+}
+
+test "a Space that's still held from aiming doesn't dismiss the result" {
+  tab = open_game()
+  throw(tab, 465.0, 300.0)
+  tab.key_down("space")
+  wait(7s)
+  tab.key_repeat("space")
+  tab.key_up("space")
+  expect reading(tab, ".verdict h2") == "Trial 1: anvil returned."
+}
+
+type Attempt = failure | arrival | example
+
+test "every result waits for a new press, whichever key was being held as it appeared" {
+  set_time_limit(5m)
+  (attempt, key) = (each(Attempt.all), each("space", "enter"))
+  tab = open_small(:first_principles)
+  match attempt {
+    :failure => throw(tab, 465.0, 300.0)
+    :arrival => make_gentle_throws(tab)
+    :example => {
+      tab.click("Show me")
+      wait(10s)
+    }
+  }
+
+  expect tab.count(css(".verdict")) == 0
+  tab.key_down(key)
+  expect becomes_true(20s, () => tab.count(css(".verdict")) == 1)
+  tab.key_repeat(key)
+  tab.key_up(key)
+  expect tab.count(css(".verdict")) == 1
+  tab.press(key)
+  expect tab.count(css(".verdict")) == 0
+}
+
+test "a press on the dimmed Skip leaves the result its keys" {
+  tab = open_game()
+  knock_him_off(tab)
+  press_with(tab, each(Means.mouse, Means.finger), point_in(tab, "Skip"))
+  expect tab.is_disabled("Skip") and tab.is_focused("Try again")
+}
+
+// Holds the left arrow, and then presses Space. Returns whether that showed an arc, and threw.
+fn try_keys(tab: BrowserTab) -> (Bool, Bool) {
+  before = tray(tab).count(tag => tag.ends_with("kg"))
+  tab.key_down("left")
+  has_arc = tab.count(css(".aiming")) == 1 and reading(tab, "#aim") != ""
+  tab.key_up("left")
+  tab.press("space")
+  (has_arc, tray(tab).count(tag => tag.ends_with("kg")) == before - 1)
+}
+
+type Stray = dimmed_tag | title | desk | both_volumes
+
+test "the keys aim and throw after a click on a dimmed tag, the title, the desk or a volume" {
+  set_time_limit(5m)
+  tab = open_game()
+  turn_to(tab, :peer_review)
+  match each(Stray.all) {
+    :dimmed_tag => press_with(tab, :mouse, point_in(tab, css(".tray button:nth-child(4)")))
+    :title => tab.click(css("h1"))
+    :desk => press_with(tab, :mouse, Vector(20.0, 400.0))
+    :both_volumes => {
+      tab.click("Volume II")
+      tab.click("Volume I")
+    }
+  }
+
+  expect try_keys(tab) == (true, true)
+  expect tray(tab)[0] == "safe in the air" and tab.is_visible("1. First Principles")
+}
+
+test "the volume's button takes Space when it's reached with Tab, and nothing is thrown" {
+  tab = open_game()
+  tab.press("shift+tab")
+  tab.press("space")
+  expect tab.is_visible("10. Diminishing Returns") and tray(tab) == untouched
+}
+
+test "a click on a tag or the title calls off a throw that Space is winding up" {
+  tab = open_game()
+  tab.key_down("space")
+  tab.click(each("globe 25 kg", css("h1")))
+  tab.key_up("space")
+  expect tray(tab) == untouched
+}
+
+type Touch = click | tap | right_click | slide_off
+
+test "the keys aim and throw after any part of the page is pressed, wherever the focus was" {
+  set_time_limit(10m)
+  (width, height, touch) = each(
+    (844, 390, Touch.click),
+    (390, 800, Touch.tap),
+    (390, 800, Touch.right_click),
+    (390, 800, Touch.slide_off),
+  )
+  tab = open_game()
+  tab.resize(width, height)
+  turn_to(tab, :peer_review)
+  desk = Vector(2.0, 2.0)
+  parts = tab.bounding_boxes(css("main, main > *, h1, nav, .tray, .tools, button"))
+  for point in [desk]
+      + parts.map(box => Vector(box.x + box.width / 2.0, box.y + box.height / 2.0)) {
+    tab.focus("Sound")
+    wait(600ms)
+    match touch {
+      :click => press_with(tab, :mouse, point)
+      :tap => press_with(tab, :finger, point)
+      :right_click => {
+        tab.point_at(css("html"), point.x, point.y)
+        tab.right_click(css("html"))
+      }
+      :slide_off => {
+        tab.point_at(css("html"), point.x, point.y)
+        tab.pointer_down()
+        tab.point_at(css("html"), desk.x, desk.y)
+        tab.pointer_up()
+      }
+    }
+
+    wait(600ms)
+    if tab.count(css("dialog")) == 1 {
+      press_with(tab, if touch is :tap { :finger } else { :mouse }, desk)
+    }
+
+    // A worked example takes no throws.
+    expect (point, tab.is_focused(css("#scene"))) == (point, true)
+    if not tab.is_visible("My turn") { expect (point, try_keys(tab)) == (point, (true, true)) }
+    if tab.is_visible("Volume I") { tab.press_in("Volume I", "enter") }
+    tab.press_in("8. Peer Review", "enter")
   }
 }

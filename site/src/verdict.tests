@@ -1,8 +1,8 @@
 import json
 import test_tabs { BoundingBox, BrowserTab, becomes_true, css, wait }
 import ./player {
-  cross_gently, knock_him_off, make_gentle_throws, make_throws, make_worked_throws, open_game,
-  open_small, pixels_per_unit, reading, throw, tray, turn_to,
+  cross_gently, knock_him_off, make_throws, make_worked_throws, open_game, open_small,
+  pixels_per_unit, reading, throw, tray, turn_to,
 }
 import ./rules/crossings { Crossing }
 import ./rules/notebook { Leaf, Notebook }
@@ -91,41 +91,6 @@ test "taken in order, the ninth crossing finishes Volume I, and the fifteenth fi
   make_worked_throws(tab, last)
   expect becomes_true(20s, () => tab.count(css(".verdict")) == 1)
   expect reading(tab, ".verdict b") == line
-}
-
-test "a Space that's still held from aiming doesn't dismiss the result" {
-  tab = open_game()
-  throw(tab, 465.0, 300.0)
-  tab.key_down("space")
-  wait(7s)
-  tab.key_repeat("space")
-  tab.key_up("space")
-  expect reading(tab, ".verdict h2") == "Trial 1: anvil returned."
-}
-
-type Attempt = failure | arrival | example
-
-test "every result waits for a new press, whichever key was being held as it appeared" {
-  set_time_limit(5m)
-  (attempt, key) = (each(Attempt.all), each("space", "enter"))
-  tab = open_small(:first_principles)
-  match attempt {
-    :failure => throw(tab, 465.0, 300.0)
-    :arrival => make_gentle_throws(tab)
-    :example => {
-      tab.click("Show me")
-      wait(10s)
-    }
-  }
-
-  expect tab.count(css(".verdict")) == 0
-  tab.key_down(key)
-  expect becomes_true(20s, () => tab.count(css(".verdict")) == 1)
-  tab.key_repeat(key)
-  tab.key_up(key)
-  expect tab.count(css(".verdict")) == 1
-  tab.press(key)
-  expect tab.count(css(".verdict")) == 0
 }
 
 // For the heading and then the briefing, whether it's written on the paper.
