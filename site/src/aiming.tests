@@ -103,6 +103,14 @@ test "the arrows aim, and a held Space throws just once" {
   expect reading(tab, "#aim") == "Aim: a miss"
 }
 
+test "with Ctrl held, an arrow doesn't aim and Space doesn't throw" {
+  tab = open_game()
+  for key in ["ctrl+left", "ctrl+space"] {
+    tab.press(key)
+    expect reading(tab, "#aim") == "" and tray(tab) == untouched
+  }
+}
+
 test "clicking with nothing left to throw does no harm" {
   tab = open_game()
   for _ in 0..5 { throw(tab, 800.0, 600.0) }

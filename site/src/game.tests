@@ -1,9 +1,10 @@
 import json
 import test_tabs { BrowserTab, becomes_true, css, wait }
 import ./player {
-  color_at, cross_gently, knock_him_off, make_worked_throws, open_game, open_small, reading, throw,
-  tray, turn_to,
+  color_at, cross_gently, knock_him_off, make_throws, make_worked_throws, open_game, open_small,
+  reading, throw, tray, turn_to,
 }
+import ./rules/solutions { at }
 
 with test_tabs
 
@@ -27,6 +28,26 @@ test "a failure stays on its own page in pencil, even after a reload" {
   tab.click("1. First Principles")
   wait(200ms)
   expect notes(tab) == ["Trial 1: anvil returned."] and has_pencil_note(tab)
+}
+
+test "three crashes that are just alike each get a note of their own" {
+  set_time_limit(5m)
+  tab = open_small(:first_principles)
+  for _ in 0..3 {
+    make_throws(tab, [at(1.5, 0, 1075, 430)])
+    earlier = notes(tab)
+    wait(12_400ms)
+    expect notes(tab) == earlier
+    wait(200ms)
+    expect notes(tab).size == earlier.size + 1
+    tab.click("Start over")
+  }
+
+  expect notes(tab) == [
+    "Trial 1: 2.48 m/s. Invent brakes.",
+    "Trial 2: 2.48 m/s. Overshot the conclusion.",
+    "Trial 3: 2.48 m/s. Basket unamused.",
+  ]
 }
 
 test "starting over counts as a trial only if something was thrown" {

@@ -93,6 +93,18 @@ test "a double click on Help's button doesn't choose the tag behind it" {
   expect reading(tab, ".tray [aria-pressed=true]") == "anvil 60 kg"
 }
 
+test "Help's backdrop isn't a button, so a double click there closes Help and then throws" {
+  tab = open_game()
+  point = point_in(tab, css("#scene"), across: 1075.0 / 1280.0, down: 430.0 / 720.0)
+  tab.click("Help")
+  wait(1s)
+  press_with(tab, :mouse, point)
+  expect tab.count(css("dialog")) == 0 and tray(tab) == untouched
+  wait(150ms)
+  press_with(tab, :mouse, point)
+  expect tray(tab)[0] == "anvil in the air"
+}
+
 test "a button that's still in its place takes both presses" {
   means = each(Means.all)
   tab = open_game()

@@ -10,3 +10,11 @@ test "the sound stays off once it's turned off" {
   tab.reload()
   expect tab.attribute("Sound", "aria-pressed") == "false"
 }
+
+test "M turns the sound off, and then on again" {
+  tab = open_game()
+  for is_on in ["false", "true"] {
+    tab.press("m")
+    expect tab.attribute("Sound", "aria-pressed") == is_on
+  }
+}

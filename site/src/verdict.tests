@@ -2,7 +2,7 @@ import json
 import test_tabs { BoundingBox, BrowserTab, becomes_true, css, wait }
 import ./player {
   cross_gently, knock_him_off, make_throws, make_worked_throws, open_game, open_small,
-  pixels_per_unit, reading, throw, tray, turn_to,
+  pixels_per_unit, reading, throw, tray, turn_to, untouched,
 }
 import ./rules/crossings { Crossing }
 import ./rules/notebook { Leaf, Notebook }
@@ -91,6 +91,43 @@ test "taken in order, the ninth crossing finishes Volume I, and the fifteenth fi
   make_worked_throws(tab, last)
   expect becomes_true(20s, () => tab.count(css(".verdict")) == 1)
   expect reading(tab, ".verdict b") == line
+}
+
+test "the last crossing leads on to the first that has no grade" {
+  set_time_limit(5m)
+  tab = open_small(:thin_ice)
+  make_worked_throws(tab, :thin_ice)
+  expect becomes_true(20s, () => tab.count(css(".verdict")) == 1)
+  tab.click("Next crossing")
+  expect tab.attribute("1. First Principles", "aria-pressed") == "true"
+  expect tab.is_visible("Volume II") and tray(tab) == untouched
+}
+
+test "the last crossing leads nowhere once all the others are graded" {
+  set_time_limit(5m)
+  tab = open_small(:thin_ice)
+  store_grades(tab, Crossing.all[..14])
+  make_worked_throws(tab, :thin_ice)
+  expect becomes_true(20s, () => tab.count(css(".verdict")) == 1)
+  expect tab.texts(css(".verdict button")) == ["Try again"] and tab.is_focused("Try again")
+}
+
+test "a worked example earns no grade, and leads to a trial of the player's own" {
+  set_time_limit(5m)
+  tab = open_small(:first_principles)
+  tab.press("e")
+  expect becomes_true(30s, () => tab.count(css(".verdict")) == 1)
+  expect tab.texts(css(".verdict :is(h2, p, button)")) == [
+    "Example: arrived at 0.84 m/s.",
+    "The rest is left as an exercise for the reader.",
+    "Try it",
+  ]
+  tab.click("Try it")
+  expect reading(tab, "#notes li") == "" and tab.count(css("nav small")) == 0
+  wait(3s)
+  expect tray(tab) == untouched
+  throw(tab, 1075.0, 430.0)
+  expect tray(tab)[0] == "anvil in the air"
 }
 
 // For the heading and then the briefing, whether it's written on the paper.

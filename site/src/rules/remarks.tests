@@ -1,6 +1,6 @@
 import ./crossings { Crossing }
 import ./equipment { Side }
-import ./playing { is_about, throw_to }
+import ./playing { arrives_at, is_about, throw_to }
 import ./solutions { Throw, at, replay, solution }
 import ./trial { after_late_box, rolling_back }
 import ./vector { Vector }
@@ -25,6 +25,28 @@ test "only an arrival is graded, and a brisk one gets less" {
   expect late.outcome is some(:arrived(91..=120)) and grade(late) == Grade.merit
   careless = replay(:stiff_breeze, solution(:stiff_breeze)[..3] + [at(10.0, 3, 500, 700)])
   expect careless.outcome is some(:arrived(91..=120)) and grade(careless) == Grade.pass
+}
+
+test "an arrival is told what it lacks for an A+" {
+  perfect = replay(:first_principles, [anvil_across, at(7.8, 1, 175, 460), at(9.2, 2, 175, 440)])
+  expect grade(perfect) == Grade.distinction
+  expect advice(perfect) == "Not a ripple in the tea, and nothing lost."
+
+  brisk = replay(:first_principles, [anvil_across, at(9.5, 1, 185, 460), at(10.7, 2, 185, 450)])
+  expect arrives_at(brisk, 111, "A")
+  expect advice(brisk) == "For an A+, arrive at 0.90 m/s or less with all the equipment aboard."
+
+  careless = replay(:gusts, solution(:gusts)[..4] + [at(14.0, 4, 800, 700)])
+  expect careless.pieces[4].place is :lost and is_about(careless, 20.0)
+  expect arrives_at(careless, 84, "A")
+  expect advice(careless) == "For an A+, do it again with all the equipment aboard."
+}
+
+test "once he's stranded, he's told to keep more weight ahead" {
+  trial = replay(:one_magnet, [at(1.5, 0, 200, 510)])
+  expect trial.outcome is some(:stranded) and is_about(trial, 7.0)
+  expect advice(trial)
+    == "There's nothing left to throw, and it's still uphill. Keep more weight ahead of him until the middle."
 }
 
 test "an A+ can be had on every crossing" {
@@ -176,6 +198,13 @@ test "weight that did go behind him is blamed" {
   trial = replay(:one_magnet, [at(1.5, 0, 760, 470), at(17.5, 0, 190, 440)])
   expect trial.pieces[0].place is :basket(:near)
   expect note(1, trial) == went_over and is_about(trial, 29.9)
+  expect advice(trial) == "Too much weight went behind him too soon. Let him roll further first."
+}
+
+test "weight that hangs on the rope behind him is blamed too" {
+  trial = replay(:one_magnet, [at(1.5, 0, 760, 470), at(17.5, 0, 300, 470)])
+  expect trial.pieces[0].place is :rope(_)
+  expect note(1, trial) == went_over and is_about(trial, 31.0)
   expect advice(trial) == "Too much weight went behind him too soon. Let him roll further first."
 }
 

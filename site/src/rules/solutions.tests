@@ -78,6 +78,18 @@ test "each worked example in Volume I ends on its own exact tick, at its own exa
   ]
 }
 
+test "each worked example in Volume II ends on its own exact tick, at its own exact speed" {
+  endings = Volume.second.crossings().map(crossing => {
+    trial = replay(crossing, solution(crossing))
+    (trial.tick, trial.outcome else panic("the example hasn't ended"))
+  })
+
+  expect endings == [
+    (3104, :arrived(48)), (3680, :arrived(34)), (4392, :arrived(77)), (4299, :arrived(22)),
+    (3260, :arrived(52)), (4316, :arrived(62)),
+  ]
+}
+
 // The targets on one level, this far below a basket's rim, from which a piece first lands in it.
 fn ways_into(trial: Trial, index: Int, side: Side, below: F64) -> List<Vector> {
   rim = trial.rig.balloon(side).rim
