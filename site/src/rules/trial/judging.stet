@@ -1,0 +1,70 @@
+// How a trial ends.
+part of trial
+
+fn Trial.verdict(self, is_stranded: Bool) -> Outcome? {
+  claim result is not some(:bonked(_))
+  claim (result is some(:burst)) == (@rig.burst is not none)
+  claim if result is none | some(:stranded) { (result is none) != is_stranded }
+  claim if result is none | some(:arrived(_)) and @unicycle.along <= 0.25 {
+    @unicycle.centimeters_per_second() <= 120
+  }
+
+  speed = @unicycle.centimeters_per_second()
+  if @rig.burst is not none { return Outcome.burst }
+  if @unicycle.along >= 1.0 {
+    return if speed <= gentle_speed { Outcome.arrived(speed) } else { Outcome.crashed(speed) }
+  }
+
+  if @unicycle.along <= peg and speed > gentle_speed { return Outcome.rolled_back }
+  if is_stranded { return Outcome.stranded }
+  none
+}
+
+fn Trial.finish(edit self, outcome: Outcome) {
+  proved require is_fair(outcome, @unicycle)
+  claim @outcome == (old @outcome else outcome)
+  claim identical(self, Trial { ..old self, outcome: @outcome, pieces: @pieces, events: @events })
+  claim if not @has_fallen() or every piece in old @pieces { piece.place is not :held } {
+    identical(@pieces, old @pieces)
+  }
+
+  claim have_moved(old @pieces, @pieces, @has_fallen())
+  claim every index, piece in old @pieces {
+    piece.place is :held or identical(@pieces[index], piece)
+  }
+
+  if @outcome is not none { return }
+  position = @hands()
+  @events.push(Event { happening: :ended(outcome), position: @foot() })
+  @outcome = outcome
+  if not @has_fallen() { return }
+
+  // The stack scatters as he falls.
+  for index in 0..@pieces.size {
+    velocity = Vector(@unicycle.speed + 110.0 * F64(index % 3 - 1), -200.0 - 40.0 * F64(index))
+    if @pieces[index].place is :held {
+      @pieces[index].place = :flying(Flight { position, velocity })
+    }
+  }
+}
+
+// He arrives or crashes only at the far basket, and which it is depends on his real speed. He only
+// rolls back over the peg if he's too fast for it.
+spec fn is_fair(outcome: Outcome, wheel: Unicycle) -> Bool {
+  match outcome {
+    :arrived(speed) =>
+      wheel.along >= 1.0 and speed == wheel.centimeters_per_second() and speed <= 120
+    :crashed(speed) =>
+      wheel.along >= 1.0 and speed == wheel.centimeters_per_second() and speed > 120
+    :rolled_back => wheel.along <= 0.25 and wheel.centimeters_per_second() > 120
+    else => true
+  }
+}
+
+spec fn is_spiked_fairly(now: Trial) -> Bool {
+  match now.outcome {
+    some(:burst) => now.rig.burst is some(side) and now.rig.is_on_spikes(side)
+    some(:bonked(_)) => true
+    else => not now.rig.is_on_spikes(:near) and not now.rig.is_on_spikes(:far)
+  }
+}
