@@ -45,14 +45,16 @@ pub type Trial {
   // The tick of the first throw, from which any ice melts.
   pub readonly first_throw: Int? = none,
 
-  // These two are only for the advice. `last_kick` is the tick of the latest throw that kicked him
-  // backward, leaving out any that he made when he was already too fast for the peg.
+  // These two are only for the advice, and trial/blame.stet keeps them.
   pub readonly last_kick: Int? = none,
   pub readonly has_had_weight_behind: Bool = false,
-  idle_ticks: Int = 0,
 
-  // The wheel each time that the weather has come round since he last had anything to throw.
+  // Since he last had anything to throw or to wait for, these have how long he has been at the peg
+  // without a break, and the wheel each time that the weather has come round.
+  idle_ticks: Int = 0,
   rounds: List<Unicycle> = [],
+
+  // What has happened since the page last took these.
   events: List<Event> = [],
 }
   claim if @outcome is some(outcome) { is_fair(outcome, @unicycle) }
@@ -100,80 +102,28 @@ pub fn Trial.kilograms_on(self, side: Side) -> Int {
 pub fn Trial.foot(self) -> Vector { @rope().point(@unicycle.along) }
 pub fn Trial.hands(self) -> Vector { @foot() + Vector(22.0, -76.0) }
 
-// Moves everything on by one tick.
+// Moves everything on by one tick. The part that a claim is about spells it out.
 pub fn Trial.step(edit self) {
-  // An outcome is final.
-  claim if old @outcome is some(outcome) { @outcome == outcome }
-
-  // Pieces keep their number and kind. A lost one stays lost, and only a box leaves a basket, once.
-  claim are_kept(old @pieces, @pieces, @has_fallen())
-
-  // Only ice changes weight. It loses a kilogram each half second from the first throw to the end.
-  spec is_thaw =
-    old @outcome is none and old @first_throw is some(start) and (old @tick + 1 - start) % 90 == 0
   claim @tick == old @tick + 1 and @first_throw == old @first_throw
-  claim every index, before in old @pieces {
-    loss = if is_thaw and before.kind is :ice and before.kilograms() > 0 { 1 } else { 0 }
-    @pieces[index].kilograms() == before.kilograms() - loss
-  }
+  claim are_kept(old @pieces, @pieces, @has_fallen())
+  claim floats_by_weight(old self, self)
+  claim melts_on_time(old self, self)
+  claim springs_on_time(old self, self)
+  claim never_springs_early(old self, self)
+  claim rolls_without_brakes(old self, self)
 
-  // A box's countdown runs from its landing, and it springs when that's over, unless the trial is.
-  claim every index, before in old @pieces {
-    if is_unsprung(before) {
-      is_over = old @outcome is not none or @outcome is some(:bonked(_))
-      identical(@pieces[index], if is_over { before } else { unwound(before, @rig) })
-    } else {
-      @pieces[index].countdown == before.countdown
-        or (before.place is :flying(_)
-          and is_unsprung(@pieces[index])
-          and @pieces[index].countdown == before.countdown - 1)
-    }
-  }
-
-  claim every index, before in old @pieces {
-    before.countdown <= 0 or @pieces[index].sprang_from == before.sprang_from
-  }
-
-  // Only something in the air can hit him.
-  claim if old @outcome is none and @outcome is some(:bonked(_)) {
-    any piece in old @pieces { piece.place is :flying(_) }
-  }
-
-  // While he rides, the balloons float by his weight and every piece's, wherever it rests.
-  claim if @outcome is none {
-    rig.has_floated(old @rig, @rig, old @pieces, spot_at(old @unicycle.along))
-  }
-
-  // He never rides on or arrives with either balloon on the spikes, and only such a balloon bursts.
-  claim if old @outcome is none { is_spiked_fairly(self) }
-
-  // He has no brakes, even as he arrives. Unless he scoops something up, he just rolls on the rope
-  // as all its weights have dented it. Only the peg stops him, and only from a gentle speed.
-  claim if old @outcome is none
-      and @outcome is none | some(:arrived(_))
-      and not has_gained(old @pieces, @pieces) {
-    is_unbraked(old @unicycle, @unicycle, @rig.rope(@pieces, old @unicycle.along))
-  }
-
-  // Reaching the far basket ends the trial.
+  // An outcome is final, and each has its cause.
+  claim if old @outcome is some(outcome) { @outcome == outcome }
   claim if @unicycle.along >= 1.0 { @outcome is not none }
+  claim if old @outcome is none { is_spiked_fairly(self) }
+  claim is_hit_fairly(old self, self)
+  claim is_stranded_fairly(old self, self)
 
-  // He's stranded just when he has nothing to wait for, and has waited long enough.
-  claim if old @outcome is none and @outcome is none | some(:stranded) {
-    has_waited(old @idle_ticks, old @rounds, self)
-  }
-
-  // Only a throw kicks him.
+  // The advice can rely on these. Only a throw kicks him.
   claim @last_kick == old @last_kick
+  claim notices_weight_behind(old self, self)
 
-  // Weight has been behind him just when some has lain in the near basket, or hung behind him.
-  claim @has_had_weight_behind
-    == (old @has_had_weight_behind or any piece in old @pieces {
-      piece.place is :basket(:near)
-        or (piece.place is :rope(spot) and spot < spot_at(old @unicycle.along))
-    })
-
-  if @pieces.any(piece => @is_behind(piece)) { @has_had_weight_behind = true }
+  @note_weight_behind()
   @tick += 1
   @rig.step(@pieces, @rider().map(spot_at), @weather, @tick)
   @melt()
@@ -188,6 +138,12 @@ pub fn Trial.step(edit self) {
   prove are_kept(old @pieces, @pieces, false)
   @ride()
   prove has_gained(old @pieces, @pieces) or not has_gained(ready.pieces, @pieces)
+}
+
+// While he rides, the balloons float by his weight and every piece's, wherever it rests.
+spec fn floats_by_weight(before: Trial, now: Trial) -> Bool {
+  now.outcome is not none
+    or rig.has_floated(before.rig, now.rig, before.pieces, spot_at(before.unicycle.along))
 }
 
 // Hands over all that has happened since the last call.

@@ -219,7 +219,8 @@ fn share_kept_at_pickup(edit trial: Trial) -> F64 {
     before = copy trial
     trial.step()
     if trial.take_events().any(event => event.happening is :scooped) {
-      unhindered = rolled(before.unicycle, trial.rig.rope(before.pieces, before.unicycle.along))
+      var unhindered = copy before.unicycle
+      unhindered.roll(trial.rig.rope(before.pieces, before.unicycle.along))
       return trial.unicycle.speed / unhindered.speed
     }
   }

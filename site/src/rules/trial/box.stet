@@ -25,6 +25,28 @@ fn Trial.spring(edit self, index: Int) {
   @events.push(Event { happening: :sprang, position })
 }
 
+// A box's countdown runs from its landing, and it springs when that's over, unless the trial is.
+spec fn springs_on_time(before: Trial, now: Trial) -> Bool {
+  is_over = before.outcome is not none or now.outcome is some(:bonked(_))
+  every index, piece in before.pieces {
+    after = now.pieces[index]
+    if is_unsprung(piece) {
+      identical(after, if is_over { piece } else { unwound(piece, now.rig) })
+    } else {
+      after.countdown == piece.countdown
+        or (piece.place is :flying(_)
+          and is_unsprung(after)
+          and after.countdown == piece.countdown - 1)
+    }
+  }
+}
+
+spec fn never_springs_early(before: Trial, now: Trial) -> Bool {
+  every index, piece in before.pieces {
+    piece.countdown <= 0 or now.pieces[index].sprang_from == piece.sprang_from
+  }
+}
+
 spec fn is_unsprung(piece: Piece) -> Bool {
   piece.kind is :jack_in_the_box and piece.place is :basket(_) and piece.sprang_from is none
 }

@@ -1,6 +1,7 @@
 // Nothing appears or vanishes. These say what may become of a piece, for the other parts' claims.
 part of trial
 
+// Pieces keep their number and kind. A lost one stays lost, and only a box leaves a basket, once.
 spec fn are_kept(before: [Piece], after: [Piece], has_fallen: Bool) -> Bool {
   after.size == before.size
     and every index, piece in before { may_become(piece, after[index], has_fallen) }

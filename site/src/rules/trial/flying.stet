@@ -55,17 +55,6 @@ fn Trial.fly(edit self, index: Int, around: Surroundings) -> Bool {
   true
 }
 
-fn flown(take moving: Flight, kind: Kind, air: Vector, around: Surroundings) -> Flight {
-  flight.glide(edit moving, kind, air)
-  _ = flight.collide(edit moving, kind, around)
-  moving
-}
-
-fn jolted(take contraption: Rig, side: Side, momentum: Vector) -> Rig {
-  contraption.jolt(side, momentum)
-  contraption
-}
-
 fn place_after(moved: Flight, contact: Contact?) -> Place {
   match contact {
     some(:basket(side)) => :basket(side)
@@ -73,4 +62,18 @@ fn place_after(moved: Flight, contact: Contact?) -> Place {
     some(:blot | :edge) => :lost
     some(:bounce | :head) | none => :flying(moved)
   }
+}
+
+// A flight one tick on, as the claim in `fly` has it.
+spec fn flown(before: Flight, kind: Kind, air: Vector, around: Surroundings) -> Flight {
+  var moving = before
+  flight.glide(edit moving, kind, air)
+  _ = flight.collide(edit moving, kind, around)
+  moving
+}
+
+spec fn jolted(before: Rig, side: Side, momentum: Vector) -> Rig {
+  var contraption = before
+  contraption.jolt(side, momentum)
+  contraption
 }

@@ -61,10 +61,17 @@ spec fn is_fair(outcome: Outcome, wheel: Unicycle) -> Bool {
   }
 }
 
+// He never rides on or arrives with either balloon on the spikes, and only such a balloon bursts.
 spec fn is_spiked_fairly(now: Trial) -> Bool {
   match now.outcome {
     some(:burst) => now.rig.burst is some(side) and now.rig.is_on_spikes(side)
     some(:bonked(_)) => true
     else => not now.rig.is_on_spikes(:near) and not now.rig.is_on_spikes(:far)
   }
+}
+
+// Only something in the air can hit him.
+spec fn is_hit_fairly(before: Trial, now: Trial) -> Bool {
+  is_hit = before.outcome is none and now.outcome is some(:bonked(_))
+  not is_hit or any piece in before.pieces { piece.place is :flying(_) }
 }

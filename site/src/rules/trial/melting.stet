@@ -20,3 +20,14 @@ fn Trial.melt(edit self) {
     if @pieces[index].can_melt() { @pieces[index] = @pieces[index].thawed() }
   }
 }
+
+// Only ice changes weight. It loses a kilogram each half second from the first throw to the end.
+spec fn melts_on_time(before: Trial, now: Trial) -> Bool {
+  is_thaw = before.outcome is none
+    and before.first_throw is some(start)
+    and (before.tick + 1 - start) % 90 == 0
+  every index, piece in before.pieces {
+    loss = if is_thaw and piece.kind is :ice and piece.kilograms() > 0 { 1 } else { 0 }
+    now.pieces[index].kilograms() == piece.kilograms() - loss
+  }
+}

@@ -39,6 +39,16 @@ fn Trial.ride(edit self) {
   if @verdict(is_stranded) is some(outcome) { @finish(outcome) }
 }
 
+// He has no brakes, even as he arrives. Unless he scoops something up, he just rolls on the rope
+// as all its weights have dented it.
+spec fn rolls_without_brakes(before: Trial, now: Trial) -> Bool {
+  is_riding = before.outcome is none and now.outcome is none | some(:arrived(_))
+  not is_riding
+    or has_gained(before.pieces, now.pieces)
+    or is_unbraked(before.unicycle, now.unicycle, now.rig.rope(now.pieces, before.unicycle.along))
+}
+
+// Only the peg stops him, and only from a gentle speed.
 spec fn is_unbraked(before: Unicycle, after: Unicycle, rope: Rope) -> Bool {
   wheel = rolled(before, rope)
   if wheel.along <= 0.25 {
@@ -48,7 +58,8 @@ spec fn is_unbraked(before: Unicycle, after: Unicycle, rope: Rope) -> Bool {
   }
 }
 
-fn rolled(take wheel: Unicycle, rope: Rope) -> Unicycle {
+spec fn rolled(before: Unicycle, rope: Rope) -> Unicycle {
+  var wheel = before
   wheel.roll(rope)
   wheel
 }

@@ -32,6 +32,12 @@ fn may_yet_help(piece: Piece) -> Bool {
   }
 }
 
+// He's stranded just when he has nothing to wait for, and has waited long enough.
+spec fn is_stranded_fairly(before: Trial, now: Trial) -> Bool {
+  is_waiting_or_stranded = before.outcome is none and now.outcome is none | some(:stranded)
+  not is_waiting_or_stranded or has_waited(before.idle_ticks, before.rounds, now)
+}
+
 // He's stranded only with nothing held or in the air, no ice aboard and no box waiting. That's
 // after three unbroken seconds at the peg, or when the weather comes round and finds him just as it
 // did before. `idle_ticks` and `rounds` are as they were a tick ago.

@@ -58,6 +58,6 @@ pub fn Trial.throw(edit self, index: Int, target: Vector) {
     @pieces[index].kilograms(),
     weight.rolling_kilograms(@pieces),
   )
-  if @unicycle.speed < before.speed and not before.is_too_fast_for_peg() { @last_kick = @tick }
+  @note_kick(before)
   @events.push(Event { happening: :threw, position })
 }
