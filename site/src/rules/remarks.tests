@@ -1,8 +1,8 @@
 import ./crossings { Crossing }
 import ./equipment { Side }
-import ./playing { arrives_at, is_about, throw_to }
+import ./playing { arrives_at, holding, is_about, play, run_out, throw_to }
 import ./solutions { Throw, at, replay, solution }
-import ./trial { after_late_box, rolling_back }
+import ./trial { rolling_back }
 import ./vector { Vector }
 
 const anvil_across = at(1.5, 0, 1075, 430)
@@ -63,7 +63,10 @@ test "a throw that's still on its way aboard isn't called a loss" {
 }
 
 test "a box that's in mid-spring as he arrives is named, and isn't called a loss" {
-  expect advice(after_late_box(11.0)).starts_with("The jack-in-the-box was still in the air.")
+  var trial = holding([:ice, :jack_in_the_box])
+  play(edit trial, [at(1.5, 0, 1100, 430), at(11.0, 1, 190, 420)])
+  run_out(edit trial)
+  expect advice(trial).starts_with("The jack-in-the-box was still in the air.")
 }
 
 test "a burst isn't blamed on a miss if every throw went into a basket" {
