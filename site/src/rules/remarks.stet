@@ -1,8 +1,9 @@
 // What the professor writes about a trial, and the mark that it earns.
 import json { Json }
+import ./equipment { Kind, Place, Side }
 import ./sheet
-import ./trial { Outcome, Trial }
-import ./unicycle { speed_text }
+import ./trial { Trial }
+import ./unicycle { gentle_speed, speed_text }
 
 // An arrival at this many centimeters a second or fewer earns a better mark.
 pub const graceful_speed = 90
@@ -18,9 +19,9 @@ pub table Grade | mark: Str {
 
 pub Grade is Json
 
-// Something that's still in the air as he arrives counts as lost.
-fn lost_count(trial: Trial) -> Int {
-  trial.pieces.count(piece => piece.place is :lost | :flying(_))
+// A piece that's still in the air as he arrives isn't lost, but it isn't aboard either.
+fn is_all_aboard(trial: Trial) -> Bool {
+  not trial.pieces.any(piece => piece.place is :lost | :flying(_))
 }
 
 pub fn grade(trial: Trial) -> Grade? {
@@ -38,7 +39,7 @@ pub fn grade(trial: Trial) -> Grade? {
   }
 
   some(:arrived(speed)) = trial.outcome else return none
-  match (speed <= graceful_speed, lost_count(trial) == 0) {
+  match (speed <= graceful_speed, is_all_aboard(trial)) {
     (true, true) => Grade.distinction
     (false, false) => Grade.pass
     else => Grade.merit
@@ -72,7 +73,10 @@ fn why_stranded(trial: Trial) -> Text {
 const advice_on_kick =
   "That throw kicked him over the peg. Throw while he's leaning on it, or once he's well clear."
 
-// Call this on the tick that the trial ends.
+const advice_on_box_ahead =
+  "The box didn't stay ahead of him. Get more weight there before it springs."
+
+// Call this on the tick that the trial ends. Each outcome has all of its advice in one function.
 pub fn advice(trial: Trial) -> Text {
   // A kick is blamed whenever he goes over the peg within half a second of it, and only then.
   spec is_over_peg = trial.outcome is some(:rolled_back)
@@ -82,27 +86,75 @@ pub fn advice(trial: Trial) -> Text {
   // Weight behind him is never blamed for that when none went there.
   claim if is_over_peg and not trial.has_had_weight_behind { not result.contains("behind") }
 
-  outcome = trial.outcome else return ""
-  if outcome is :rolled_back and was_just_kicked(trial) { return advice_on_kick }
-  if advice_on_box(trial, outcome) is some(words) { return words }
-  if advice_on_ice(trial, outcome) is some(words) { return words }
-  has_lost = has_missed(trial)
-  airborne = trial.pieces.first_where(piece => piece.place is :flying(_))
-  match outcome {
-    :arrived(speed) if speed > graceful_speed =>
-      "For an A+, arrive at {speed_text(graceful_speed)} or less with all the equipment aboard."
-    :arrived(_) if has_lost => "For an A+, do it again with all the equipment aboard."
-    :arrived(_) if airborne is some(piece) =>
-      "The {piece.kind.noun()} was still in the air. For an A+, land everything before he arrives."
-    :arrived(_) => "Not a ripple in the tea, and nothing lost."
-    :crashed(_) => "He can only stop from {speed_text(unicycle.gentle_speed)}. Get more weight behind him, and sooner."
-    :rolled_back if trial.has_had_weight_behind =>
-      "Too much weight went behind him too soon. Let him roll further first."
-    :rolled_back => "Too little weight stayed ahead of him. Keep more there until the middle."
-    :bonked(_) => "What goes up comes down. See where the dots end before you let go."
-    :burst if has_lost => "Every miss lightens the balloons. Keep the equipment aboard."
-    :burst => "A balloon rises as weight leaves it, even for the other side. Keep some on each."
-    :stranded => "There's nothing left to throw, and it's still uphill. Keep more weight ahead of him until the middle."
+  match trial.outcome {
+    some(:arrived(speed)) => advice_after_arrival(trial, speed)
+    some(:crashed(_)) => "He can only stop from {speed_text(gentle_speed)}. {how_to_brake(trial)}"
+    some(:rolled_back) => advice_after_peg(trial)
+    some(:bonked(kind)) => advice_after_knock(trial, kind)
+    some(:burst) => advice_after_burst(has_thawed(trial), has_missed(trial))
+    some(:stranded) => advice_after_stranding(trial)
+    none => ""
+  }
+}
+
+fn advice_after_arrival(trial: Trial, speed: Int) -> Text {
+  if speed > graceful_speed {
+    "For an A+, arrive at {speed_text(graceful_speed)} or less with all the equipment aboard."
+  } else if has_missed(trial) {
+    "For an A+, do it again with all the equipment aboard."
+  } else if trial.pieces.first_where(piece => piece.place is :flying(_)) is some(airborne) {
+    "The {airborne.kind.noun()} was still in the air. For an A+, land everything before he arrives."
+  } else {
+    "Not a ripple in the tea, and nothing lost."
+  }
+}
+
+fn how_to_brake(trial: Trial) -> Text {
+  if box_sprang_from(trial) == Side.near {
+    "The box didn't stay behind him, so get weight there that will."
+  } else if has_ice_thawed_in(trial, :near) {
+    "Ice brakes less as it melts, so get more weight behind him."
+  } else {
+    "Get more weight behind him, and sooner."
+  }
+}
+
+fn advice_after_peg(trial: Trial) -> Text {
+  if was_just_kicked(trial) {
+    advice_on_kick
+  } else if box_sprang_from(trial) == Side.far {
+    advice_on_box_ahead
+  } else if not trial.has_had_weight_behind {
+    "Too little weight stayed ahead of him. Keep more there until the middle."
+  } else if has_ice_thawed_in(trial, :far) {
+    "Ice pulls less as it melts. Let him roll further before any weight goes behind him."
+  } else {
+    "Too much weight went behind him too soon. Let him roll further first."
+  }
+}
+
+fn advice_after_knock(trial: Trial, kind: Kind) -> Text {
+  if kind is :jack_in_the_box and box_sprang_from(trial) is not none {
+    "The box sprang at him. See where the hollow dots go before you let go."
+  } else {
+    "What goes up comes down. See where the dots end before you let go."
+  }
+}
+
+table advice_after_burst(after_thaw: Bool, after_miss: Bool) -> Text {
+  true  | true  => "Melting and misses both lighten the balloons. Keep the equipment aboard, and don't dawdle."
+  true  | false => "A balloon rises as ice melts, or as weight leaves it. Keep some on each, and don't dawdle."
+  false | true  => "Every miss lightens the balloons. Keep the equipment aboard."
+  false | false => "A balloon rises as weight leaves it, even for the other side. Keep some on each."
+}
+
+fn advice_after_stranding(trial: Trial) -> Text {
+  if box_sprang_from(trial) == Side.far {
+    advice_on_box_ahead
+  } else if has_thawed(trial) {
+    "The ice is gone, and it's still uphill. Keep more weight ahead of him, of a kind that lasts."
+  } else {
+    "There's nothing left to throw, and it's still uphill. Keep more weight ahead of him until the middle."
   }
 }
 
@@ -110,41 +162,21 @@ fn was_just_kicked(trial: Trial) -> Bool {
   trial.last_kick is some(tick) and trial.tick - tick <= kick_ticks
 }
 
-// After a spring, the weight isn't where it was thrown, so the usual advice would mislead.
-fn advice_on_box(trial: Trial, outcome: Outcome) -> Text? {
-  box = try trial.pieces.first_where(piece => piece.sprang_from is not none)
-  match (outcome, try box.sprang_from) {
-    (:bonked(:jack_in_the_box), _) =>
-      "The box sprang at him. See where the hollow dots go before you let go."
-    (:crashed(_), :near) => "He can only stop from {speed_text(unicycle.gentle_speed)}. The box didn't stay behind him, so get weight there that will."
-    (:rolled_back | :stranded, :far) =>
-      "The box didn't stay ahead of him. Get more weight there before it springs."
-    else => none
-  }
-}
-
-fn advice_on_ice(trial: Trial, outcome: Outcome) -> Text? {
-  if not has_thawed(trial) { return none }
-  ice = try trial.pieces.first_where(piece => piece.kind is :ice)
-  match (outcome, ice.place) {
-    (:crashed(_), :basket(:near)) => "He can only stop from {speed_text(unicycle.gentle_speed)}. Ice brakes less as it melts, so get more weight behind him."
-    (:rolled_back, :basket(:far)) if trial.has_had_weight_behind =>
-      "Ice pulls less as it melts. Let him roll further before any weight goes behind him."
-    (:stranded, _) =>
-      "The ice is gone, and it's still uphill. Keep more weight ahead of him, of a kind that lasts."
-    (:burst, _) if has_missed(trial) =>
-      "Melting and misses both lighten the balloons. Keep the equipment aboard, and don't dawdle."
-    (:burst, _) =>
-      "A balloon rises as ice melts, or as weight leaves it. Keep some on each, and don't dawdle."
-    else => none
-  }
-}
-
 fn has_missed(trial: Trial) -> Bool { trial.pieces.any(piece => piece.place is :lost) }
+
+// After a spring, the weight isn't where it was thrown, so the usual advice would mislead.
+fn box_sprang_from(trial: Trial) -> Side? {
+  trial.pieces.first_where(piece => piece.sprang_from is not none)?.sprang_from
+}
 
 // Whether some ice has melted, leaving out any that's lying where it missed.
 fn has_thawed(trial: Trial) -> Bool {
   trial.pieces.any(
     piece => piece.kilograms_melted > 0 and not (piece.place is :lost and piece.can_melt())
   )
+}
+
+fn has_ice_thawed_in(trial: Trial, side: Side) -> Bool {
+  has_thawed(trial)
+    and trial.pieces.first_where(piece => piece.kind is :ice)?.place == Place.basket(side)
 }
