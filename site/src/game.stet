@@ -70,11 +70,8 @@ pub fn start(next: Crossing, as_example: Bool = false) {
   @chosen = 0
 }
 
-fn is_under_way() -> Bool { @trial.outcome is none and has_thrown() and not @is_example }
-
-// A throw isn't traced until the next tick.
-fn has_thrown() -> Bool {
-  not @tracing.lobs.is_empty() or @trial.pieces.any(piece => piece.place is :flying(_))
+fn is_under_way() -> Bool {
+  @trial.outcome is none and @trial.first_throw is not none and not @is_example
 }
 
 pub fn choose(index: Int) {
