@@ -3,7 +3,7 @@ import browser
 import ../rules/equipment { Piece, Side }
 import ../rules/notebook { Ghost }
 import ../rules/trial { Trial }
-import ../rules/unicycle { gentle_speed, peg, speed_text }
+import ../rules/unicycle { peg, speed_text }
 import ../rules/vector { Vector }
 import ./air
 import ./annotations
@@ -36,8 +36,6 @@ pub fn draw(pen: Pen, trial: Trial, chosen: Int?, finale: Ending?, failures: [Gh
   draw_flying(pen, trial)
 }
 
-fn is_too_fast(trial: Trial) -> Bool { trial.unicycle.centimeters_per_second() > gentle_speed }
-
 // The chosen piece is in his hands, and the rest are piled on it.
 fn stack(trial: Trial, chosen: Int?) -> List<Piece> {
   var pile = List<Piece>()
@@ -53,7 +51,7 @@ fn stack(trial: Trial, chosen: Int?) -> List<Piece> {
 fn draw_rider(pen: Pen, trial: Trial, chosen: Int?) {
   riding = Riding {
     stack: stack(trial, chosen),
-    mood: if is_too_fast(trial) { :alarmed } else { :calm },
+    mood: if trial.unicycle.is_too_fast() { :alarmed } else { :calm },
     speed: trial.unicycle.speed,
     distance: (trial.unicycle.along - peg) * trial.rope().span(),
     seconds: trial.seconds(),
@@ -68,7 +66,7 @@ fn draw_rider(pen: Pen, trial: Trial, chosen: Int?) {
 fn draw_speed(pen: Pen, trial: Trial) {
   speed = trial.unicycle.centimeters_per_second()
   if speed < 5 { return }
-  color = if is_too_fast(trial) { ink.red } else { ink.green }
+  color = if trial.unicycle.is_too_fast() { ink.red } else { ink.green }
   middle = trial.foot() + Vector(0.0, 36.0)
   half = Vector(trial.unicycle.speed / 2.0, 0.0)
   ink.choose(pen, color, width: 3.0)

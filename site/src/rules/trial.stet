@@ -4,7 +4,7 @@ import ./equipment { Flight, Kind, Piece, Place, Side, opposite }
 import ./flight { Contact, Obstacle, Surroundings }
 import ./rig { Rig, Rope, spot_at }
 import ./sheet
-import ./unicycle { Unicycle, gentle_speed, peg }
+import ./unicycle { Unicycle, peg }
 import ./vector { Vector }
 import ./weather { Weather, cycle_ticks }
 import ./weight

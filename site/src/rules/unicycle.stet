@@ -25,13 +25,12 @@ pub fn Unicycle.roll(edit self, rope: Rope) {
   @along = (@along + @speed * tick_seconds / rope.span()).clamp(peg, 1.0)
 }
 
+// Whether he's faster than gentle, whichever way he's going.
+pub fn Unicycle.is_too_fast(self) -> Bool { @centimeters_per_second() > gentle_speed }
+
 // The peg stops him, unless he's too fast for it.
 pub fn Unicycle.meet_peg(edit self) {
-  if @along <= peg and @centimeters_per_second() <= gentle_speed { @speed = 0.0 }
-}
-
-pub fn Unicycle.is_too_fast_for_peg(self) -> Bool {
-  @speed < 0.0 and @centimeters_per_second() > gentle_speed
+  if @along <= peg and not @is_too_fast() { @speed = 0.0 }
 }
 
 // Whether the two are within about two millimeters, and two millimeters a second.

@@ -4,7 +4,8 @@ part of trial
 // Notes the tick of a throw that has kicked him backward, unless he was already rolling back too
 // fast for the peg. `before` is the wheel as it was.
 fn Trial.note_kick(edit self, before: Unicycle) {
-  if @unicycle.speed < before.speed and not before.is_too_fast_for_peg() { @last_kick = @tick }
+  was_bound_over_peg = before.speed < 0.0 and before.is_too_fast()
+  if @unicycle.speed < before.speed and not was_bound_over_peg { @last_kick = @tick }
 }
 
 fn Trial.note_weight_behind(edit self) {

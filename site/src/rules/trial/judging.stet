@@ -9,13 +9,13 @@ fn Trial.verdict(self, is_stranded: Bool) -> Outcome? {
     @unicycle.centimeters_per_second() <= 120
   }
 
-  speed = @unicycle.centimeters_per_second()
   if @rig.burst is not none { return Outcome.burst }
   if @unicycle.along >= 1.0 {
-    return if speed <= gentle_speed { Outcome.arrived(speed) } else { Outcome.crashed(speed) }
+    speed = @unicycle.centimeters_per_second()
+    return if @unicycle.is_too_fast() { Outcome.crashed(speed) } else { Outcome.arrived(speed) }
   }
 
-  if @unicycle.along <= peg and speed > gentle_speed { return Outcome.rolled_back }
+  if @unicycle.along <= peg and @unicycle.is_too_fast() { return Outcome.rolled_back }
   if is_stranded { return Outcome.stranded }
   none
 }
