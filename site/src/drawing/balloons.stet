@@ -75,9 +75,7 @@ fn draw_contents(pen: Pen, trial: Trial, side: Side) {
     // A countdown goes on top of everything, and water comes out through the wicker.
     for index, piece in contents {
       if trial.is_waiting(piece) { pieces.draw_countdown(pen, piece, berth(index)) }
-      if piece.can_melt() and trial.is_melting() {
-        pieces.draw_drips(pen, Vector(berth(index).x, basket_depth), trial.seconds())
-      }
+      pieces.draw_drips(pen, trial, piece, Vector(berth(index).x, basket_depth))
     }
   })
 }

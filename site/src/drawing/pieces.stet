@@ -2,6 +2,7 @@
 import browser
 import ../rules/equipment { Piece }
 import ../rules/sheet
+import ../rules/trial { Trial }
 import ../rules/vector { Vector }
 import ./apparatus
 import ./ink { Pen, circle, filled }
@@ -22,10 +23,11 @@ pub fn draw(pen: Pen, piece: Piece) {
   ink.placed(pen, Vector {}, scale: size(piece), () => ink.paint(pen, shapes))
 }
 
-// Drops of water, which fall from under `source` and fade.
-pub fn draw_drips(pen: Pen, source: Vector, seconds: F64) {
+// If a piece is melting, drops of water fall from under `source` and fade.
+pub fn draw_drips(pen: Pen, trial: Trial, piece: Piece, source: Vector) {
+  if not trial.is_melting(piece) { return }
   for index, across in [-9.0, 2.0, 11.0] {
-    cycles = 1.3 * seconds + 0.37 * F64(index)
+    cycles = 1.3 * trial.seconds() + 0.37 * F64(index)
     fallen = cycles - cycles.floor()
     ink.placed(pen, source + Vector(across, 6.0 + 44.0 * fallen * fallen), () => {
       ink.faintly(pen, 4.0 * (1.0 - fallen), () => ink.fill(pen, water, "M0 -7Q8 4 0 4Q-8 4 0 -7Z"))

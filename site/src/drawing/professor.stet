@@ -1,6 +1,7 @@
 // The professor. His shapes have their origin where his tire touches the rope.
 import browser
 import ../rules/equipment { Piece }
+import ../rules/trial { Trial }
 import ../rules/vector { Vector }
 import ./ink { Pen, Shape, circle, filled, line }
 import ./pieces
@@ -83,16 +84,9 @@ pub fn sprawled(mood: Mood) -> List<Shape> {
 }
 
 // `distance` is how far he has rolled. The stack is listed from the bottom up.
-pub data Riding {
-  stack: List<Piece>,
-  mood: Mood,
-  speed: F64,
-  distance: F64,
-  seconds: F64,
-  is_melting: Bool,
-}
+pub data Riding { stack: List<Piece>, mood: Mood, speed: F64, distance: F64, seconds: F64 }
 
-pub fn draw_riding(pen: Pen, riding: Riding) {
+pub fn draw_riding(pen: Pen, trial: Trial, riding: Riding) {
   flail = if riding.mood is :alarmed {
     10.0 * (riding.seconds * 17.0).sin()
   } else {
@@ -102,7 +96,7 @@ pub fn draw_riding(pen: Pen, riding: Riding) {
   flap = (riding.speed / 7.0).clamp(0.0, 22.0) * (1.0 + 0.15 * (riding.seconds * 20.0).sin())
   ink.paint(pen, leg(10.0 - flail) + unicycle(riding.distance / wheel_radius) + leg(2.0 + flail))
   ink.paint(pen, coat(flap) + head(riding.mood))
-  draw_stack(pen, riding)
+  draw_stack(pen, trial, riding)
   ink.paint(pen, arm(if riding.stack.is_empty() { -72.0 + 2.0 * flail } else { -60.0 }))
 }
 
@@ -114,10 +108,10 @@ fn arm(hand_y: F64) -> List<Shape> {
 }
 
 // The higher a piece is, the more it teeters and trails behind him.
-fn draw_stack(pen: Pen, riding: Riding) {
+fn draw_stack(pen: Pen, trial: Trial, riding: Riding) {
   lean = 0.04 * (riding.seconds * 2.6).sin() - (riding.speed / 1400.0).clamp(-0.1, 0.1)
   var center = Vector(29.0, -77.0)
-  var wet = List<Vector>()
+  var undersides = List<Vector>()
   for index, piece in riding.stack {
     turn = lean * F64(index)
 
@@ -125,9 +119,10 @@ fn draw_stack(pen: Pen, riding: Riding) {
     settling = Vector(0.0, 14.5 * (1.0 - pieces.size(piece)))
     center += settling
     ink.placed(pen, center, turn: turn, scale: 0.95, () => pieces.draw(pen, piece))
-    if piece.can_melt() and riding.is_melting { wet.push(center + Vector(0.0, 14.5) - settling) }
+    undersides.push(center + Vector(0.0, 14.5) - settling)
     center += Vector((turn + lean).sin(), -turn.cos()) * 29.0 + settling
   }
 
-  for source in wet { pieces.draw_drips(pen, source, riding.seconds) }
+  // Drips go in front of the whole pile.
+  for index, piece in riding.stack { pieces.draw_drips(pen, trial, piece, undersides[index]) }
 }

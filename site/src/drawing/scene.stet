@@ -55,11 +55,10 @@ fn draw_rider(pen: Pen, trial: Trial, chosen: Int?) {
     speed: trial.unicycle.speed,
     distance: (trial.unicycle.along - peg) * trial.rope().span(),
     seconds: trial.seconds(),
-    is_melting: trial.is_melting(),
   }
 
   lean = 0.025 * (riding.seconds * 3.1).sin() - (riding.speed / 1100.0).clamp(-0.15, 0.15)
-  ink.placed(pen, trial.foot(), turn: lean, () => professor.draw_riding(pen, riding))
+  ink.placed(pen, trial.foot(), turn: lean, () => professor.draw_riding(pen, trial, riding))
 }
 
 // His velocity is marked as it would be in a textbook, and in red once it's too fast to arrive at.
@@ -78,12 +77,6 @@ fn draw_flying(pen: Pen, trial: Trial) {
   for piece in trial.pieces {
     :flying(flight) = piece.place else continue
     ink.placed(pen, flight.position, turn: flight.turn, () => pieces.draw(pen, piece))
-    if piece.can_melt() and trial.is_melting() {
-      pieces.draw_drips(
-        pen,
-        flight.position + Vector(0.0, 15.0 * pieces.size(piece)),
-        trial.seconds(),
-      )
-    }
+    pieces.draw_drips(pen, trial, piece, flight.position + Vector(0.0, 15.0 * pieces.size(piece)))
   }
 }

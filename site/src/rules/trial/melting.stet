@@ -4,7 +4,9 @@ part of trial
 // How long ice takes to lose a kilogram.
 const melting_ticks = sheet.ticks_per_second / 2
 
-pub fn Trial.is_melting(self) -> Bool { @first_throw is not none and @outcome is none }
+pub fn Trial.is_melting(self, piece: Piece) -> Bool {
+  piece.can_melt() and @first_throw is not none and @outcome is none
+}
 
 fn Trial.melt(edit self) {
   spec is_thaw =
