@@ -29,6 +29,13 @@ pub fn Ending.new(outcome: Outcome, foot: Vector) -> Ending {
   Ending { foot, fling }
 }
 
+// A ghost is a still from early in the tumble, so it's flung harder than he was, which sets it
+// further from its own wheel and from other ghosts. The notebook only keeps whether he crashed, so
+// a burst goes backward like any other fall.
+pub fn Ending.of_ghost(foot: Vector, has_crashed: Bool, seconds: F64) -> Ending {
+  Ending { foot, fling: if has_crashed { 260.0 } else { -170.0 }, seconds }
+}
+
 // Where his middle is. He floats to the nearer margin, clear of the ghosts' notes.
 pub fn Ending.position(self) -> Vector {
   tumbled = min(@seconds, tumble_seconds)

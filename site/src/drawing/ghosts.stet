@@ -38,11 +38,7 @@ pub fn draw(pen: Pen, ghosts: [Ghost]) {
 // Each is sketched at a different moment of his tumble, so that like failures don't coincide.
 fn pose(ghost: Ghost) -> Ending {
   seconds = 0.1 + 0.11 * F64((ghost.number * 3).floor_mod(7))
-  Ending {
-    foot: ghost.foot.point(),
-    fling: if ghost.has_crashed { 260.0 } else { -170.0 },
-    seconds,
-  }
+  Ending.of_ghost(ghost.foot.point(), ghost.has_crashed, seconds)
 }
 
 fn draw_ghost(pen: Pen, ghost: Ghost) {
