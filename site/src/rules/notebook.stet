@@ -65,10 +65,8 @@ pub fn Leaf.record(edit self, trial: Trial, tracing: Tracing) {
     @ghosts.last()?.number == @trials
   }
 
-  // No ghost is rubbed out until there are thirty.
-  claim if old @ghosts.size < 30 { @ghosts[..old @ghosts.size] == old @ghosts }
-
-  // After that, only the oldest goes. The new one has this trial's own note and tracing.
+  // No ghost is rubbed out until there are thirty, and then only the oldest. The new one has this
+  // trial's own note and tracing.
   claim if trial.outcome is not some(:arrived(_)) {
     kept = (old @ghosts)[if old @ghosts.size < 30 { 0 } else { 1 }..]
     @ghosts.last() is some(ghost)
