@@ -1,6 +1,6 @@
 // Aiming and throwing, with a pointer or with keys. A throw is made on letting go.
+// presses.stet decides which presses get here.
 import ./game
-import ./presses
 import ./rules/forecast { Forecast, forecast }
 import ./rules/sheet
 import ./rules/vector { Vector }
@@ -34,7 +34,7 @@ pub fn cancel() {
 }
 
 pub fn press(event: PointerEvent) {
-  if event.button != 0 or @grip is not none or presses.is_second_by_pointer(event) { return }
+  if event.button != 0 or @grip is not none { return }
   @grip = Grip.pointer(event.id)
   move(event)
 }
@@ -72,7 +72,8 @@ table direction(key: Str) -> Vector? {
 // Keys start their aim at the far basket.
 fn shift_aim(by: Vector) { aim_at((@target else game.trial.rig.balloon(:far).rim) + by) }
 
-pub fn key_down(event: KeyEvent) {
+pub fn key_down(event: KeyEvent, may_throw: Bool) {
+  if event.key == "Escape" { return cancel() }
   if event.ctrl or event.alt or event.meta { return }
   if direction(event.key) is some(way) {
     event.prevent_default()
@@ -81,7 +82,7 @@ pub fn key_down(event: KeyEvent) {
     shift_aim(way * nudge)
   } else if event.key == " " {
     event.prevent_default()
-    if event.repeat or @grip is not none or presses.is_second_by_key(event) { return }
+    if event.repeat or @grip is not none or not may_throw { return }
     @grip = Grip.space
     shift_aim(Vector {})
   }

@@ -24,14 +24,8 @@ task close_notebook {
 view Page() {
   <main
     class="light"
-    on.mount={
-      presses.watch_clicks()
-      commands.keep_keys_on_sheet()
-    }
-    on.keydown={
-      presses.key_down(event)
-      commands.press(event)
-    }
+    on.mount={presses.watch_clicks()}
+    on.keydown={presses.key_down(event)}
     on.keyup={
       presses.key_up(event)
       sound.wake()
@@ -78,9 +72,8 @@ view Tools() {
     </button>
     <button on.click={commands.run(:open_help)}>"Help"</button>
     // Skip keeps its place when it's not offered, so a second press can't land on another button.
-    // That press falls through to the span, which leaves the focus where it is.
-    <span class="skip" on.mousedown.prevent={}>
+    <presses.SkipPlace>
       <button disabled={not commands.is_skip_offered} on.click={commands.run(:skip)}>"Skip"</button>
-    </span>
+    </presses.SkipPlace>
   </div>
 }

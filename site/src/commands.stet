@@ -1,8 +1,7 @@
 // What the toolbar's buttons and the keyboard's shortcuts do.
-import browser
 import widgets/shortcuts { Command }
-import ./aiming
 import ./game
+import ./presses
 import ./sound
 import ./stage
 
@@ -19,9 +18,6 @@ pub const all: List<Command<Action>> = [
 
 pub var is_help_open = false
 pub live is_skip_offered = game.can_skip and not @is_help_open
-
-// Help and the result each take the keys while they show.
-live is_sheet_in_play = not @is_help_open and game.shown_report is none
 
 var listener = shortcuts.Listener()
 
@@ -40,25 +36,10 @@ pub fn run(chosen: Action) {
     :open_help => @is_help_open = true
   }
 
-  if @is_sheet_in_play { stage.focus() }
+  presses.return_keys_to_sheet()
 }
 
 pub fn close_help() {
   @is_help_open = false
-  if @is_sheet_in_play { stage.focus() }
-}
-
-// Only the sheet hears the arrows and Space, so no click or tap may leave the focus anywhere else.
-pub fn keep_keys_on_sheet() {
-  window.on_mousedown(event => return_focus(event), capture: true)
-}
-
-fn return_focus(press: MouseEvent) {
-  if not @is_sheet_in_play { return }
-  stage.focus()
-  if press.target_element?.id == "scene" { return }
-  press.prevent_default()
-
-  // Turning to something else calls off a throw that's being wound up.
-  aiming.cancel()
+  presses.return_keys_to_sheet()
 }

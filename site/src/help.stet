@@ -1,5 +1,4 @@
 // How to play.
-import widgets/dialog
 import widgets/shortcuts
 import ./commands
 import ./pictures { Apparatus, Handwriting }
@@ -9,13 +8,7 @@ import ./rules/remarks { graceful_speed }
 import ./rules/unicycle { gentle_speed, speed_text }
 
 pub view Help(on.close) {
-  // The rest of the page doesn't hear a press begin in a dialog.
-  <dialog.Dialog
-    aria-label="How to play"
-    on.close={on.close()}
-    on.keydown={presses.key_down(event)}
-    on.pointerdown={presses.pointer_down(event)}
-  >
+  <presses.Dialog label="How to play" on.close={on.close()}>
     <h2><Handwriting text="Method"/></h2>
     <ul>
       <Point kind={:anvil}>
@@ -47,7 +40,7 @@ pub view Help(on.close) {
     <div class="closing">
       <button class="primary" on.click={on.close()}>"Back to the experiment"</button>
     </div>
-  </dialog.Dialog>
+  </presses.Dialog>
 }
 
 view Point(kind: Kind, children: view()) {

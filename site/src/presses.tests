@@ -311,6 +311,14 @@ test "a press on the dimmed Skip leaves the result its keys" {
   expect tab.is_disabled("Skip") and tab.is_focused("Try again")
 }
 
+test "a tap on the edge of the dimmed Skip doesn't work the button beside it" {
+  tab = open_game()
+  press_with(tab, :finger, point_in(tab, "Skip", across: 0.03))
+  expect tab.count(css("dialog")) == 0
+  press_with(tab, :finger, point_in(tab, "Help", across: 0.97))
+  expect tab.count(css("dialog")) == 1
+}
+
 // Holds the left arrow, and then presses Space. Returns whether that showed an arc, and threw.
 fn try_keys(tab: BrowserTab) -> (Bool, Bool) {
   before = tray(tab).count(tag => tag.ends_with("kg"))

@@ -12,6 +12,7 @@ import ./drawing/pieces
 import ./drawing/scene
 import ./game
 import ./pictures { Handwriting }
+import ./presses
 import ./rules/crossings { Crossing }
 import ./rules/sheet
 import ./rules/unicycle { speed_text }
@@ -83,13 +84,11 @@ fn draw_scene(pen: Pen) {
   }
 }
 
-pub fn focus() { Window.focus("scene") }
-
 // Begins a trial, with the keys ready to aim.
 pub fn start(crossing: Crossing, as_example: Bool = false) {
   aiming.cancel()
   game.start(crossing, as_example: as_example)
-  focus()
+  presses.return_keys_to_sheet()
 }
 
 pub view Stage() {
@@ -105,13 +104,12 @@ pub view Stage() {
       autofocus
       class.aiming={aiming.is_aiming}
       on.mount={await show_scene(element)}
-      on.pointerdown={aiming.press(event)}
+      on.pointerdown={presses.pointer_down_on_sheet(event)}
       on.pointermove={aiming.move(event)}
       on.pointerup={aiming.release(event)}
       on.pointerleave={aiming.lose(event)}
       on.pointercancel={aiming.lose(event)}
       on.contextmenu.prevent={}
-      on.keydown={if event.key == "Escape" { aiming.cancel() } else { aiming.key_down(event) }}
       on.keyup={aiming.key_up(event)}
       on.blur={aiming.cancel()}
     ></canvas>

@@ -1,8 +1,8 @@
 // The list of equipment, from which the player chooses what to throw next.
 import ./game
 import ./pictures { Apparatus }
+import ./presses
 import ./rules/equipment { Kind, Piece, Place }
-import ./stage
 
 table whereabouts(place: Place) -> Literal? {
   :held or :melted => none
@@ -33,7 +33,7 @@ view Tag(index: Int, kind: Kind, weight: Str, away: Literal?) {
     disabled={not game.trial.can_throw(index)}
     on.click={
       game.choose(index)
-      stage.focus()
+      presses.return_keys_to_sheet()
     }
   >
     <Apparatus kind={kind}/>

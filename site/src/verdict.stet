@@ -16,7 +16,7 @@ pub view Verdict(report: Report) {
     game.crossing.next() else game.book.first_unfinished()
   }
 
-  <section class="verdict" aria-label="Result" on.keydown={ignore_held_key(event)}>
+  <section class="verdict" aria-label="Result">
     if report.grade is some(grade) { <p class="grade"><Handwriting text={grade.mark}/></p> }
     <div role="alert">
       <h2><Handwriting text={report.note}/></h2>
@@ -38,9 +38,4 @@ pub view Verdict(report: Report) {
       </button>
     </div>
   </section>
-}
-
-// The note takes the focus, so a key that's still down from the trial would press its button.
-fn ignore_held_key(event: KeyEvent) {
-  if event.repeat and event.key is " " | "Enter" { event.prevent_default() }
 }
