@@ -1,6 +1,12 @@
-import test_tabs { BrowserTab, TestColor, css, open_blank_tab, wait }
-import ./player { color_at, make_worked_throws, open_game, open_touch_screen, turn_to }
+import test_tabs { BrowserTab, TestColor, becomes_true, css, open_blank_tab, wait }
+import ./player {
+  color_at, make_worked_throws, open_game, open_touch_screen, reading, throw, turn_to,
+}
+import ./rules/coaching { Tip, tip }
 import ./rules/crossings { Crossing }
+import ./rules/equipment { Side }
+import ./rules/playing { run_to }
+import ./rules/trial { Trial }
 
 with test_tabs
 
@@ -16,6 +22,25 @@ test "the near balloon starts lower than the far one" {
   expect color_at(tab, "#scene", 201.0, 366.0) == TestColor { r: 236, g: 122, b: 98, a: 255 }
   expect color_at(tab, "#scene", 201.0, 290.0).a == 0
   expect color_at(tab, "#scene", 1096.0, 210.0) == TestColor { r: 83, g: 174, b: 187, a: 255 }
+}
+
+test "the README's three steps get a new player across" {
+  set_time_limit(120s)
+  tab = open_game()
+
+  // This runs beside the page, which has been open for 0.2 s, to say where the rims are.
+  var shadow = Trial(Crossing.first_principles.setup())
+  for (index, tenths, side) in [(0, 20, Side.far), (1, 80, Side.near), (2, 90, Side.near)] {
+    wait(100ms * (tenths - max(shadow.tick / 18, 2)))
+    run_to(edit shadow, F64(tenths) / 10.0)
+    expect (tip(shadow) == Tip.sink_near) == (side == :near)
+    rim = shadow.rig.balloon(side).rim
+    shadow.throw(index, rim)
+    throw(tab, rim.x, rim.y)
+  }
+
+  expect becomes_true(20s, () => tab.count(css(".verdict")) == 1)
+  expect reading(tab, ".verdict h2").starts_with("Trial 1: arrived at")
 }
 
 test "random clicks and keys never make the page panic" {
