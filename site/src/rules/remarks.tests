@@ -1,6 +1,6 @@
 import ./crossings { Crossing }
 import ./equipment { Side }
-import ./playing { arrives_at, holding, is_about, play, run_out, throw_to }
+import ./playing { arrives_at, holding, is_about, play, run_out, run_to_change, throw_to }
 import ./solutions { Throw, at, replay, solution }
 import ./trial { rolling_back }
 import ./vector { Vector }
@@ -57,7 +57,7 @@ test "an A+ can be had on every crossing" {
 test "a throw that's still on its way aboard isn't called a loss" {
   var trial = replay(:peer_review, solution(:peer_review)[..4] + [at(15.9, 4, 1070, 490)])
   (mark, advised) = (grade(trial), advice(trial))
-  while trial.pieces[4].place is :flying(_) { trial.step() }
+  run_to_change(edit trial, 4)
   expect trial.pieces.all(piece => piece.place is :basket(_)) and mark == Grade.merit
   expect advised == "The goose was still in the air. For an A+, land everything before he arrives."
 }
