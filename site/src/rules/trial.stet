@@ -137,6 +137,8 @@ pub fn Trial.step(edit self) {
   spec ready = self
   prove are_kept(old @pieces, @pieces, false)
   @ride()
+
+  // Whatever he has picked up in his ride is something that he didn't hold when the tick began.
   prove has_gained(old @pieces, @pieces) or not has_gained(ready.pieces, @pieces)
 }
 
